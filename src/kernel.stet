@@ -1,0 +1,162 @@
+// The state that's replicated. It changes in two ways only: by running instructions, and by
+// applying an event. So the same events at the same instruction counts give the same kernel at any
+// speed.
+import ./bytecode { Program, Register, TaskId, max_tasks }
+import ./cpu { Context, Fault, Trap }
+import ./event_log { Event }
+import ./memory { Memory, Write }
+
+pub type Status = ready | awaiting_input | halted | faulted(Fault)
+pub data Task { context: Context, status: Status = :ready }
+
+// What the processor is doing for the current task. Only an event ends a mode other than `running`.
+pub type Mode = idle | running | reading_clock(Register) | sending(Int) | off
+
+// Outputs are numbered from 1, across all tasks.
+pub data Output { number: Int, task: TaskId, value: Int }
+
+// The event couldn't have happened in this state.
+pub data ImpossibleEvent {}
+
+pub type Kernel {
+  code: List<u8>,
+  pub readonly memory: Memory,
+  pub readonly tasks: List<Task>,
+  pub readonly current: TaskId,  // The task that has the processor, or had it last.
+  pub readonly mode: Mode = :idle,
+  inbox: Deque<Int> = Deque(),
+  pub readonly clock: Size = 0,  // The latest reading, in microseconds.
+  pub readonly instructions: Size = 0,
+  pub readonly position: Size = 0,  // How many events have been applied.
+  pub readonly inputs: Size = 0,
+  pub readonly outputs: Size = 0,
+} where current < tasks.size <= max_tasks
+
+// A kernel just after an event, with its memory given as the writes since the event before.
+pub data Checkpoint {
+  position: Size,
+  instructions: Size,
+  event: Event,
+  output: Output?,
+  tasks: List<Task>,
+  writes: List<Write>,
+}
+
+pub fn Kernel.new(program: Program) -> Kernel {
+  tasks = program.entries.map(pc => Task { context: Context { pc } })
+
+  // Turns go round from the current task, so this gives task 0 the first.
+  Kernel { code: program.code, memory: Memory(), current: tasks.size - 1, tasks }
+}
+
+// Runs the current task for `budget` instructions, or until it needs an event. Returns how many
+// ran.
+pub fn Kernel.run(edit self, budget: Size) -> Size {
+  claim result <= budget and @instructions == old @instructions + result
+  claim result == budget or @mode is not :running
+  claim @memory.accounts_for_changes_since(old @memory)
+
+  var done: Size = 0
+  while done < budget and @mode is :running {
+    (count, trap) = cpu.run(@code, edit @tasks[@current].context, edit @memory, budget - done)
+    done += count
+    if trap is some(raised) { @handle(raised) }
+  }
+
+  @instructions += done
+  done
+}
+
+fn Kernel.handle(edit self, trap: Trap) {
+  match trap {
+    :halt => @suspend(:halted)
+    :yield => @suspend(:ready)
+    :fault(fault) => @suspend(:faulted(fault))
+    :clock(register) => @mode = :reading_clock(register)
+    :send(value) => @mode = :sending(value)
+    :receive(register) => if @inbox.pop_front() is some(value) {
+      edit context = @tasks[@current].context
+      context.set(register, value)
+      context.pc += 1
+    } else {
+      @suspend(:awaiting_input)
+    }
+  }
+}
+
+fn Kernel.suspend(edit self, status: Status) {
+  @tasks[@current].status = status
+  @mode = :idle
+}
+
+pub fn Kernel.apply(edit self, event: Event) -> Checkpoint fails ImpossibleEvent {
+  claim if succeeds {
+    result.position == @position and @position == old @position + 1
+  }
+
+  claim @clock >= old @clock
+
+  // Each output gets the next number, and no number is used up without one.
+  claim if succeeds {
+    if result.output is some(sent) {
+      sent.number == @outputs and @outputs == old @outputs + 1
+    } else {
+      @outputs == old @outputs
+    }
+  }
+
+  var output: Output? = none
+  match (event, @mode) {
+    (:dispatch(task), :idle) | (:preempt(task), :running) if @can_run(task) => {
+      @tasks[task].status = :ready
+      @current = task
+      @mode = :running
+    }
+    (:input(value), :idle | :running) => {
+      @inbox.push_back(value)
+      @inputs += 1
+    }
+    (:clock(elapsed), :reading_clock(register)) => {
+      @clock += elapsed
+      @tasks[@current].context.set(register, @clock)
+      @mode = :running
+    }
+    (:output, :sending(value)) => {
+      @outputs += 1
+      output = Output { number: @outputs, task: @current, value }
+      @mode = :running
+    }
+    (:progress, :idle | :running) => {}
+    (:shutdown, :idle | :running) => @mode = :off
+    else => fail ImpossibleEvent {}
+  }
+
+  @position += 1
+  writes = @memory.take_writes()
+  Checkpoint {
+    position: @position,
+    instructions: @instructions,
+    event,
+    output,
+    tasks: @tasks,
+    writes,
+  }
+}
+
+fn Kernel.can_run(self, task: TaskId) -> Bool {
+  task < @tasks.size and match @tasks[task].status {
+    :ready => true
+    :awaiting_input => not @inbox.is_empty()
+    :halted | :faulted(_) => false
+  }
+}
+
+// The next task that can run, in round-robin order, which puts the current task last.
+pub fn Kernel.next_in_turn(self) -> TaskId? {
+  for offset in 1..=@tasks.size {
+    task = (@current + offset) % @tasks.size
+    if @can_run(task) { return task }
+  }
+
+  none
+}
