@@ -1,0 +1,97 @@
+// The timer, the clock, the input device and the scheduler of the machine that's in charge. Every
+// choice that a standby couldn't repeat is made here, and comes out as an event.
+import random
+import ./event_log { Event }
+import ./inputs { Input, Time, longest_time }
+import ./kernel { Checkpoint, Kernel }
+
+pub type Interval = Duration where 1us <= it <= longest_time, "must be from 1us to 100 years"
+
+pub type Driver {
+  rng: random.Rng,
+  quantum: Interval,
+  stop_at: Time?,
+  timer_at: Duration = 0s,
+  device_free_at: Duration = 0s,
+}
+
+pub fn Driver.new(rng: random.Rng, quantum: Interval, stop_at: Time?) -> Driver {
+  Driver { rng, quantum, stop_at }
+}
+
+// Runs the kernel up to its next event and applies that, spending instructions from `budget`.
+// Returns none when nothing more happens in this microsecond.
+pub fn Driver.advance(
+  edit self,
+  edit kernel: Kernel,
+  inputs: [Input],
+  now: Duration,
+  edit budget: Size,
+) -> Checkpoint? {
+  loop {
+    if @due_event(kernel, inputs, now, budget) is some(event) {
+      return kernel.apply(event) catch _ { panic("the driver only raises events that fit") }
+    }
+
+    if budget == 0 or kernel.mode is not :running { return none }
+    budget -= kernel.run(budget)
+  }
+}
+
+fn Driver.due_event(
+  edit self,
+  kernel: Kernel,
+  inputs: [Input],
+  now: Duration,
+  budget: Size,
+) -> Event? {
+  // A trap is answered even with no budget left, since its instruction has been paid for.
+  match kernel.mode {
+    :reading_clock(_) => return :clock(now.micros() - kernel.clock)
+    :sending(_) => return :output
+    :off => return none
+    :idle | :running => if budget == 0 { return none }
+  }
+
+  if @stop_at is some(deadline) and now >= deadline { return :shutdown }
+
+  // The kernel's own count says which input is next, so a standby resumes at the right one.
+  if inputs.get(kernel.inputs) is some(input) and now >= max(input.at, @device_free_at) {
+    @device_free_at = now + 1us
+    return :input(input.value)
+  }
+
+  if kernel.mode is :idle {
+    task = kernel.next_in_turn() else {
+      return if expects_input(kernel, inputs) { none } else { :shutdown }
+    }
+
+    @set_timer(now)
+    return :dispatch(task)
+  }
+
+  if now < @timer_at { return none }
+  @set_timer(now)
+
+  // A timer interrupt that switches nothing leaves no trace, so it isn't logged.
+  if kernel.next_in_turn() is some(task) and task != kernel.current { :preempt(task) } else { none }
+}
+
+fn expects_input(kernel: Kernel, inputs: [Input]) -> Bool {
+  kernel.inputs < inputs.size and kernel.tasks.any(task => task.status is :awaiting_input)
+}
+
+// Time slices vary at random around the quantum, so preemptions land on unforeseeable instructions.
+fn Driver.set_timer(edit self, now: Duration) {
+  @timer_at = now + @rng.between(1, 2 * @quantum.micros() - 1) * 1us
+}
+
+// The earliest that `advance` has anything to do, which may be in the past, or none if it never
+// has.
+pub fn Driver.wakes_at(self, kernel: Kernel, inputs: [Input]) -> Duration? {
+  if kernel.mode is :off { return none }
+  is_blocked = kernel.mode is :idle and kernel.next_in_turn() is none
+  if not (is_blocked and expects_input(kernel, inputs)) { return 0s }
+  input_at = inputs[kernel.inputs].at
+  min(input_at, @stop_at else input_at)
+}

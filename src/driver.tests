@@ -1,0 +1,41 @@
+import ./assembler
+
+// Runs at two instructions a microsecond, and lists each event with its instruction count. With a
+// quantum of 1us, every time slice is exactly that long.
+fn events(lines: Str, inputs: [Input] = [], stop_at: Time? = none) -> List<(Int, Event)> {
+  var kernel = Kernel(assembler.assemble(lines.replace(";", "\n")))
+  var driver = Driver(random.new(1), 1us, stop_at), seen = List<(Int, Event)>()
+  for micros in 0..20 {
+    var budget: Size = 2
+    while driver.advance(edit kernel, inputs, micros * 1us, edit budget) is some(checkpoint) {
+      seen.push((checkpoint.instructions, checkpoint.event))
+    }
+  }
+
+  seen
+}
+
+test "the timer shares the processor until it's time to stop" {
+  expect events(".task 0; .task 0; jump 0", stop_at: 3us)
+    == [(0, :dispatch(0)), (2, :preempt(1)), (4, :preempt(0)), (6, :shutdown)]
+}
+
+test "a task that runs alone logs no timer interrupts" {
+  expect events(".task 0; jump 0", stop_at: 9us) == [(0, :dispatch(0)), (18, :shutdown)]
+}
+
+test "an input wakes a task, and the kernel stops when no more will come" {
+  expect events(".task 0; recv r1; clock r2; send r1; jump 0", [Input { at: 7us, value: 5 }]) == [
+    (0, :dispatch(0)),
+    (1, :input(5)),
+    (1, :dispatch(0)),
+    (3, :clock(7)),
+    (4, :output),
+    (6, :shutdown),
+  ]
+}
+
+test "input that no task is left to read doesn't keep the kernel up" {
+  expect events(".task 0; halt", [Input { at: 7us, value: 5 }])
+    == [(0, :dispatch(0)), (1, :shutdown)]
+}

@@ -1,0 +1,37 @@
+// What the clients send. Each line has a time in microseconds, and then a word.
+
+// Simulated time since boot. The limit keeps every sum of times within what a clock reading holds.
+pub const longest_time = 100 * 365 * 24h
+pub type Time = Duration where 0s <= it <= longest_time, "must be from 0s to 100 years"
+
+pub data Input { at: Time, value: Int }
+
+pub data BadLine { line: Int, problem: Problem }
+
+pub table Problem   | message: Str {
+  not_two_numbers   | "expected a time in microseconds and a signed 64-bit value"
+  time_out_of_range | "the time must be from 0 to 100 years"
+  out_of_order      | "the time is earlier than the one before"
+}
+
+pub fn parse(text: Str) -> List<Input> fails BadLine {
+  var parsed = List<Input>()
+  for index, line in text.lines() {
+    content = line.cut('#').0
+    if content.is_blank() { continue }
+    input = parse_line(content) catch problem { fail BadLine { line: index + 1, problem } }
+    if parsed.last() is some(before) and input.at < before.at {
+      fail BadLine { line: index + 1, problem: :out_of_order }
+    }
+
+    parsed.push(input)
+  }
+
+  parsed
+}
+
+fn parse_line(line: Str) -> Input fails Problem {
+  [some(micros), some(value)] = line.words().map(word => word.to_int()) else fail :not_two_numbers
+  if not 0 <= micros <= longest_time.micros() { fail :time_out_of_range }
+  Input { at: micros * 1us, value }
+}
