@@ -1,0 +1,37 @@
+// A one-way connection. Messages arrive in order, each after the latency and a random jitter.
+import random
+import ./inputs { Time }
+
+data InFlight<T> { arrives_at: Duration, message: T }
+
+pub type Link<T> { rng: random.Rng, latency: Time, jitter: Time, queue: Deque<InFlight<T>> }
+
+pub fn new<T>(rng: random.Rng, latency: Time, jitter: Time) -> Link<T> {
+  Link { rng, latency, jitter, queue: Deque() }
+}
+
+pub fn Link.send(edit self, now: Duration, take message: T) {
+  arrives_at = now + @latency + @rng.between(0, @jitter.micros()) * 1us
+  @queue.push_back(InFlight { arrives_at, message })
+}
+
+// A message that drew a short delay still waits for those ahead of it.
+pub fn Link.next_arrival(self) -> Duration? { @queue.first()?.arrives_at }
+
+pub fn Link.receive(edit self, now: Duration) -> T? {
+  if now < try @next_arrival() { return none }
+  arrived = try @queue.pop_front()
+  take arrived.message
+}
+
+// The sender has crashed, and a random number of its latest messages never left it. Returns the
+// first of those, which it may have been partway through.
+pub fn Link.cut(edit self) -> T? {
+  survivors = @rng.between(0, @queue.size)
+  var first_lost: T? = none
+  while @queue.size > survivors and @queue.pop_back() is some(lost) {
+    first_lost = take lost.message
+  }
+
+  first_lost
+}
