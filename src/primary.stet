@@ -1,0 +1,88 @@
+// The machine that starts in charge. It logs each event, and holds each output for the standby's
+// ack.
+import random
+import ./bytecode { Program }
+import ./driver { Driver }
+import ./event_log { Record }
+import ./inputs { Input }
+import ./kernel { Checkpoint, Kernel, Output }
+import ./network { Ack, Network }
+import ./outbox { Held, Outbox }
+import ./settings { Settings }
+
+pub type Primary {
+  pub readonly kernel: Kernel,
+  settings: Settings,
+  driver: Driver,
+  outbox: Outbox = Outbox(),
+  ack: Ack = Ack {},
+  frame: List<u8> = [],  // This microsecond's records, which are sent together.
+  logged_instructions: Size = 0,
+  heartbeat_at: Duration = 0s,
+  pub readonly log_bytes: Size = 0,
+}
+
+pub fn Primary.new(program: Program, settings: Settings, rng: random.Rng) -> Primary {
+  Primary {
+    kernel: Kernel(program),
+    settings,
+    driver: Driver(rng, settings.quantum, settings.stop_at),
+  }
+}
+
+// Reads the standby's acks, and sends the outputs that they free.
+pub fn Primary.release<E>(
+  edit self,
+  now: Duration,
+  edit network: Network,
+  observe: fn(Output) fails E,
+) {
+  while network.acks.receive(now) is some(ack) { @ack = ack }
+  while @outbox.release(@ack.records) is some(item) {
+    observe(item.output)
+    network.primary_output.send(now, item.output)
+  }
+}
+
+// Runs for one microsecond, and sends its records.
+pub fn Primary.run(
+  edit self,
+  now: Duration,
+  inputs: [Input],
+  edit network: Network,
+  observe: fn(take Checkpoint),
+) {
+  var budget: Size = min(@settings.primary_speed, @headroom())
+  while @driver.advance(edit @kernel, inputs, now, edit budget) is some(checkpoint) {
+    @log(checkpoint)
+    observe(checkpoint)
+  }
+
+  // The standby can't run past the last record, since the next could come at any instruction. So a
+  // long stretch with no events needs one, or a primary that waits for the standby would wait
+  // forever.
+  is_heartbeat_due = now >= @heartbeat_at and @frame.is_empty()
+  if @kernel.instructions > @logged_instructions and (is_heartbeat_due or @headroom() == 0) {
+    checkpoint = @kernel.apply(:progress) catch _ { panic("the driver leaves no trap unanswered") }
+    @log(checkpoint)
+    observe(checkpoint)
+  }
+
+  if is_heartbeat_due or not @frame.is_empty() {
+    @log_bytes += @frame.size
+    network.log.send(now, replace(edit @frame, []))
+    @heartbeat_at = now + @settings.heartbeat
+  }
+}
+
+// How many more instructions may run before the primary has to wait for the standby.
+fn Primary.headroom(self) -> Int { @ack.instructions + @settings.max_lag - @kernel.instructions }
+
+fn Primary.log(edit self, checkpoint: Checkpoint) {
+  instructions = checkpoint.instructions - @logged_instructions
+  event_log.write(edit @frame, Record { instructions, event: checkpoint.event })
+  @logged_instructions = checkpoint.instructions
+  if checkpoint.output is some(output) {
+    @outbox.hold(Held { position: checkpoint.position, output })
+  }
+}
