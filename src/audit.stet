@@ -1,0 +1,87 @@
+// Watches both machines from outside the simulation, to check the rules and measure the delays.
+// Neither machine learns anything from it.
+import ./kernel { Checkpoint, Output }
+
+pub type Violation =
+  | diverged(position: Int)
+  | released_early(number: Int)
+  | contradicted(number: Int)
+  | skipped(number: Int)
+
+pub fn Violation.message(self) -> Text {
+  match self {
+    :diverged(position) => "the machines differ at log position {position}"
+    :released_early(number) => "output {number} left before the standby had its record"
+    :contradicted(number) => "the machines disagree about output {number}"
+    :skipped(number) => "output {number} was skipped"
+  }
+}
+
+pub type Delays { count: Size = 0, total_micros: i128 = 0, pub readonly longest: Duration = 0s }
+
+fn Delays.add(edit self, delay: Duration) {
+  @count += 1
+  @total_micros += delay.micros()
+  @longest = max(@longest, delay)
+}
+
+pub fn Delays.mean(self) -> Duration? {
+  if @count == 0 { none } else { Int(@total_micros / @count) * 1us }
+}
+
+pub data EventCounts {
+  preemptions: Size = 0,
+  dispatches: Size = 0,
+  inputs: Size = 0,
+  clock_readings: Size = 0,
+  outputs: Size = 0,
+  markers: Size = 0,
+}
+
+data Unmatched { logged_at: Duration, checkpoint: Checkpoint }
+data Unreleased { logged_at: Duration, position: Size, output: Output }
+
+pub type Audit {
+  unmatched: Deque<Unmatched> = Deque(),
+  unreleased: Deque<Unreleased> = Deque(),
+  pub readonly events: EventCounts = EventCounts {},
+  pub readonly matched: Size = 0,
+  pub readonly replay_lag: Delays = Delays {},
+  pub readonly output_hold: Delays = Delays {},
+}
+
+pub fn Audit.new() -> Audit { Audit {} }
+
+pub fn Audit.logged(edit self, now: Duration, take checkpoint: Checkpoint) {
+  match checkpoint.event {
+    :preempt(_) => @events.preemptions += 1
+    :dispatch(_) => @events.dispatches += 1
+    :input(_) => @events.inputs += 1
+    :clock(_) => @events.clock_readings += 1
+    :output => @events.outputs += 1
+    :progress | :shutdown => @events.markers += 1
+  }
+
+  if checkpoint.output is some(output) {
+    @unreleased.push_back(Unreleased { logged_at: now, position: checkpoint.position, output })
+  }
+
+  @unmatched.push_back(Unmatched { logged_at: now, checkpoint })
+}
+
+// Both memories start as zeros, so equal writes at every position mean equal memories.
+pub fn Audit.replayed(edit self, now: Duration, checkpoint: Checkpoint) fails Violation {
+  primary = @unmatched.pop_front() else fail :diverged(checkpoint.position)
+  if primary.checkpoint != checkpoint { fail :diverged(checkpoint.position) }
+  @matched += 1
+  @replay_lag.add(now - primary.logged_at)
+}
+
+// `standby_records` is what the standby really has, and not what the primary believes that it has.
+pub fn Audit.released(edit self, now: Duration, output: Output, standby_records: Size)
+    fails Violation {
+  oldest = @unreleased.pop_front() else fail :released_early(output.number)
+  if oldest.output != output { fail :skipped(oldest.output.number) }
+  if oldest.position > standby_records { fail :released_early(output.number) }
+  @output_hold.add(now - oldest.logged_at)
+}
