@@ -1,0 +1,98 @@
+// Steps the primary, the standby and the receiver through simulated time, a microsecond at a time.
+import random
+import ./audit { Audit, Violation }
+import ./bytecode { Program }
+import ./inputs { Input, Time }
+import ./kernel { ImpossibleEvent }
+import ./network { Network }
+import ./primary { Primary }
+import ./receiver { Receiver }
+import ./settings { Settings }
+import ./standby { Standby }
+
+pub type Machine = primary | standby
+pub data Delivery { at: Duration, sender: Machine }
+
+pub type Simulation {
+  pub readonly primary: Primary,
+  pub readonly standby: Standby,
+  pub readonly receiver: Receiver = Receiver(),
+  pub readonly audit: Audit = Audit(),
+  network: Network,
+  pub readonly now: Duration = 0s,
+  pub readonly crash_at: Time?,
+  pub readonly has_crashed: Bool = false,
+  pub readonly deliveries: List<Delivery> = [],  // One for each output that was accepted.
+  pub readonly repeats: Size = 0,
+  pub readonly most_instructions_behind: Int = 0,
+}
+
+// Runs until the service has shut down, and the receiver has all of its output.
+pub fn run(program: Program, inputs: [Input], settings: Settings, crash_at: Time?) -> Simulation
+    fails Violation {
+  var world = Simulation(program, settings, crash_at)
+  loop {
+    world.tick(inputs)
+    if world.is_over() { return world }
+    world.now += 1us
+  }
+}
+
+fn Simulation.new(program: Program, settings: Settings, crash_at: Time?) -> Simulation {
+  Simulation {
+    primary: Primary(program, settings, random.stream(settings.seed, 0)),
+    standby: Standby(program, settings, random.stream(settings.seed, 1)),
+    network: Network(settings, random.stream(settings.seed, 2)),
+    crash_at,
+  }
+}
+
+fn Simulation.is_over(self) -> Bool {
+  @standby.is_done()
+    and @network.primary_output.next_arrival() is none
+    and @network.standby_output.next_arrival() is none
+}
+
+fn Simulation.tick(edit self, inputs: [Input]) fails Violation {
+  now = @now
+  if @crash_at is some(due) and now == due {
+    @has_crashed = true
+    @network.cut_off_primary(now)
+  }
+
+  if not @has_crashed {
+    @primary.release(now, edit @network, output => @audit.released(now, output, @standby.records()))
+    @primary.run(now, inputs, edit @network, (take checkpoint) => @audit.logged(now, checkpoint))
+    behind = @primary.kernel.instructions - @standby.kernel.instructions
+    @most_instructions_behind = max(@most_instructions_behind, behind)
+  }
+
+  @standby.run(
+    now,
+    inputs,
+    edit @network,
+    checkpoint => @audit.replayed(now, checkpoint),
+  ) catch ImpossibleEvent(_) {
+    fail Violation.diverged(@standby.kernel.position + 1)
+  }
+
+  @deliver(:primary)
+  @deliver(:standby)
+}
+
+fn Simulation.deliver(edit self, sender: Machine) fails Violation {
+  accepted_before = @receiver.accepted.size
+  edit link = if sender is :primary { @network.primary_output } else { @network.standby_output }
+  while link.receive(@now) is some(output) {
+    match @receiver.offer(output) {
+      :accepted => @deliveries.push(Delivery { at: @now, sender })
+      :repeat => @repeats += 1
+      :contradiction => fail :contradicted(output.number)
+      :gap => fail :skipped(@receiver.accepted.size + 1)
+    }
+  }
+
+  if @receiver.accepted.size > accepted_before {
+    @network.receipts.send(@now, @receiver.accepted.size)
+  }
+}
