@@ -75,6 +75,15 @@ pub fn Primary.run(
   }
 }
 
+// When this machine next has work, if no message comes first. It may be in the past.
+pub fn Primary.wakes_at(self, inputs: [Input]) -> Duration {
+  if @headroom() > 0 and @driver.wakes_at(@kernel, inputs) is some(time) {
+    min(time, @heartbeat_at)
+  } else {
+    @heartbeat_at
+  }
+}
+
 // How many more instructions may run before the primary has to wait for the standby.
 fn Primary.headroom(self) -> Int { @ack.instructions + @settings.max_lag - @kernel.instructions }
 

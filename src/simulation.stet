@@ -31,11 +31,8 @@ pub type Simulation {
 pub fn run(program: Program, inputs: [Input], settings: Settings, crash_at: Time?) -> Simulation
     fails Violation {
   var world = Simulation(program, settings, crash_at)
-  loop {
-    world.tick(inputs)
-    if world.is_over() { return world }
-    world.now += 1us
-  }
+  world.finish(inputs)
+  world
 }
 
 fn Simulation.new(program: Program, settings: Settings, crash_at: Time?) -> Simulation {
@@ -47,10 +44,38 @@ fn Simulation.new(program: Program, settings: Settings, crash_at: Time?) -> Simu
   }
 }
 
+fn Simulation.finish(edit self, inputs: [Input]) fails Violation {
+  loop {
+    @tick(inputs)
+    if @is_over() { return }
+    @now = @next_busy_time(inputs)
+  }
+}
+
 fn Simulation.is_over(self) -> Bool {
   @standby.is_done()
     and @network.primary_output.next_arrival() is none
     and @network.standby_output.next_arrival() is none
+}
+
+// Skips the microseconds in which a tick would change nothing.
+fn Simulation.next_busy_time(self, inputs: [Input]) -> Duration {
+  var earliest = @standby.wakes_at(inputs)
+  keep_earlier(edit earliest, @network.log.next_arrival())
+  keep_earlier(edit earliest, @network.primary_output.next_arrival())
+  keep_earlier(edit earliest, @network.standby_output.next_arrival())
+  keep_earlier(edit earliest, @network.receipts.next_arrival())
+  if not @has_crashed {
+    keep_earlier(edit earliest, @primary.wakes_at(inputs))
+    keep_earlier(edit earliest, @network.acks.next_arrival())
+    keep_earlier(edit earliest, @crash_at)
+  }
+
+  max(@now + 1us, earliest else panic("a run that isn't over has something to wait for"))
+}
+
+fn keep_earlier(edit earliest: Duration?, other: Duration?) {
+  if other is some(time) { earliest = min(time, earliest else time) }
 }
 
 fn Simulation.tick(edit self, inputs: [Input]) fails Violation {

@@ -1,5 +1,6 @@
 import ./assembler
 import ./inputs
+import ./kernel { Task }
 
 const race: Str = embed "../examples/race.asm"
 const bank: Str = embed "../examples/bank.asm"
@@ -41,4 +42,118 @@ test "whenever the primary crashes, the bank's replies are those of one plain le
   expect world.has_crashed
   expect answered.sorted() == requests.map(request => request.value).sorted()
   expect world.standby.kernel.memory.words[10..20] == balances[..]
+}
+
+test "at every crash time, each input is answered once, and the clock goes forward" {
+  echo = assembler.assemble(".task 0\nrecv r1\nsend r1\nclock r1\nsend r1\njump 0")
+  requests = inputs.parse("0 101\n0 102\n0 103\n9 104\n10 105\n30 106")
+  settings = Settings {
+    primary_speed: 3,
+    standby_speed: 1,
+    latency: 2us,
+    jitter: 4us,
+    heartbeat: 5us,
+    seed: each(1..=3),
+  }
+
+  values = run(echo, requests, settings, each(0..55) * 1us).values()
+  expect values.size == 2 * requests.size
+  var last_reading = 0
+  for index, request in requests {
+    reading = values[2 * index + 1]
+    expect values[2 * index] == request.value
+    expect reading >= max(last_reading, request.at.micros())
+    last_reading = reading
+  }
+}
+
+// Generated programs are made of these lines, and so use only the first two words of memory.
+table Line  | text: Str {
+  count     | "load r1, 0\nadd r1, r1, 1\nstore r1, 0"
+  mix       | "mul r2, r2, 31\nxor r2, r2, r1"
+  swap      | "swap r2, 1"
+  send      | "send r2"
+  echo      | "recv r1\nsend r1"
+  clock     | "clock r1"
+  yield     | "yield"
+  repeat    | "blt r1, r2, 0"
+  may_fault | "div r1, r2, r1"
+  halt      | "halt"
+}
+
+type Small = Int where 1 <= it <= 8
+type Soon = Int where 0 <= it <= 70
+
+data Trial {
+  lines: List<Line>,
+  tasks: Small,
+  arrivals: List<Soon>,
+  speeds: (Small, Small),
+  max_lag: Soon,
+  quantum: Small,
+  latency: Small,
+  jitter: Soon,
+  heartbeat: Small,
+  crash_at: Soon?,
+  seed: Int,
+}
+
+fn Trial.start(self) -> (Simulation, List<Input>) {
+  body = @lines.map(line => line.text).join("\n")
+  program = assembler.assemble("{".task 0\n".repeat(@tasks)}{body}\njump 0")
+  settings = Settings {
+    primary_speed: @speeds.0,
+    standby_speed: @speeds.1,
+    max_lag: @max_lag + 1,
+    quantum: @quantum * 1us,
+    latency: (@latency - 1) * 1us,
+    jitter: @jitter * 1us,
+    heartbeat: @heartbeat * 1us,
+    stop_at: 60us,
+    seed: @seed,
+  }
+
+  requests = @arrivals.sorted().map(micros => Input { at: micros * 1us, value: micros })
+  (Simulation(program, settings, @crash_at.map(micros => micros * 1us)), requests)
+}
+
+// This compares whole states, and so doesn't rely on the audit or its lists of writes.
+test "on any program, the machines agree wherever they've been at the same point" (trial: Trial) {
+  var (world, requests) = trial.start()
+  var states = Map<(Int, Int), (List<Task>, List<Int>)>()
+  while not world.is_over() {
+    expect world.now < 10ms
+    world.tick(requests)
+    first = world.primary.kernel
+    second = world.standby.kernel
+    states[(first.position, first.instructions)] = (first.tasks, copy first.memory.words[..2])
+
+    if world.standby.role is not :in_charge(_) {
+      expect 0 <= first.instructions - second.instructions <= trial.max_lag + 1
+      if states.get((second.position, second.instructions)) is some((tasks, words)) {
+        expect second.tasks == tasks and second.memory.words[..2] == words[..]
+      }
+    }
+
+    world.now += 1us
+  }
+
+  expect world.has_crashed or world.standby.role is :following
+  expect world.receiver.accepted.size == world.standby.kernel.outputs
+}
+
+test "skipping quiet microseconds changes nothing" (trial: Trial) {
+  var (plain, requests) = trial.start()
+  var fast = trial.start().0
+  fast.finish(requests)
+  loop {
+    plain.tick(requests)
+    if plain.is_over() { break }
+    plain.now += 1us
+  }
+
+  expect fast.now == plain.now and fast.standby.role == plain.standby.role
+  expect fast.receiver.accepted == plain.receiver.accepted and fast.deliveries == plain.deliveries
+  expect fast.primary.log_bytes == plain.primary.log_bytes
+  expect fast.standby.kernel.tasks == plain.standby.kernel.tasks
 }

@@ -74,6 +74,12 @@ pub fn Standby.records(self) -> Size { @kernel.position + @pending.size }
 // The service has shut down, and the receiver has confirmed all of its output.
 pub fn Standby.is_done(self) -> Bool { @kernel.mode is :off and @unconfirmed.is_empty() }
 
+// When this machine next has work, if no message comes first. It may be in the past.
+pub fn Standby.wakes_at(self, inputs: [Input]) -> Duration? {
+  if @role is :in_charge(_) { return @driver.wakes_at(@kernel, inputs) }
+  if @pending.is_empty() { @gives_up_at() } else { 0s }
+}
+
 fn Standby.gives_up_at(self) -> Duration { @heard_at + @settings.timeout() }
 
 fn Standby.read_log(edit self, now: Duration, edit network: Network) {
