@@ -1,3 +1,4 @@
+import cli
 import ./driver { Interval }
 import ./inputs { Time }
 
@@ -14,6 +15,8 @@ pub data Settings {
   stop_at: Time? = none,             // shut the service down at this time, if it's still running
   seed: Int = 1,                     // decides the timer, the jitter, and what a crash loses
 }
+
+pub Settings is cli.Cli
 
 // The silence after which the standby takes over. It's longer than a live primary's can ever be.
 pub fn Settings.timeout(self) -> Duration { @latency + @jitter + 2 * @heartbeat }

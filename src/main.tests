@@ -1,0 +1,91 @@
+import server/scenarios { CommandResult, run_command }
+
+fn with_tool(scene: fn()) {
+  scenarios.run(
+    main,
+    autostart: false,
+    files: [
+      ("echo.asm", ".task 0\nrecv r1\nsend r1\njump 0\n"),
+      ("echo.in", "0 7\n100 8\n"),
+      ("stuck.asm", ".task 0\n.task 1\nload r1, -1\njump 1\n"),
+      ("bad.asm", ".task 0\nfly r1\n"),
+    ],
+    scene,
+  )
+}
+
+// With no jitter, every message takes 10us, so the times can be worked out by hand.
+const echo = "echo.asm --input echo.in --latency 10us --jitter 0s"
+
+test "the report of a takeover" with scenarios {
+  expected = """
+    Output
+      number     accepted  from     task  value
+           1         30us  primary     0  7
+           2        231us  standby     0  8
+
+    Log
+      7 bytes in 3 records, for 4 instructions
+      0 preemptions, 1 dispatch, 1 input, 0 clock readings, 1 output, 0 markers
+
+    Lag
+      the standby was at most 4 instructions behind
+      from logging to replay: mean 10us, longest 10us
+      output held for its ack: mean 20us, longest 20us
+
+    Takeover
+      the primary crashed at 50us, at log position 3 and instruction 4
+      the standby noticed at 220us
+      it took charge at 220us, at log position 3 and instruction 2
+      0 records lost, 0 unconfirmed outputs sent from the log
+
+    End
+      at 241us, after 7 instructions, with 2 of 2 inputs delivered
+
+    Checks
+      memory and registers were identical at 3 log positions
+      no output left the primary before the standby had its record
+      2 outputs accepted, each once and with no gaps, and 0 repeats dropped
+
+    """
+
+  with_tool(() => {
+    expect run_command("run {echo} --crash-at 50us") == CommandResult { stdout: expected }
+  })
+}
+
+test "a crash at the start, in the middle of an output, or too late to matter" with scenarios {
+  with_tool(() => {
+    expect run_command("run {echo}").stdout.contains("none: no crash was injected")
+    expect run_command("run {echo} --crash-at 0s").stdout
+      .contains("took charge at 210us, at log position 0")
+    expect run_command("run {echo} --crash-at 135us").stdout.contains("none was needed")
+    expect run_command("run {echo} --crash-at 1s").stdout.contains("ended before the crash")
+    expect run_command("run {echo} --crash-at 15us").stdout.contains("1 unconfirmed output sent")
+  })
+}
+
+test "tasks that fault or never finish are reported" with scenarios {
+  with_tool(() => {
+    report = run_command("run stuck.asm --stop-at 5us").stdout
+    expect report.contains("task 0 used an address outside memory, at pc 0\n")
+    expect report.contains("task 1 was stopped before it had finished\n")
+  })
+}
+
+test "bad files and options are refused" with scenarios {
+  with_tool(() => {
+    expect run_command("run bad.asm")
+      == CommandResult { exit_code: 2, stderr: "shadow: bad.asm:2: 'fly' isn't an instruction\n" }
+    expect run_command("run missing")
+      == CommandResult { exit_code: 2, stderr: "shadow: missing: no such file or folder\n" }
+    expect run_command("run echo.asm --input bad.asm").stderr
+      .starts_with("shadow: bad.asm:1: expected a time")
+    for option in [
+      "--max-lag 0", "--standby-speed 0", "--quantum 0s", "--heartbeat 0s", "--latency=-1us",
+      "--crash-at 900000h",
+    ] {
+      expect run_command("run echo.asm {option}").exit_code == 2
+    }
+  })
+}

@@ -1,0 +1,118 @@
+// Words the result of a run.
+import ./audit { Delays }
+import ./simulation { Simulation }
+
+pub fn describe_run(world: Simulation, input_count: Size) -> Text {
+  [
+    outputs(world),
+    log_size(world),
+    lag(world),
+    takeover(world),
+    ending(world, input_count),
+    checks(world),
+  ].join("\n")
+}
+
+fn micros(time: Duration) -> Text { "{time.micros().with_commas()}us" }
+
+fn section(title: Str, lines: [Text]) -> Text {
+  var text = "{title}\n"
+  for line in lines { text.add("  {line}\n") }
+  text
+}
+
+fn outputs(world: Simulation) -> Text {
+  if world.deliveries.is_empty() { return section("Output", ["none"]) }
+  var text = "Output\n  number     accepted  from     task  value\n"
+  for index, output in world.receiver.accepted {
+    delivery = world.deliveries[index]
+    number = "{output.number}".pad_start(8)
+    time = micros(delivery.at).pad_start(11)
+    task = "{output.task}".pad_start(4)
+    text.add("{number}  {time}  {delivery.sender.name}  {task}  {output.value}\n")
+  }
+
+  text
+}
+
+fn log_size(world: Simulation) -> Text {
+  events = world.audit.events
+  records = world.primary.kernel.position.with_noun("record")
+  instructions = world.primary.kernel.instructions.with_noun("instruction")
+  section("Log", [
+    "{world.primary.log_bytes.with_noun("byte")} in {records}, for {instructions}",
+    [
+      events.preemptions.with_noun("preemption"),
+      events.dispatches.with_noun("dispatch", "dispatches"),
+      events.inputs.with_noun("input"),
+      events.clock_readings.with_noun("clock reading"),
+      events.outputs.with_noun("output"),
+      events.markers.with_noun("marker"),
+    ].join(", "),
+  ])
+}
+
+fn lag(world: Simulation) -> Text {
+  section("Lag", [
+    "the standby was at most {world.most_instructions_behind.with_noun("instruction")} behind",
+    "from logging to replay: {spread(world.audit.replay_lag)}",
+    "output held for its ack: {spread(world.audit.output_hold)}",
+  ])
+}
+
+fn spread(delays: Delays) -> Text {
+  mean = delays.mean() else return "none to measure"
+  "mean {micros(mean)}, longest {micros(delays.longest)}"
+}
+
+fn takeover(world: Simulation) -> Text {
+  crash_at = world.crash_at else return section("Takeover", ["none: no crash was injected"])
+  if not world.has_crashed {
+    return section("Takeover", ["none: the run ended before the crash at {micros(crash_at)}"])
+  }
+
+  crashed = world.primary.kernel
+  crash =
+    "the primary crashed at {micros(crash_at)}, {place(crashed.position, crashed.instructions)}"
+  :in_charge(resumed) = world.standby.role
+    else return section("Takeover", [crash, "none was needed: the service had done all its work"])
+
+  lost = crashed.position - resumed.position
+  section("Takeover", [
+    crash,
+    "the standby noticed at {micros(resumed.detected_at)}",
+    "it took charge at {micros(resumed.resumed_at)}, {place(resumed.position, resumed.instructions)}",
+    "{lost.with_noun("record")} lost, {resumed.resent.with_noun("unconfirmed output")} sent from the log",
+  ])
+}
+
+fn place(position: Int, instructions: Int) -> Text {
+  "at log position {position.with_commas()} and instruction {instructions.with_commas()}"
+}
+
+fn ending(world: Simulation, input_count: Size) -> Text {
+  kernel = world.standby.kernel
+  delivered = "{kernel.inputs.with_commas()} of {input_count.with_noun("input")} delivered"
+  var lines: List<Text> = [
+    "at {micros(world.now)}, after {kernel.instructions.with_noun("instruction")}, with {delivered}",
+  ]
+  for id, task in kernel.tasks {
+    if task.status is :faulted(fault) {
+      lines.push("task {id} {fault.message}, at pc {task.context.pc}")
+    }
+
+    if task.status is :ready { lines.push("task {id} was stopped before it had finished") }
+  }
+
+  section("End", lines)
+}
+
+// A run that breaks a rule fails, and so never gets a report.
+fn checks(world: Simulation) -> Text {
+  accepted = world.receiver.accepted.size.with_noun("output")
+  section("Checks", [
+    "memory and registers were identical at {world.audit.matched.with_noun("log position")}",
+    "no output left the primary before the standby had its record",
+    "{accepted} accepted, each once and with no gaps, and {world.repeats.with_noun("repeat")} dropped",
+  ])
+}
