@@ -1,5 +1,6 @@
 // Watches both machines from outside the simulation, to check the rules and measure the delays.
 // Neither machine learns anything from it.
+import ./event_log { Event }
 import ./kernel { Checkpoint, Output }
 
 pub type Violation =
@@ -38,19 +39,23 @@ pub data EventCounts {
   markers: Size = 0,
 }
 
+pub data Logged { at: Duration, instructions: Size, event: Event }
 data Unmatched { logged_at: Duration, checkpoint: Checkpoint }
 data Unreleased { logged_at: Duration, position: Size, output: Output }
 
 pub type Audit {
   unmatched: Deque<Unmatched> = Deque(),
   unreleased: Deque<Unreleased> = Deque(),
+  pub readonly history: List<Logged>?,  // The primary's whole log, if it was asked for.
   pub readonly events: EventCounts = EventCounts {},
   pub readonly matched: Size = 0,
   pub readonly replay_lag: Delays = Delays {},
   pub readonly output_hold: Delays = Delays {},
 }
 
-pub fn Audit.new() -> Audit { Audit {} }
+pub fn Audit.new(keeps_history: Bool = false) -> Audit {
+  Audit { history: if keeps_history { List<Logged>() } else { none } }
+}
 
 pub fn Audit.logged(edit self, now: Duration, take checkpoint: Checkpoint) {
   match checkpoint.event {
@@ -64,6 +69,10 @@ pub fn Audit.logged(edit self, now: Duration, take checkpoint: Checkpoint) {
 
   if checkpoint.output is some(output) {
     @unreleased.push_back(Unreleased { logged_at: now, position: checkpoint.position, output })
+  }
+
+  if edit @history is some(history) {
+    history.push(Logged { at: now, instructions: checkpoint.instructions, event: checkpoint.event })
   }
 
   @unmatched.push_back(Unmatched { logged_at: now, checkpoint })

@@ -16,6 +16,7 @@ type Command =
 data Run {
   input: cli.File?,  // lines of a time in microseconds and a value
   crash_at: Time?,   // crash the primary at this time, such as 800us
+  show_log: Bool,    // list every record of the primary's log
 }
 
 Command is cli.Cli
@@ -48,7 +49,7 @@ fn execute(command: Command) -> Text {
       program = read_program(file)
       requests = read_inputs(options.input)
       report.describe_run(
-        simulation.run(program, requests, settings, options.crash_at),
+        simulation.run(program, requests, settings, options.crash_at, options.show_log),
         requests.size,
       )
     }

@@ -54,6 +54,36 @@ test "the report of a takeover" with scenarios {
   })
 }
 
+test "the log can be listed, with the records that the crash lost" with scenarios {
+  expected = """
+    Records
+      position       logged  instruction  event
+             1          0us            0  input 7
+             2          0us            0  dispatch task 0
+             3          0us            2  output
+             4        100us            4  input 8
+             5        100us            4  dispatch task 0
+             6        100us            6  output
+             7        100us            8  shutdown
+
+    Output
+    """
+
+  with_tool(() => {
+    expect run_command("run {echo} --show-log").stdout.starts_with(expected)
+
+    var losses = 0
+    for seed in 1..=10 {
+      report = run_command("run {echo} --show-log --crash-at 101us --seed {seed}").stdout
+      lost = report.count("(lost in the crash)")
+      expect report.contains("  {lost.with_noun("record")} lost,")
+      losses += lost
+    }
+
+    expect losses > 0
+  })
+}
+
 test "a crash at the start, in the middle of an output, or too late to matter" with scenarios {
   with_tool(() => {
     expect run_command("run {echo}").stdout.contains("none: no crash was injected")

@@ -1,16 +1,21 @@
 // Words the result of a run.
-import ./audit { Delays }
+import ./audit { Delays, Logged }
+import ./event_log { Event }
 import ./simulation { Simulation }
 
 pub fn describe_run(world: Simulation, input_count: Size) -> Text {
-  [
+  var sections = List<Text>()
+  if world.audit.history is some(history) { sections.push(listing(history, world.audit.matched)) }
+  sections.append([
     outputs(world),
     log_size(world),
     lag(world),
     takeover(world),
     ending(world, input_count),
     checks(world),
-  ].join("\n")
+  ])
+
+  sections.join("\n")
 }
 
 fn micros(time: Duration) -> Text { "{time.micros().with_commas()}us" }
@@ -19,6 +24,31 @@ fn section(title: Str, lines: [Text]) -> Text {
   var text = "{title}\n"
   for line in lines { text.add("  {line}\n") }
   text
+}
+
+fn listing(history: [Logged], replayed: Size) -> Text {
+  var text = "Records\n  position       logged  instruction  event\n"
+  for index, logged in history {
+    position = "{index + 1}".pad_start(10)
+    time = micros(logged.at).pad_start(11)
+    instruction = logged.instructions.with_commas().pad_start(11)
+    fate = if index < replayed { "" } else { " (lost in the crash)" }
+    text.add("{position}  {time}  {instruction}  {describe_event(logged.event)}{fate}\n")
+  }
+
+  text
+}
+
+fn describe_event(event: Event) -> Text {
+  match event {
+    :dispatch(task) => "dispatch task {task}"
+    :preempt(task) => "preempt for task {task}"
+    :input(value) => "input {value}"
+    :clock(elapsed) => "clock +{micros(elapsed * 1us)}"
+    :output => "output"
+    :progress => "progress"
+    :shutdown => "shutdown"
+  }
 }
 
 fn outputs(world: Simulation) -> Text {

@@ -28,9 +28,15 @@ pub type Simulation {
 }
 
 // Runs until the service has shut down, and the receiver has all of its output.
-pub fn run(program: Program, inputs: [Input], settings: Settings, crash_at: Time?) -> Simulation
-    fails Violation {
+pub fn run(
+  program: Program,
+  inputs: [Input],
+  settings: Settings,
+  crash_at: Time?,
+  keeps_history: Bool = false,
+) -> Simulation fails Violation {
   var world = Simulation(program, settings, crash_at)
+  world.audit = Audit(keeps_history)
   world.finish(inputs)
   world
 }
