@@ -4,14 +4,17 @@ import system
 import ./assembler
 import ./audit { Violation }
 import ./bytecode { Program }
+import ./driver { Interval }
 import ./inputs { Input, Time }
 import ./report
 import ./settings { Settings }
 import ./simulation
+import ./sweep { BrokenByCrash }
 
 // Keeps a simulated standby kernel in step with a primary, and lets it take over after a crash.
 type Command =
-  | run(program: cli.File, Run, Settings)  // run a program on both kernels, and report
+  | run(program: cli.File, Run, Settings)      // run a program on both kernels, and report
+  | sweep(program: cli.File, Sweep, Settings)  // run it again and again, crashing later each time
 
 data Run {
   input: cli.File?,  // lines of a time in microseconds and a value
@@ -19,8 +22,14 @@ data Run {
   show_log: Bool,    // list every record of the primary's log
 }
 
+data Sweep {
+  input: cli.File?,      // lines of a time in microseconds and a value
+  step: Interval = 1us,  // how much later each crash is than the last
+}
+
 Command is cli.Cli
 Run is cli.Cli { input as "--input FILE" }
+Sweep is cli.Cli { input as "--input FILE" }
 
 data BadFile { message: Text }
 
@@ -48,10 +57,12 @@ fn execute(command: Command) -> Text {
     :run(file, options, settings) => {
       program = read_program(file)
       requests = read_inputs(options.input)
-      report.describe_run(
-        simulation.run(program, requests, settings, options.crash_at, options.show_log),
-        requests.size,
-      )
+      world = simulation.run(program, requests, settings, options.crash_at, options.show_log)
+      report.describe_run(world, requests.size)
+    }
+    :sweep(file, options, settings) => {
+      program = read_program(file)
+      report.describe_sweep(sweep.run(program, read_inputs(options.input), settings, options.step))
     }
   }
 }
@@ -65,6 +76,8 @@ fn main() -> u8 {
   text = execute(command) catch e {
     return match e {
       Violation(violation) => complain(1, "a rule was broken: {violation.message()}")
+      BrokenByCrash(crash) =>
+        complain(1, "a crash at {crash.at.micros()}us broke a rule: {crash.violation.message()}")
       BadFile(bad) => complain(2, bad.message)
     }
   }

@@ -95,6 +95,22 @@ test "a crash at the start, in the middle of an output, or too late to matter" w
   })
 }
 
+test "a sweep crashes at each step of the run" with scenarios {
+  expected = """
+    Sweep
+      3 runs, with a crash from 0us to 100us
+      3 takeovers, at most 210us after the crash
+      log records were lost in 0 runs
+      the receiver dropped repeats in 0 runs
+      every run kept the rules
+
+    """
+
+  with_tool(() => {
+    expect run_command("sweep {echo} --step 50us") == CommandResult { stdout: expected }
+  })
+}
+
 test "tasks that fault or never finish are reported" with scenarios {
   with_tool(() => {
     report = run_command("run stuck.asm --stop-at 5us").stdout

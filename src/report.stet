@@ -1,7 +1,8 @@
-// Words the result of a run.
+// Words the result of a run or a sweep.
 import ./audit { Delays, Logged }
 import ./event_log { Event }
 import ./simulation { Simulation }
+import ./sweep { Summary }
 
 pub fn describe_run(world: Simulation, input_count: Size) -> Text {
   var sections = List<Text>()
@@ -16,6 +17,16 @@ pub fn describe_run(world: Simulation, input_count: Size) -> Text {
   ])
 
   sections.join("\n")
+}
+
+pub fn describe_sweep(summary: Summary) -> Text {
+  section("Sweep", [
+    "{summary.runs.with_noun("run")}, with a crash from 0us to {micros(summary.last_crash_at)}",
+    "{summary.takeovers.with_noun("takeover")}, at most {micros(summary.longest_outage)} after the crash",
+    "log records were lost in {summary.runs_with_lost_records.with_noun("run")}",
+    "the receiver dropped repeats in {summary.runs_with_repeats.with_noun("run")}",
+    "every run kept the rules",
+  ])
 }
 
 fn micros(time: Duration) -> Text { "{time.micros().with_commas()}us" }

@@ -2,7 +2,7 @@
 import random
 import ./audit { Audit, Violation }
 import ./bytecode { Program }
-import ./inputs { Input, Time }
+import ./inputs { Input }
 import ./kernel { ImpossibleEvent }
 import ./network { Network }
 import ./primary { Primary }
@@ -20,7 +20,7 @@ pub type Simulation {
   pub readonly audit: Audit = Audit(),
   network: Network,
   pub readonly now: Duration = 0s,
-  pub readonly crash_at: Time?,
+  pub readonly crash_at: Duration?,
   pub readonly has_crashed: Bool = false,
   pub readonly deliveries: List<Delivery> = [],  // One for each output that was accepted.
   pub readonly repeats: Size = 0,
@@ -32,7 +32,7 @@ pub fn run(
   program: Program,
   inputs: [Input],
   settings: Settings,
-  crash_at: Time?,
+  crash_at: Duration?,
   keeps_history: Bool = false,
 ) -> Simulation fails Violation {
   var world = Simulation(program, settings, crash_at)
@@ -41,7 +41,7 @@ pub fn run(
   world
 }
 
-fn Simulation.new(program: Program, settings: Settings, crash_at: Time?) -> Simulation {
+fn Simulation.new(program: Program, settings: Settings, crash_at: Duration?) -> Simulation {
   Simulation {
     primary: Primary(program, settings, random.stream(settings.seed, 0)),
     standby: Standby(program, settings, random.stream(settings.seed, 1)),
