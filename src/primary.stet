@@ -59,10 +59,10 @@ pub fn Primary.run(
   }
 
   // The standby can't run past the last record, since the next could come at any instruction. So a
-  // long stretch with no events needs one, or a primary that waits for the standby would wait
-  // forever.
+  // long stretch with no events needs one, soon enough that the two never wait for each other.
+  unlogged = @kernel.instructions - @logged_instructions
   is_heartbeat_due = now >= @heartbeat_at and @frame.is_empty()
-  if @kernel.instructions > @logged_instructions and (is_heartbeat_due or @headroom() == 0) {
+  if 2 * unlogged >= @settings.max_lag or (is_heartbeat_due and unlogged > 0) {
     checkpoint = @kernel.apply(:progress) catch _ { panic("the driver leaves no trap unanswered") }
     @log(checkpoint)
     observe(checkpoint)

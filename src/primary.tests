@@ -31,15 +31,18 @@ test "an output leaves only when its own record is acknowledged" {
   expect rig.network.primary_output.receive(2us) == Output { number: 1, task: 0, value: 7 }
 }
 
-test "at the greatest lag, the primary logs its progress, and waits with heartbeats" {
+test "the primary logs its progress, and waits with heartbeats at the greatest lag" {
   var rig = Rig(".task 0; jump 0")
   expect rig.tick(0us) == [0x00, 0]
-  expect rig.tick(1us) is none
-  expect rig.tick(2us) == [0x50, 25]
-  expect rig.tick(101us) is none
-  expect rig.tick(102us) is some([])
+  expect rig.tick(1us) == [0x50, 20]
+  expect rig.tick(2us) is none
+  expect rig.tick(100us) is none
+  expect rig.tick(101us) == [0x50, 5]
+  expect rig.tick(201us) is some([])
   expect rig.primary.kernel.instructions == 25
 
-  rig.network.acks.send(103us, Ack { records: 2, instructions: 4 })
-  expect rig.tick(103us) == [0x50, 4]
+  // A slow standby frees a few instructions at a time, which mustn't cost a record each.
+  rig.network.acks.send(202us, Ack { records: 3, instructions: 4 })
+  expect rig.tick(202us) is none
+  expect rig.primary.kernel.instructions == 29
 }
