@@ -37,7 +37,7 @@ test "the report of a takeover" with scenarios {
       the primary crashed at 50us, at log position 3 and instruction 4
       the standby noticed at 220us
       it took charge at 220us, at log position 3 and instruction 2
-      0 records lost, 0 unconfirmed outputs sent from the log
+      0 records lost, 1 unconfirmed output sent from the log
 
     End
       at 241us, after 7 instructions, with 2 of 2 inputs delivered
@@ -45,7 +45,7 @@ test "the report of a takeover" with scenarios {
     Checks
       memory and registers were identical at 3 log positions
       no output left the primary before the standby had its record
-      2 outputs accepted, each once and with no gaps, and 0 repeats dropped
+      2 outputs accepted, each once and with no gaps, and 1 repeat dropped
 
     """
 
@@ -89,19 +89,28 @@ test "a crash at the start, in the middle of an output, or too late to matter" w
     expect run_command("run {echo}").stdout.contains("none: no crash was injected")
     expect run_command("run {echo} --crash-at 0s").stdout
       .contains("took charge at 210us, at log position 0")
-    expect run_command("run {echo} --crash-at 135us").stdout.contains("none was needed")
+    expect run_command("run {echo} --crash-at 135us").stdout.contains("1 repeat dropped")
     expect run_command("run {echo} --crash-at 1s").stdout.contains("ended before the crash")
     expect run_command("run {echo} --crash-at 15us").stdout.contains("1 unconfirmed output sent")
+  })
+}
+
+test "no takeover is needed if the last receipt gets through the crash" with scenarios {
+  with_tool(() => {
+    reports =
+      List.filled_by(10, seed => run_command("run {echo} --crash-at 205us --seed {seed}").stdout)
+    expect reports.any(report => report.contains("none was needed"))
+    expect reports.all(report => report.contains("2 outputs accepted"))
   })
 }
 
 test "a sweep crashes at each step of the run" with scenarios {
   expected = """
     Sweep
-      3 runs, with a crash from 0us to 100us
-      3 takeovers, at most 210us after the crash
+      5 runs, with a crash from 0us to 200us
+      5 takeovers, at most 210us after the crash
       log records were lost in 0 runs
-      the receiver dropped repeats in 0 runs
+      the receiver dropped repeats in 4 runs
       every run kept the rules
 
     """

@@ -7,12 +7,18 @@ import ./settings { Settings }
 // How many log records the standby holds, and how many instructions it has replayed.
 pub data Ack { records: Size = 0, instructions: Size = 0 }
 
+// Whole log records, or none as a heartbeat. `confirmed` passes on the primary's latest receipt, so
+// that the standby can forget those outputs.
+pub data Frame { records: List<u8>, confirmed: Size = 0 }
+
+// One machine's connection to the receiver. A receipt says how many outputs have been accepted.
+pub data Connection { outputs: Link<Output>, receipts: Link<Size> }
+
 pub type Network {
-  pub log: Link<List<u8>>,  // Whole records, or no bytes at all as a heartbeat.
+  pub log: Link<Frame>,
   pub acks: Link<Ack>,
-  pub primary_output: Link<Output>,
-  pub standby_output: Link<Output>,
-  pub receipts: Link<Size>,  // Tells the standby how many outputs the receiver has accepted.
+  pub primary: Connection,
+  pub standby: Connection,
   rng: random.Rng,
 }
 
@@ -20,9 +26,14 @@ pub fn Network.new(settings: Settings, take rng: random.Rng) -> Network {
   Network {
     log: connect(settings, edit rng),
     acks: connect(settings, edit rng),
-    primary_output: connect(settings, edit rng),
-    standby_output: connect(settings, edit rng),
-    receipts: connect(settings, edit rng),
+    primary: Connection {
+      outputs: connect(settings, edit rng),
+      receipts: connect(settings, edit rng),
+    },
+    standby: Connection {
+      outputs: connect(settings, edit rng),
+      receipts: connect(settings, edit rng),
+    },
     rng,
   }
 }
@@ -33,9 +44,11 @@ fn connect<T>(settings: Settings, edit rng: random.Rng) -> Link<T> {
 
 // Loses the end of what the primary was sending. The log may stop in the middle of a record.
 pub fn Network.cut_off_primary(edit self, now: Duration) {
-  _ = @primary_output.cut()
+  _ = @primary.outputs.cut()
   if @log.cut() is some(frame) {
-    sent = @rng.between(0, frame.size)
-    if sent > 0 { @log.send(now, frame[..sent]) }
+    sent = @rng.between(0, frame.records.size)
+    if sent > 0 {
+      @log.send(now, Frame { ..frame, records: frame.records[..sent] })
+    }
   }
 }

@@ -6,7 +6,7 @@ import ./driver { Driver }
 import ./event_log { Record }
 import ./inputs { Input }
 import ./kernel { Checkpoint, Kernel, Output }
-import ./network { Ack, Network }
+import ./network { Ack, Frame, Network }
 import ./outbox { Held, Outbox }
 import ./settings { Settings }
 
@@ -16,6 +16,7 @@ pub type Primary {
   driver: Driver,
   outbox: Outbox = Outbox(),
   ack: Ack = Ack {},
+  confirmed: Size = 0,
   frame: List<u8> = [],  // This microsecond's records, which are sent together.
   logged_instructions: Size = 0,
   heartbeat_at: Duration = 0s,
@@ -40,7 +41,7 @@ pub fn Primary.release<E>(
   while network.acks.receive(now) is some(ack) { @ack = ack }
   while @outbox.release(@ack.records) is some(item) {
     observe(item.output)
-    network.primary_output.send(now, item.output)
+    network.primary.outputs.send(now, item.output)
   }
 }
 
@@ -52,6 +53,8 @@ pub fn Primary.run(
   edit network: Network,
   observe: fn(take Checkpoint),
 ) {
+  while network.primary.receipts.receive(now) is some(count) { @confirmed = count }
+
   var budget: Size = min(@settings.primary_speed, @headroom())
   while @driver.advance(edit @kernel, inputs, now, edit budget) is some(checkpoint) {
     @log(checkpoint)
@@ -70,7 +73,7 @@ pub fn Primary.run(
 
   if is_heartbeat_due or not @frame.is_empty() {
     @log_bytes += @frame.size
-    network.log.send(now, replace(edit @frame, []))
+    network.log.send(now, Frame { records: replace(edit @frame, []), confirmed: @confirmed })
     @heartbeat_at = now + @settings.heartbeat
   }
 }

@@ -15,7 +15,7 @@ fn Rig.new(lines: Str) -> Rig {
 fn Rig.tick(edit self, now: Duration) -> List<u8>? {
   @primary.release(now, edit @network, _ => {})
   @primary.run(now, [], edit @network, _ => {})
-  @network.log.receive(now)
+  @network.log.receive(now)?.records
 }
 
 test "an output leaves only when its own record is acknowledged" {
@@ -24,11 +24,11 @@ test "an output leaves only when its own record is acknowledged" {
 
   rig.network.acks.send(1us, Ack { records: 1 })
   _ = rig.tick(1us)
-  expect rig.network.primary_output.receive(1s) is none
+  expect rig.network.primary.outputs.receive(1s) is none
 
   rig.network.acks.send(2us, Ack { records: 2 })
   _ = rig.tick(2us)
-  expect rig.network.primary_output.receive(2us) == Output { number: 1, task: 0, value: 7 }
+  expect rig.network.primary.outputs.receive(2us) == Output { number: 1, task: 0, value: 7 }
 }
 
 test "the primary logs its progress, and waits with heartbeats at the greatest lag" {

@@ -60,20 +60,21 @@ fn Simulation.finish(edit self, inputs: [Input]) fails Violation {
 
 fn Simulation.is_over(self) -> Bool {
   @standby.is_done()
-    and @network.primary_output.next_arrival() is none
-    and @network.standby_output.next_arrival() is none
+    and @network.primary.outputs.next_arrival() is none
+    and @network.standby.outputs.next_arrival() is none
 }
 
 // Skips the microseconds in which a tick would change nothing.
 fn Simulation.next_busy_time(self, inputs: [Input]) -> Duration {
   var earliest = @standby.wakes_at(inputs)
   keep_earlier(edit earliest, @network.log.next_arrival())
-  keep_earlier(edit earliest, @network.primary_output.next_arrival())
-  keep_earlier(edit earliest, @network.standby_output.next_arrival())
-  keep_earlier(edit earliest, @network.receipts.next_arrival())
+  keep_earlier(edit earliest, @network.primary.outputs.next_arrival())
+  keep_earlier(edit earliest, @network.standby.outputs.next_arrival())
+  keep_earlier(edit earliest, @network.standby.receipts.next_arrival())
   if not @has_crashed {
     keep_earlier(edit earliest, @primary.wakes_at(inputs))
     keep_earlier(edit earliest, @network.acks.next_arrival())
+    keep_earlier(edit earliest, @network.primary.receipts.next_arrival())
     keep_earlier(edit earliest, @crash_at)
   }
 
@@ -112,18 +113,15 @@ fn Simulation.tick(edit self, inputs: [Input]) fails Violation {
 }
 
 fn Simulation.deliver(edit self, sender: Machine) fails Violation {
-  accepted_before = @receiver.accepted.size
-  edit link = if sender is :primary { @network.primary_output } else { @network.standby_output }
-  while link.receive(@now) is some(output) {
+  edit connection = if sender is :primary { @network.primary } else { @network.standby }
+  while connection.outputs.receive(@now) is some(output) {
     match @receiver.offer(output) {
       :accepted => @deliveries.push(Delivery { at: @now, sender })
       :repeat => @repeats += 1
       :contradiction => fail :contradicted(output.number)
       :gap => fail :skipped(@receiver.accepted.size + 1)
     }
-  }
 
-  if @receiver.accepted.size > accepted_before {
-    @network.receipts.send(@now, @receiver.accepted.size)
+    connection.receipts.send(@now, @receiver.accepted.size)
   }
 }

@@ -87,9 +87,10 @@ fn Standby.read_log(edit self, now: Duration, edit network: Network) {
     // A late frame mustn't reach a kernel that has moved on.
     if @role is not :following { continue }
     @heard_at = now
+    @confirmed = frame.confirmed
 
     // Only a crash leaves part of a record at the end. It was never acknowledged, so it's dropped.
-    var unread = frame[..]
+    var unread = frame.records[..]
     while event_log.read(unread) is some((record, rest)) {
       @pending.push_back(record)
       unread = rest
@@ -120,7 +121,7 @@ fn Standby.replay_next(edit self, edit budget: Size) -> Checkpoint? fails Imposs
 }
 
 fn Standby.read_receipts(edit self, now: Duration, edit network: Network) {
-  while network.receipts.receive(now) is some(count) { @confirmed = count }
+  while network.standby.receipts.receive(now) is some(count) { @confirmed = count }
   while @unconfirmed.first() is some(oldest) and oldest.number <= @confirmed {
     @unconfirmed.pop_front()
   }
@@ -137,7 +138,7 @@ fn Standby.take_over(edit self, detected_at: Duration, now: Duration, edit netwo
   proved require @pending.is_empty()
 
   // There's no telling which of these the primary got out. The receiver drops the repeats.
-  for output in @unconfirmed { network.standby_output.send(now, output) }
+  for output in @unconfirmed { network.standby.outputs.send(now, output) }
   @role = :in_charge(Takeover {
     detected_at,
     resumed_at: now,
@@ -152,6 +153,6 @@ fn Standby.serve(edit self, now: Duration, inputs: [Input], edit network: Networ
   while @driver.advance(edit @kernel, inputs, now, edit budget) is some(checkpoint) {
     output = checkpoint.output else continue
     @unconfirmed.push_back(output)
-    network.standby_output.send(now, output)
+    network.standby.outputs.send(now, output)
   }
 }

@@ -1,4 +1,5 @@
 import ./assembler
+import ./network { Frame }
 
 data Rig { standby: Standby, network: Network }
 
@@ -7,7 +8,7 @@ fn Rig.new(take log: List<u8>) -> Rig {
   settings = Settings { standby_speed: 1, heartbeat: 1us, latency: 0s, jitter: 0s }
   program = assembler.assemble(".task 0\nsend 10\nsend 20\nsend 30\nsend 40\nsend 50\nhalt")
   var network = Network(settings, random.new(2))
-  network.log.send(0s, log)
+  network.log.send(0s, Frame { records: log })
   Rig { standby: Standby(program, settings, random.new(1)), network }
 }
 
@@ -17,7 +18,7 @@ fn Rig.tick(edit self, now: Duration) {
 
 fn Rig.values_sent(edit self) -> List<Int> {
   var values = List<Int>()
-  while @network.standby_output.receive(1s) is some(output) { values.push(output.value) }
+  while @network.standby.outputs.receive(1s) is some(output) { values.push(output.value) }
   values
 }
 
@@ -33,8 +34,8 @@ test "whole records are acknowledged before they're replayed, and nothing is sen
 
 test "a takeover finishes the log, resends what's unconfirmed, and ignores a late frame" {
   var rig = Rig(torn_log)
-  rig.network.receipts.send(0us, 2)
-  rig.network.log.send(3us, [0x60, 0])
+  rig.network.log.send(0us, Frame { records: [], confirmed: 2 })
+  rig.network.log.send(3us, Frame { records: [0x60, 0] })
   for micros in 0..9 { rig.tick(micros * 1us) }
 
   expect rig.standby.role == :in_charge(Takeover {
@@ -48,7 +49,7 @@ test "a takeover finishes the log, resends what's unconfirmed, and ignores a lat
   expect rig.values_sent() == [30, 40, 50]
   expect not rig.standby.is_done()
 
-  rig.network.receipts.send(9us, 5)
+  rig.network.standby.receipts.send(9us, 5)
   rig.tick(9us)
   expect rig.standby.is_done()
 }
