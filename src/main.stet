@@ -8,7 +8,7 @@ import ./driver { Interval }
 import ./inputs { Input, Time }
 import ./report
 import ./settings { Settings }
-import ./simulation
+import ./simulation { OutOfTime }
 import ./sweep { BrokenByCrash }
 
 // Keeps a simulated standby kernel in step with a primary, and lets it take over after a crash.
@@ -78,6 +78,7 @@ fn main() -> u8 {
       Violation(violation) => complain(1, "a rule was broken: {violation.message()}")
       BrokenByCrash(crash) =>
         complain(1, "a crash at {crash.at.micros()}us broke a rule: {crash.violation.message()}")
+      OutOfTime(_) => complain(2, "the simulated clock ran out, after more than 2,000 years")
       BadFile(bad) => complain(2, bad.message)
     }
   }

@@ -1,4 +1,4 @@
-import server/scenarios { CommandResult, run_command }
+import server/scenarios { CommandResult, run_command, write_file }
 
 fn with_tool(scene: fn()) {
   scenarios.run(
@@ -142,5 +142,17 @@ test "bad files and options are refused" with scenarios {
     ] {
       expect run_command("run echo.asm {option}").exit_code == 2
     }
+  })
+}
+
+test "a run that outlasts the clock says so" with scenarios {
+  with_tool(() => {
+    century = "876000h"
+    write_file("slow.asm", ".task 0\nset r2, 30\nclock r1\nsub r2, r2, 1\nbne r2, r0, 1\nhalt")
+    expect run_command("run slow.asm --max-lag 1 --latency {century} --heartbeat {century}")
+      == CommandResult {
+        exit_code: 2,
+        stderr: "shadow: the simulated clock ran out, after more than 2,000 years\n",
+      }
   })
 }

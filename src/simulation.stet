@@ -13,6 +13,9 @@ import ./standby { Standby }
 pub type Machine = primary | standby
 pub data Delivery { at: Duration, sender: Machine }
 
+// The run outlasted the 2^56 microseconds that a clock reading holds.
+pub data OutOfTime {}
+
 pub type Simulation {
   pub readonly primary: Primary,
   pub readonly standby: Standby,
@@ -34,7 +37,7 @@ pub fn run(
   settings: Settings,
   crash_at: Duration?,
   keeps_history: Bool = false,
-) -> Simulation fails Violation {
+) -> Simulation fails Violation | OutOfTime {
   var world = Simulation(program, settings, crash_at)
   world.audit = Audit(keeps_history)
   world.finish(inputs)
@@ -50,11 +53,12 @@ fn Simulation.new(program: Program, settings: Settings, crash_at: Duration?) -> 
   }
 }
 
-fn Simulation.finish(edit self, inputs: [Input]) fails Violation {
+fn Simulation.finish(edit self, inputs: [Input]) fails Violation | OutOfTime {
   loop {
     @tick(inputs)
     if @is_over() { return }
     @now = @next_busy_time(inputs)
+    if Size.of(@now.micros()) is none { fail OutOfTime {} }
   }
 }
 

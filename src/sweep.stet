@@ -22,7 +22,7 @@ pub fn run(program: Program, inputs: [Input], settings: Settings, step: Interval
   var summary = Summary {}
   for index in 0..=end / step {
     at = index * step
-    world = simulation.run(program, inputs, settings, at) catch violation {
+    world = simulation.run(program, inputs, settings, at) catch Violation(violation) {
       fail BrokenByCrash { at, violation }
     }
 
