@@ -96,6 +96,14 @@ pub fn Kernel.apply(edit self, event: Event) -> Checkpoint fails ImpossibleEvent
 
   claim @clock >= old @clock
 
+  // The checkpoint has every task, and every word that was written.
+  claim if succeeds {
+    result.tasks == @tasks
+      and @memory.words == old @memory.words
+      and result.writes
+        == (old @memory.written).map(address => Write { address, value: @memory.words[address] })
+  }
+
   // Each output gets the next number, and no number is used up without one.
   claim if succeeds {
     if result.output is some(sent) {

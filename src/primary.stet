@@ -78,6 +78,8 @@ pub fn Primary.run(
   }
 }
 
+pub fn Primary.is_holding_output(self) -> Bool { not @outbox.held.is_empty() }
+
 // When this machine next has work, if no message comes first. It may be in the past.
 pub fn Primary.wakes_at(self, inputs: [Input]) -> Duration {
   if @headroom() > 0 and @driver.wakes_at(@kernel, inputs) is some(time) {

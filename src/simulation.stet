@@ -62,8 +62,10 @@ fn Simulation.finish(edit self, inputs: [Input]) fails Violation | OutOfTime {
   }
 }
 
+// Every output that can still reach the receiver has to do so, or a contradiction could go unseen.
 fn Simulation.is_over(self) -> Bool {
   @standby.is_done()
+    and (@has_crashed or not @primary.is_holding_output())
     and @network.primary.outputs.next_arrival() is none
     and @network.standby.outputs.next_arrival() is none
 }

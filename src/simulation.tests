@@ -1,6 +1,7 @@
 import ./assembler
 import ./inputs
-import ./kernel { Task }
+import ./kernel { Output, Task }
+import ./network { Ack }
 
 const race: Str = embed "../examples/race.asm"
 const bank: Str = embed "../examples/bank.asm"
@@ -64,6 +65,34 @@ test "at every crash time, each input is answered once, and the clock goes forwa
     expect values[2 * index] == request.value
     expect reading >= max(last_reading, request.at.micros())
     last_reading = reading
+  }
+}
+
+const honest = ".task 0\nset r1, 5\nstore r1, 9\nsend 1\nhalt"
+
+test "a standby that computes anything else is caught" {
+  (right, wrong) = each(("store r1, 9", "store r1, 8"), ("set r1", "set r2"), ("send 1", "yield"))
+  var world = Simulation(assembler.assemble(honest), Settings {}, none)
+  world.standby =
+    Standby(assembler.assemble(honest.replace(right, wrong)), Settings {}, random.new(1))
+  expect world.finish([]) fails Violation.diverged(2)
+}
+
+test "a forged ack, a wrong output and a gap are caught" {
+  var world = Simulation(assembler.assemble(honest), Settings {}, none)
+  match each(0..3) {
+    0 => {
+      world.network.acks.send(-1s, Ack { records: 9 })
+      expect world.finish([]) fails Violation.released_early(1)
+    }
+    1 => {
+      world.network.standby.outputs.send(0s, Output { number: 1, task: 0, value: 2 })
+      expect world.finish([]) fails Violation.contradicted(1)
+    }
+    else => {
+      world.network.standby.outputs.send(0s, Output { number: 2, task: 0, value: 2 })
+      expect world.finish([]) fails Violation.skipped(1)
+    }
   }
 }
 
