@@ -1,0 +1,45 @@
+#!/bin/sh
+# Runs the built program on more work than the simulated tests can afford.
+set -e
+
+# Sixteen tasks each hold a request for long enough to be preempted, and then echo it.
+for _ in $(seq 16); do echo ".task serve"; done > echo.asm
+cat >> echo.asm <<'END'
+serve:
+    recv r1
+    set r2, 100
+work:
+    sub r2, r2, 1
+    bne r2, r0, work
+    clock r3
+    and r4, r1, 65535
+    store r3, r4
+    send r1
+    jump serve
+END
+
+count=200000
+seq $count > expected
+awk '{ print $1 * 4, $1 }' expected > echo.in
+"$PROGRAM" run echo.asm --input echo.in --crash-at 500ms > report
+awk '$3 == "primary" || $3 == "standby"' report > outputs
+
+# Both machines answered, the numbers have no gaps or repeats, and each request was answered once.
+grep -q primary outputs
+grep -q standby outputs
+awk '{ print $1 }' outputs | cmp - expected
+awk '{ print $5 }' outputs | sort -n | cmp - expected
+
+# A crash at every microsecond, with a slower standby and a faster one, has to meet the hard cases.
+head -n 40 echo.in > short.in
+for speed in 7 500; do
+  "$PROGRAM" sweep echo.asm --input short.in --quantum 2us --standby-speed $speed > summary
+  grep -q "records were lost in [1-9]" summary
+  grep -q "dropped repeats in [1-9]" summary
+done
+
+# The largest speeds and lag don't overflow.
+most=72057594037927936
+"$PROGRAM" run echo.asm --input short.in --crash-at 100us \
+  --primary-speed $most --standby-speed $most --max-lag $most > report
+grep -q "40 outputs accepted" report
