@@ -15,3 +15,20 @@
 4. The standby never contradicts an output that the receiver has already accepted.
 5. Whenever the primary crashes, the service goes on, with no input lost or delivered twice.
 6. The clock that tasks read never goes backward, even across a takeover.
+
+## Other rules
+- Tasks take turns in a fixed circle. A time slice is random, from 1us to just under twice `--quantum`.
+- Every attempt at an instruction counts as one, including a fault and a `recv` that has to wait.
+- A bad address, jump, shift or division stops only its task. The report names it, and the exit code
+  is still 0, since both machines agree on it.
+- The service shuts down when no task can run, and none is waiting for an input that's still to come.
+- `--stop-at` takes effect when the machine in charge can next run, so a takeover or a wait for the
+  standby delays it.
+- At most one input is delivered each microsecond, in the file's order.
+- Both machines read the same simulated clock.
+- The standby takes over after a silence of the latency, the jitter and two heartbeats.
+- The standby may order the work that no output has yet revealed differently than the primary did.
+- The log's size counts the records' bytes, including those lost in the crash, and not heartbeats,
+  acks or receipts. The report's "markers" are the progress and shutdown records.
+- A time in an option or an input file is at most 100 years. A run that lasts over 2^56 simulated
+  microseconds ends with exit code 2.
