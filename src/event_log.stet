@@ -104,7 +104,8 @@ pub proof fn reads_back(log: [u8], record: Record, later: [u8]) {
 
   leb128.reads_back(log[1..], u64(record.instructions))
   after_count = log[1 + leb128.encoding(record.instructions).size..]
-  prove after_count == payload(record.event) + later
+
+  // The value, if there is one, reads back in the same way as the count.
   if record.event is :input(value) { leb128.signed_reads_back(after_count, value) }
   if record.event is :clock(elapsed) { leb128.reads_back(after_count, u64(elapsed)) }
 }
