@@ -17,7 +17,7 @@
 6. The clock that tasks read never goes backward, even across a takeover.
 
 ## Other rules
-- Tasks take turns in a fixed circle. A time slice is random, from 1us to just under twice `--quantum`.
+- Tasks take turns in a fixed circle. A time slice is random, and at most twice `--quantum`.
 - Every attempt at an instruction counts as one, including a fault and a `recv` that has to wait.
 - A bad address, jump, shift or division stops only its task. The report names it, and the exit code
   is still 0, since both machines agree on it.

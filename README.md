@@ -11,37 +11,37 @@ replays them at the same counts. Crash the primary at any moment, and the standb
 Output
   number     accepted  from     task  value
        1        295us  primary     1  120600
-       2        356us  primary     1  -130700
+       2        343us  primary     1  -130700
        3        357us  primary     2  -140800
-       4        607us  primary     3  250300
-       5        665us  primary     1  10000
-       6        918us  primary     2  561200
-       7        938us  primary     2  670050
-       8      1,319us  standby     2  -342000
-       9      1,321us  standby     1  910002
-      10      1,360us  standby     2  10000
-      11      1,385us  standby     3  -980999
+       4        609us  primary     3  250300
+       5        676us  primary     1  10000
+       6        894us  primary     2  561200
+       7        933us  primary     2  670050
+       8      1,354us  standby     2  980999
+       9      1,386us  standby     1  -342000
+      10      1,392us  standby     2  10000
+      11      1,427us  standby     3  -910002
 
 Log
-  105 bytes in 34 records, for 8,670 instructions
-  4 preemptions, 9 dispatches, 7 inputs, 4 clock readings, 7 outputs, 3 markers
+  99 bytes in 32 records, for 8,670 instructions
+  2 preemptions, 9 dispatches, 7 inputs, 4 clock readings, 7 outputs, 3 markers
 
 Lag
   the standby was at most 3,580 instructions behind
-  from logging to replay: mean 79us, longest 111us
-  output held for its ack: mean 124us, longest 130us
+  from logging to replay: mean 77us, longest 111us
+  output held for its ack: mean 122us, longest 132us
 
 Takeover
-  the primary crashed at 880us, at log position 34 and instruction 8,670
-  the standby noticed at 1,178us
-  it took charge at 1,178us, at log position 34 and instruction 8,670
-  0 records lost, 2 unconfirmed outputs sent from the log
+  the primary crashed at 880us, at log position 32 and instruction 8,670
+  the standby noticed at 1,219us
+  it took charge at 1,219us, at log position 31 and instruction 8,664
+  1 record lost, 2 unconfirmed outputs sent from the log
 
 End
-  at 1,443us, after 13,608 instructions, with 11 of 11 inputs delivered
+  at 1,485us, after 13,607 instructions, with 11 of 11 inputs delivered
 
 Checks
-  memory and registers were identical at 34 log positions
+  memory and registers were identical at 31 log positions
   no output left the primary before the standby had its record
   11 outputs accepted, each once and with no gaps, and 2 repeats dropped
 ```
@@ -64,8 +64,8 @@ The same `--seed` gives the same run. A program that never ends needs `--stop-at
 - **The standby takes over** after a silence. It finishes the log, sends the outputs that the
   receiver may lack, and goes on with its own timer. The receiver drops the repeats by their numbers.
 
-A million bank requests, which is 1.2 billion instructions on each kernel, took 7 seconds and
-140 MB. Every heartbeat is simulated, so raise `--heartbeat` for delays or quiet spells of hours.
+A million bank requests, which is 1.2 billion instructions on each kernel, took about 8 seconds
+and 140 MB. Every heartbeat is simulated, so raise `--heartbeat` for delays or quiet spells of hours.
 
 ## Writing tasks
 Up to 16 tasks share 65,536 words of memory. Each has the registers r0 to r15, and r0 is always 0.

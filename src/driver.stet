@@ -12,6 +12,7 @@ pub type Driver {
   quantum: Interval,
   stop_at: Time?,
   timer_at: Duration = 0s,
+  interrupt_at: Size? = none,  // Once the timer is due, the instruction count that it interrupts.
   device_free_at: Duration = 0s,
 }
 
@@ -34,7 +35,8 @@ pub fn Driver.advance(
     }
 
     if budget == 0 or kernel.mode is not :running { return none }
-    budget -= kernel.run(budget)
+    stretch = if @interrupt_at is some(count) { count - kernel.instructions } else { budget }
+    budget -= kernel.run(stretch)
   }
 }
 
@@ -71,6 +73,11 @@ fn Driver.due_event(
   }
 
   if now < @timer_at { return none }
+
+  // Any instruction of this microsecond may be the one. Always taking the first would keep hitting
+  // the same place in a loop whose length divides the speed.
+  if @interrupt_at is none { @interrupt_at = kernel.instructions + @rng.below(budget) }
+  if @interrupt_at != kernel.instructions { return none }
   @set_timer(now)
 
   // A timer interrupt that switches nothing leaves no trace, so it isn't logged.
@@ -81,8 +88,9 @@ fn expects_input(kernel: Kernel, inputs: [Input]) -> Bool {
   kernel.inputs < inputs.size and kernel.tasks.any(task => task.status is :awaiting_input)
 }
 
-// Time slices vary at random around the quantum, so preemptions land on unforeseeable instructions.
+// Time slices vary at random around the quantum.
 fn Driver.set_timer(edit self, now: Duration) {
+  @interrupt_at = none
   @timer_at = now + @rng.between(1, 2 * @quantum.micros() - 1) * 1us
 }
 

@@ -1,10 +1,15 @@
 import ./assembler
 
 // Runs at two instructions a microsecond, and lists each event with its instruction count. With a
-// quantum of 1us, every time slice is exactly that long.
-fn events(lines: Str, inputs: [Input] = [], stop_at: Time? = none) -> List<(Int, Event)> {
+// quantum of 1us, the timer fires in every microsecond.
+fn events(
+  lines: Str,
+  inputs: [Input] = [],
+  stop_at: Time? = none,
+  seed: Int = 1,
+) -> List<(Int, Event)> {
   var kernel = Kernel(assembler.assemble(lines.replace(";", "\n")))
-  var driver = Driver(random.new(1), 1us, stop_at), seen = List<(Int, Event)>()
+  var driver = Driver(random.new(seed), 1us, stop_at), seen = List<(Int, Event)>()
   for micros in 0..20 {
     var budget: Size = 2
     while driver.advance(edit kernel, inputs, micros * 1us, edit budget) is some(checkpoint) {
@@ -15,9 +20,16 @@ fn events(lines: Str, inputs: [Input] = [], stop_at: Time? = none) -> List<(Int,
   seen
 }
 
-test "the timer shares the processor until it's time to stop" {
-  expect events(".task 0; .task 0; jump 0", stop_at: 3us)
-    == [(0, :dispatch(0)), (2, :preempt(1)), (4, :preempt(0)), (6, :shutdown)]
+test "the timer shares the processor, and can interrupt any instruction" {
+  var landings = Set<(Int, Int)>()
+  for seed in 0..30 {
+    seen = events(".task 0; .task 0; jump 0", stop_at: 3us, seed: seed)
+    (first, second) = (seen[1].0, seen[2].0)
+    expect seen == [(0, :dispatch(0)), (first, :preempt(1)), (second, :preempt(0)), (6, :shutdown)]
+    landings.add((first, second))
+  }
+
+  expect landings.keys().sorted() == [(2, 4), (2, 5), (3, 4), (3, 5)]
 }
 
 test "a task that runs alone logs no timer interrupts" {
