@@ -15,6 +15,7 @@
 4. The standby never contradicts an output that the receiver has already accepted.
 5. Whenever the primary crashes, the service goes on, with no input lost or delivered twice.
 6. The clock that tasks read never goes backward, even across a takeover.
+7. The standby never gives up on a live primary.
 
 ## Other rules
 - Tasks take turns in a fixed circle. A time slice is random, and at most twice `--quantum`.

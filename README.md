@@ -108,9 +108,13 @@ Each line of an input file has a time in microseconds and a word, in order of ti
 - At every log position, both machines have identical task memory and registers. Memory is compared
   by the words written since the position before, and not by a hash.
 - No output leaves the primary before the standby has its record, and all those before it.
-- Neither machine sends the receiver a gap, or a second version of an output.
+- Neither machine sends the receiver a gap, or a second version of an output, and a run ends with
+  every output accepted.
+- The standby delivers the inputs once each and in the file's order, across a takeover too.
+- The service shuts down only when no task has work left, unless the run reached `--stop-at`.
+- The standby never gives up on a live primary.
 
 **Only tested**
-- That a takeover finishes, and that no input is lost or delivered twice across it.
+- That a takeover finishes.
 - What each instruction does, against a plain interpreter, and the bank, against a plain ledger.
 - That half a record is never read as a whole one, the limit on lag, the assembler and the report.

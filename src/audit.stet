@@ -1,13 +1,17 @@
 // Watches both machines from outside the simulation, to check the rules and measure the delays.
 // Neither machine learns anything from it.
 import ./event_log { Event }
-import ./kernel { Checkpoint, Output }
+import ./inputs { Input }
+import ./kernel { Checkpoint, Kernel, Output }
 
 pub type Violation =
   | diverged(position: Int)
   | released_early(number: Int)
   | contradicted(number: Int)
   | skipped(number: Int)
+  | misdelivered(input: Int)
+  | deposed
+  | stopped_early
 
 pub fn Violation.message(self) -> Text {
   match self {
@@ -15,6 +19,9 @@ pub fn Violation.message(self) -> Text {
     :released_early(number) => "output {number} left before the standby had its record"
     :contradicted(number) => "the machines disagree about output {number}"
     :skipped(number) => "output {number} was skipped"
+    :misdelivered(input) => "input {input} wasn't delivered once, in its turn"
+    :deposed => "the standby gave up on a live primary"
+    :stopped_early => "the service shut down with work left to do"
   }
 }
 
@@ -51,6 +58,8 @@ pub type Audit {
   pub readonly matched: Size = 0,
   pub readonly replay_lag: Delays = Delays {},
   pub readonly output_hold: Delays = Delays {},
+  standby_inputs: Size = 0,
+  standby_outputs: Size = 0,
 }
 
 pub fn Audit.new(keeps_history: Bool = false) -> Audit {
@@ -84,6 +93,32 @@ pub fn Audit.replayed(edit self, now: Duration, checkpoint: Checkpoint) fails Vi
   if primary.checkpoint != checkpoint { fail :diverged(checkpoint.position) }
   @matched += 1
   @replay_lag.add(now - primary.logged_at)
+}
+
+// The standby outlives any crash, so the events that it replays, and then those that it raises
+// itself, are the service's whole story.
+pub fn Audit.applied_on_standby(edit self, event: Event, inputs: [Input]) fails Violation {
+  if event is :output { @standby_outputs += 1 }
+  if event is :input(value) {
+    if inputs.get(@standby_inputs)?.value != value { fail :misdelivered(@standby_inputs + 1) }
+    @standby_inputs += 1
+  }
+}
+
+// The receiver can't see a gap after its last output, so the end of a run is checked here.
+pub fn Audit.ended(self, accepted: Size) fails Violation {
+  if accepted < @standby_outputs { fail :skipped(accepted + 1) }
+  if accepted > @standby_outputs { fail :contradicted(@standby_outputs + 1) }
+}
+
+// For a service that shut down by itself. This doesn't ask the scheduler, which made that choice.
+pub fn Audit.ran_out_of_work(self, kernel: Kernel, inputs: [Input]) fails Violation {
+  has_unread_input = @standby_inputs < inputs.size or not kernel.inbox.is_empty()
+  for task in kernel.tasks {
+    if task.status is :ready or (task.status is :awaiting_input and has_unread_input) {
+      fail :stopped_early
+    }
+  }
 }
 
 // `standby_records` is what the standby really has, and not what the primary believes that it has.

@@ -24,7 +24,7 @@ pub type Kernel {
   pub readonly tasks: List<Task>,
   pub readonly current: TaskId,  // The task that has the processor, or had it last.
   pub readonly mode: Mode = :idle,
-  inbox: Deque<Int> = Deque(),
+  pub readonly inbox: Deque<Int> = Deque(),
   pub readonly clock: Size = 0,  // The latest reading, in microseconds.
   pub readonly instructions: Size = 0,
   pub readonly position: Size = 0,  // How many events have been applied.

@@ -24,6 +24,7 @@ pub type Simulation {
   network: Network,
   pub readonly now: Duration = 0s,
   pub readonly crash_at: Duration?,
+  stop_at: Duration?,
   pub readonly has_crashed: Bool = false,
   pub readonly deliveries: List<Delivery> = [],  // One for each output that was accepted.
   pub readonly repeats: Size = 0,
@@ -50,16 +51,23 @@ fn Simulation.new(program: Program, settings: Settings, crash_at: Duration?) -> 
     standby: Standby(program, settings, random.stream(settings.seed, 1)),
     network: Network(settings, random.stream(settings.seed, 2)),
     crash_at,
+    stop_at: settings.stop_at,
   }
 }
 
 fn Simulation.finish(edit self, inputs: [Input]) fails Violation | OutOfTime {
   loop {
     @tick(inputs)
-    if @is_over() { return }
+    if @is_over() { return @audit_ending(inputs) }
     @now = @next_busy_time(inputs)
     if Size.of(@now.micros()) is none { fail OutOfTime {} }
   }
+}
+
+fn Simulation.audit_ending(self, inputs: [Input]) fails Violation {
+  @audit.ended(@receiver.accepted.size)
+  may_have_been_stopped = @stop_at is some(deadline) and @now >= deadline
+  if not may_have_been_stopped { @audit.ran_out_of_work(@standby.kernel, inputs) }
 }
 
 // Every output that can still reach the receiver has to do so, or a contradiction could go unseen.
@@ -105,15 +113,14 @@ fn Simulation.tick(edit self, inputs: [Input]) fails Violation {
     @most_instructions_behind = max(@most_instructions_behind, behind)
   }
 
-  @standby.run(
-    now,
-    inputs,
-    edit @network,
-    checkpoint => @audit.replayed(now, checkpoint),
-  ) catch ImpossibleEvent(_) {
+  @standby.run(now, inputs, edit @network, (checkpoint, source) => {
+    if source is :log { @audit.replayed(now, checkpoint) }
+    @audit.applied_on_standby(checkpoint.event, inputs)
+  }) catch ImpossibleEvent(_) {
     fail Violation.diverged(@standby.kernel.position + 1)
   }
 
+  if not @has_crashed and @standby.role is not :following { fail :deposed }
   @deliver(:primary)
   @deliver(:standby)
 }

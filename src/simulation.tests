@@ -1,6 +1,7 @@
 import ./assembler
 import ./inputs
 import ./kernel { Output, Task }
+import ./link
 import ./network { Ack }
 
 const race: Str = embed "../examples/race.asm"
@@ -94,6 +95,49 @@ test "a forged ack, a wrong output and a gap are caught" {
       expect world.finish([]) fails Violation.skipped(1)
     }
   }
+}
+
+test "a standby that gives up on a live primary is caught" {
+  program = assembler.assemble(honest)
+  var world = Simulation(program, Settings {}, none)
+  world.standby = Standby(program, Settings { latency: 0s, heartbeat: 1us }, random.new(1))
+  expect world.finish([]) fails Violation.deposed
+}
+
+test "a run that loses its last output is caught" {
+  // The log arrives at once, and the primary crashes before the ack does.
+  var world = Simulation(assembler.assemble(honest), Settings {}, 1us)
+  world.network.log = link.new(random.new(1), 0s, 0s)
+
+  // A forged receipt makes the standby forget the output that the primary never sent.
+  world.network.standby.receipts.send(0s, 1)
+  expect world.finish([]) fails Violation.skipped(1)
+}
+
+const echo_each = ".task 0\nrecv r1\nsend r1\njump 0"
+
+test "an input that's lost or doubled across a takeover is caught" {
+  requests = inputs.parse("0 7\n900 8\n900 9")
+  var world = Simulation(assembler.assemble(echo_each), Settings {}, 500us)
+  while world.standby.role is not :in_charge(_) {
+    world.tick(requests)
+    world.now += 1us
+  }
+
+  // The standby is given a shifted list, as if it had resumed at the wrong input.
+  shifted = inputs.parse(each("0 7\n900 9", "0 7\n0 7\n900 8"))
+  expect world.standby.run(900us, shifted, edit world.network, (checkpoint, _) => {
+    world.audit.applied_on_standby(checkpoint.event, requests)
+  }) fails Violation.misdelivered(2)
+}
+
+test "a service that shuts down with work left is caught" {
+  // A task is still running, waits for an input that's to come, or has yet to answer one.
+  (source, requests) = each((".task 0\njump 0", ""), (echo_each, "900 7"), (echo_each, "4 7"))
+  program = assembler.assemble(source)
+  var world = Simulation(program, Settings { stop_at: each(none, 1s) }, none)
+  world.primary = Primary(program, Settings { stop_at: 5us, primary_speed: 1 }, random.new(1))
+  expect world.finish(inputs.parse(requests)) fails Violation.stopped_early
 }
 
 // Generated programs are made of these lines, and so use only the first two words of memory.

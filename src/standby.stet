@@ -18,6 +18,9 @@ pub data Takeover {
 
 pub type Role = following | catching_up(detected_at: Duration) | in_charge(Takeover)
 
+// Whether an event came from the primary's log, or from this machine's own driver.
+pub type Source = log | driver
+
 pub type Standby {
   pub readonly kernel: Kernel,
   pub readonly role: Role = :following,
@@ -39,13 +42,13 @@ pub fn Standby.new(program: Program, settings: Settings, rng: random.Rng) -> Sta
   }
 }
 
-// Runs for one microsecond. `observe` sees each event that's replayed from the log.
+// Runs for one microsecond. `observe` sees each event that's applied.
 pub fn Standby.run<E>(
   edit self,
   now: Duration,
   inputs: [Input],
   edit network: Network,
-  observe: fn(Checkpoint) fails E,
+  observe: fn(Checkpoint, Source) fails E,
 ) {
   @read_log(now, edit network)
   if @role is :following and now >= @gives_up_at() { @role = :catching_up(now) }
@@ -53,7 +56,7 @@ pub fn Standby.run<E>(
   var budget: Size = @settings.standby_speed
   while @replay_next(edit budget) is some(checkpoint) {
     if checkpoint.output is some(output) { @unconfirmed.push_back(output) }
-    observe(checkpoint)
+    observe(checkpoint, :log)
   }
 
   @read_receipts(now, edit network)
@@ -64,7 +67,7 @@ pub fn Standby.run<E>(
     :catching_up(detected_at) => if @pending.is_empty() {
       @take_over(detected_at, now, edit network)
     }
-    :in_charge(_) => @serve(now, inputs, edit network)
+    :in_charge(_) => @serve(now, inputs, edit network, observe)
   }
 }
 
@@ -148,11 +151,20 @@ fn Standby.take_over(edit self, detected_at: Duration, now: Duration, edit netwo
   })
 }
 
-fn Standby.serve(edit self, now: Duration, inputs: [Input], edit network: Network) {
+fn Standby.serve<E>(
+  edit self,
+  now: Duration,
+  inputs: [Input],
+  edit network: Network,
+  observe: fn(Checkpoint, Source) fails E,
+) {
   var budget: Size = @settings.standby_speed
   while @driver.advance(edit @kernel, inputs, now, edit budget) is some(checkpoint) {
-    output = checkpoint.output else continue
-    @unconfirmed.push_back(output)
-    network.standby.outputs.send(now, output)
+    if checkpoint.output is some(output) {
+      @unconfirmed.push_back(output)
+      network.standby.outputs.send(now, output)
+    }
+
+    observe(checkpoint, :driver)
   }
 }
