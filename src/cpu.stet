@@ -28,11 +28,34 @@ pub fn run(code: [u8], edit context: Context, edit memory: Memory, budget: Size)
   claim if result.1 is none { result.0 == budget } else { 1 <= result.0 <= budget }
   claim memory.accounts_for_changes_since(old memory)
 
+  // It makes no difference that the instructions are run together.
+  claim after(code, old context, old memory, result.0) is some(state)
+    and identical(state, State { context, memory, trap: result.1 })
+
   for done in 0..budget {
+    invariant after(code, old context, old memory, done) is some(state)
+      and identical(state, State { context, memory, trap: none })
+
     if step(code, edit context, edit memory) is some(trap) { return (done + 1, trap) }
   }
 
   (budget, none)
+}
+
+pub data State { context: Context, memory: Memory, trap: Trap? }
+
+// `step` in a form that claims can call. To a proof, this is none if the step doesn't return.
+pub fn stepped(code: [u8], take context: Context, take memory: Memory) -> State? {
+  trap = step(code, edit context, edit memory)
+  State { context, memory, trap }
+}
+
+// The state after `count` single steps, or none if a trap comes before the last.
+pub spec fn after(code: [u8], context: Context, memory: Memory, count: Int) -> State? {
+  if count <= 0 { return State { context, memory, trap: none } }
+  before = try after(code, context, memory, count - 1)
+  if before.trap is not none { return none }
+  stepped(code, before.context, before.memory)
 }
 
 // A fault leaves pc at its instruction, and so does `receive`, which may have to be tried again.

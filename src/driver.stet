@@ -3,7 +3,7 @@
 import random
 import ./event_log { Event }
 import ./inputs { Input, Time, longest_time }
-import ./kernel { Checkpoint, Kernel }
+import ./kernel { Checkpoint, Kernel, stretches_join }
 
 pub type Interval = Duration where 1us <= it <= longest_time, "must be from 1us to 100 years"
 
@@ -29,14 +29,25 @@ pub fn Driver.advance(
   now: Duration,
   edit budget: Size,
 ) -> Checkpoint? {
+  // The kernel only runs, and then takes at most the one event that's returned.
+  claim kernel.comes_from(old kernel, result)
+
   loop {
+    invariant kernel.comes_from(old kernel, none)
+
     if @due_event(kernel, inputs, now, budget) is some(event) {
       return kernel.apply(event) catch _ { panic("the driver only raises events that fit") }
     }
 
     if budget == 0 or kernel.mode is not :running { return none }
     stretch = if @interrupt_at is some(count) { count - kernel.instructions } else { budget }
+    spec start = kernel
     budget -= kernel.run(stretch)
+    proof stretches_join(
+      old kernel,
+      start.instructions - old kernel.instructions,
+      kernel.instructions - start.instructions,
+    )
   }
 }
 

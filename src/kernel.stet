@@ -1,6 +1,8 @@
 // The state that's replicated. It changes in two ways only: by running instructions, and by
 // applying an event. So the same events at the same instruction counts give the same kernel at any
 // speed.
+part proofs/kernel
+
 import ./bytecode { Program, Register, TaskId, max_tasks }
 import ./cpu { Context, Fault, Trap }
 import ./event_log { Event }
@@ -56,18 +58,38 @@ pub fn Kernel.run(edit self, budget: Size) -> Size {
   claim result == budget or @mode is not :running
   claim @memory.accounts_for_changes_since(old @memory)
 
+  // The kernel depends on how many instructions ran, and not on the budget.
+  claim identical((old self).after(result), self)
+
   var done: Size = 0
   while done < budget and @mode is :running {
+    invariant identical((old self).after(done), self)
+    invariant @instructions == old @instructions + done
+
+    spec start = self
     (count, trap) = cpu.run(@code, edit @tasks[@current].context, edit @memory, budget - done)
-    done += count
+    @instructions += count
     if trap is some(raised) { @handle(raised) }
+    proof {
+      runs_as_one_task(start, count)
+      stretches_join(old self, done, count)
+    }
+
+    done += count
   }
 
-  @instructions += done
   done
 }
 
 fn Kernel.handle(edit self, trap: Trap) {
+  // An input leaves the queue only when it's the oldest, and goes to a task that asked for one.
+  claim if trap is :receive(register) and (old @inbox).first() is some(oldest) {
+    @inbox.items() == (old @inbox).items()[1..]
+      and (register == 0 or @tasks[@current].context.registers[register] == oldest)
+  } else {
+    @inbox == old @inbox
+  }
+
   match trap {
     :halt => @suspend(:halted)
     :yield => @suspend(:ready)
@@ -94,7 +116,18 @@ pub fn Kernel.apply(edit self, event: Event) -> Checkpoint fails ImpossibleEvent
     result.position == @position and @position == old @position + 1
   }
 
+  // The clock never goes backward, and a task that reads it gets the new time.
   claim @clock >= old @clock
+  claim if succeeds and old @mode is :reading_clock(register) and register != 0 {
+    @tasks[@current].context.registers[register] == @clock
+  }
+
+  // An input joins the end of the queue that tasks read from, and no other event touches that.
+  claim if succeeds and event is :input(value) {
+    @inbox.items() == (old @inbox).items() + [value] and @inputs == old @inputs + 1
+  } else {
+    @inbox == old @inbox and @inputs == old @inputs
+  }
 
   // The checkpoint has every task, and every word that was written.
   claim if succeeds {
@@ -167,4 +200,52 @@ pub fn Kernel.next_in_turn(self) -> TaskId? {
   }
 
   none
+}
+
+// `apply` and `handle` in a form that claims can call. They're none if the call doesn't succeed.
+pub fn Kernel.applied(take self, event: Event) -> (Kernel, Checkpoint)? {
+  checkpoint = @apply(event) catch _ { return none }
+  (self, checkpoint)
+}
+
+fn Kernel.handled(take self, trap: Trap) -> Kernel? {
+  @handle(trap)
+  self
+}
+
+// The kernel after `count` instructions, taken one at a time, or none if it needs an event first.
+pub spec fn Kernel.after(self, count: Int) -> Kernel? {
+  claim if result is some(later) {
+    later.instructions == @instructions + max(count, 0)
+      and later.position == @position
+      and later.inputs == @inputs
+      and later.outputs == @outputs
+      and later.clock == @clock
+  }
+
+  if count <= 0 { return self }
+  before = try @after(count - 1)
+  if before.mode is not :running { return none }
+  context = before.tasks[before.current].context
+  before.moved_to(try cpu.stepped(before.code, context, before.memory), 1)
+}
+
+// Whether this is `earlier` after some instructions, and then the checkpoint's event, if any.
+pub spec fn Kernel.comes_from(self, earlier: Kernel, checkpoint: Checkpoint?) -> Bool {
+  if @instructions < earlier.instructions { return false }
+  ran = earlier.after(@instructions - earlier.instructions) else return false
+  if checkpoint is some(made) {
+    ran.applied(made.event) is some(outcome) and identical(outcome, (self, made))
+  } else {
+    identical(ran, self)
+  }
+}
+
+// The kernel once its current task has come to `state`, by `count` instructions.
+spec fn Kernel.moved_to(self, state: cpu.State, count: Int) -> Kernel? {
+  instructions = try Size.of(@instructions + count)
+  task = Task { ..@tasks[@current], context: state.context }
+  tasks = @tasks.with_item_at(@current, task)
+  moved = Kernel { ..self, tasks, memory: state.memory, instructions }
+  if state.trap is some(trap) { moved.handled(trap) } else { moved }
 }
