@@ -32,6 +32,11 @@ pub fn Driver.advance(
   // The kernel only runs, and then takes at most the one event that's returned.
   claim kernel.comes_from(old kernel, result)
 
+  // The only input that it delivers is the first that this kernel hasn't had.
+  claim if result is some(checkpoint) and checkpoint.event is :input(value) {
+    inputs.get(old kernel.inputs) is some(input) and input.value == value and input.at <= now
+  }
+
   loop {
     invariant kernel.comes_from(old kernel, none)
 

@@ -4,6 +4,7 @@ import random
 import ./bytecode { Program }
 import ./driver { Driver }
 import ./event_log { Record }
+import ./history { History }
 import ./inputs { Input }
 import ./kernel { Checkpoint, Kernel, Output }
 import ./network { Ack, Frame, Network }
@@ -21,11 +22,19 @@ pub type Primary {
   logged_instructions: Size = 0,
   heartbeat_at: Duration = 0s,
   pub readonly log_bytes: Size = 0,
+  pub readonly history: ProofOnly<History>,
+}
+
+// What's true of the primary between any two calls.
+pub spec fn Primary.is_sound(self, inputs: [Input]) -> Bool {
+  @history.explains(@kernel) and @logged_instructions == @history.end() and @history.follows(inputs)
 }
 
 pub fn Primary.new(program: Program, settings: Settings, rng: random.Rng) -> Primary {
+  kernel = Kernel(program)
   Primary {
-    kernel: Kernel(program),
+    history: proof_only(History { boot: kernel }),
+    kernel,
     settings,
     driver: Driver(rng, settings.quantum, settings.stop_at),
   }
@@ -53,10 +62,15 @@ pub fn Primary.run(
   edit network: Network,
   observe: fn(take Checkpoint),
 ) {
+  proved require @is_sound(inputs)
+  claim @is_sound(inputs) and identical(@history.boot, old @history.boot)
+
   while network.primary.receipts.receive(now) is some(count) { @confirmed = count }
 
   var budget: Size = min(@settings.primary_speed, @headroom())
   while @driver.advance(edit @kernel, inputs, now, edit budget) is some(checkpoint) {
+    invariant @is_sound(inputs) and identical(@history.boot, old @history.boot)
+
     @log(checkpoint)
     observe(checkpoint)
   }
@@ -66,7 +80,9 @@ pub fn Primary.run(
   unlogged = @kernel.instructions - @logged_instructions
   is_heartbeat_due = now >= @heartbeat_at and @frame.is_empty()
   if 2 * unlogged >= @settings.max_lag or (is_heartbeat_due and unlogged > 0) {
+    spec before = @kernel
     checkpoint = @kernel.apply(:progress) catch _ { panic("the driver leaves no trap unanswered") }
+    prove @kernel.comes_from(before, checkpoint)
     @log(checkpoint)
     observe(checkpoint)
   }
@@ -96,6 +112,7 @@ fn Primary.log(edit self, checkpoint: Checkpoint) {
   instructions = checkpoint.instructions - @logged_instructions
   event_log.write(edit @frame, Record { instructions, event: checkpoint.event })
   @logged_instructions = checkpoint.instructions
+  @history = proof_only(@history.then(checkpoint))
   if checkpoint.output is some(output) {
     @outbox.hold(Held { position: checkpoint.position, output })
   }

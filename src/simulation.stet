@@ -1,4 +1,6 @@
 // Steps the primary, the standby and the receiver through simulated time, a microsecond at a time.
+part proofs/simulation
+
 import random
 import ./audit { Audit, Violation }
 import ./bytecode { Program }
@@ -56,7 +58,11 @@ fn Simulation.new(program: Program, settings: Settings, crash_at: Duration?) -> 
 }
 
 fn Simulation.finish(edit self, inputs: [Input]) fails Violation | OutOfTime {
+  proved require @is_sound(inputs)
+
   loop {
+    invariant @is_sound(inputs)
+
     @tick(inputs)
     if @is_over() { return @audit_ending(inputs) }
     @now = @next_busy_time(inputs)
@@ -100,6 +106,16 @@ fn keep_earlier(edit earliest: Duration?, other: Duration?) {
 }
 
 fn Simulation.tick(edit self, inputs: [Input]) fails Violation {
+  proved require @is_sound(inputs)
+  claim if succeeds { @is_sound(inputs) }
+
+  // Each kernel is what replaying its own events gives, from the same start.
+  claim if succeeds {
+    @primary.history.explains(@primary.kernel)
+      and @standby.history.explains(@standby.kernel)
+      and identical(@primary.history.boot, @standby.history.boot)
+  }
+
   now = @now
   if @crash_at is some(due) and now == due {
     @has_crashed = true

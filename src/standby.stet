@@ -3,6 +3,7 @@ import random
 import ./bytecode { Program }
 import ./driver { Driver }
 import ./event_log { Record }
+import ./history { History }
 import ./inputs { Input }
 import ./kernel { Checkpoint, ImpossibleEvent, Kernel, Output }
 import ./network { Ack, Network }
@@ -32,11 +33,20 @@ pub type Standby {
   last_ack: Ack = Ack {},
   confirmed: Size = 0,
   unconfirmed: Deque<Output> = Deque(),  // Outputs that the receiver may not have.
+  pub readonly history: ProofOnly<History>,
+}
+
+// What's true of the standby between any two calls.
+pub spec fn Standby.is_sound(self) -> Bool {
+  @history.explains(@kernel)
+    and if @role is :in_charge(_) { @pending.is_empty() } else { @last_event_at == @history.end() }
 }
 
 pub fn Standby.new(program: Program, settings: Settings, rng: random.Rng) -> Standby {
+  kernel = Kernel(program)
   Standby {
-    kernel: Kernel(program),
+    history: proof_only(History { boot: kernel }),
+    kernel,
     settings,
     driver: Driver(rng, settings.quantum, settings.stop_at),
   }
@@ -50,11 +60,16 @@ pub fn Standby.run<E>(
   edit network: Network,
   observe: fn(Checkpoint, Source) fails E,
 ) {
+  proved require @is_sound()
+  claim if succeeds { @is_sound() and identical(@history.boot, old @history.boot) }
+
   @read_log(now, edit network)
   if @role is :following and now >= @gives_up_at() { @role = :catching_up(now) }
 
   var budget: Size = @settings.standby_speed
   while @replay_next(edit budget) is some(checkpoint) {
+    invariant @is_sound() and identical(@history.boot, old @history.boot)
+
     if checkpoint.output is some(output) { @unconfirmed.push_back(output) }
     observe(checkpoint, :log)
   }
@@ -103,6 +118,8 @@ fn Standby.read_log(edit self, now: Duration, edit network: Network) {
 
 // Runs toward the next record, and applies it if the budget reaches its exact instruction count.
 fn Standby.replay_next(edit self, edit budget: Size) -> Checkpoint? fails ImpossibleEvent {
+  proved require @is_sound()
+  claim if succeeds { @is_sound() and identical(@history.boot, old @history.boot) }
   claim if succeeds and result is some(checkpoint) {
     (old @pending).first() is some(record)
       and checkpoint.event == record.event
@@ -115,12 +132,16 @@ fn Standby.replay_next(edit self, edit budget: Size) -> Checkpoint? fails Imposs
   budget -= @kernel.run(min(budget, due_at - @kernel.instructions))
   if @kernel.instructions < due_at {
     if @kernel.mode is not :running { fail ImpossibleEvent {} }
+    prove @kernel.comes_from(old @kernel, none)
     return none
   }
 
   @pending.pop_front()
   @last_event_at = due_at
-  @kernel.apply(next.event)
+  checkpoint = @kernel.apply(next.event)
+  prove @kernel.comes_from(old @kernel, checkpoint)
+  @history = proof_only(@history.then(checkpoint))
+  checkpoint
 }
 
 fn Standby.read_receipts(edit self, now: Duration, edit network: Network) {
@@ -158,8 +179,14 @@ fn Standby.serve<E>(
   edit network: Network,
   observe: fn(Checkpoint, Source) fails E,
 ) {
+  proved require @is_sound() and @role is :in_charge(_)
+  claim if succeeds { @is_sound() and identical(@history.boot, old @history.boot) }
+
   var budget: Size = @settings.standby_speed
   while @driver.advance(edit @kernel, inputs, now, edit budget) is some(checkpoint) {
+    invariant @is_sound() and identical(@history.boot, old @history.boot)
+
+    @history = proof_only(@history.then(checkpoint))
     if checkpoint.output is some(output) {
       @unconfirmed.push_back(output)
       network.standby.outputs.send(now, output)

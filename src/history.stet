@@ -1,0 +1,76 @@
+// What a log means, for claims. A machine's history is the kernel that it booted with and a record
+// of each event since. It's never stored, and none of this module is built.
+part proofs/history
+
+import ./event_log { Record }
+import ./inputs { Input }
+import ./kernel { Checkpoint, Kernel, Output, stretches_join }
+
+pub spec data History { boot: Kernel, records: List<Record> = [] }
+
+// The kernel just after the last record, or none if no kernel could have written them.
+spec fn replay(boot: Kernel, records: [Record]) -> Kernel? {
+  if records.is_empty() { boot } else { (try replay_last(boot, records)).0 }
+}
+
+spec fn replay_last(boot: Kernel, records: [Record]) -> (Kernel, Checkpoint)? {
+  last = try records.last()
+  earlier = records[..records.size - 1]
+  before = if earlier.is_empty() { boot } else { (try replay_last(boot, earlier)).0 }
+  (try before.after(last.instructions)).applied(last.event)
+}
+
+spec fn outputs_of(boot: Kernel, records: [Record]) -> [Output] {
+  if records.is_empty() { return [] }
+  earlier = outputs_of(boot, records[..records.size - 1])
+  if replay_last(boot, records) is some((_, checkpoint)) and checkpoint.output is some(output) {
+    earlier + [output]
+  } else {
+    earlier
+  }
+}
+
+spec fn inputs_of(records: [Record]) -> [Int] {
+  last = records.last() else return []
+  earlier = inputs_of(records[..records.size - 1])
+  if last.event is :input(value) { earlier + [value] } else { earlier }
+}
+
+// What any kernel would send, if it replayed these records.
+pub spec fn History.outputs(self) -> [Output] { outputs_of(@boot, @records) }
+
+// The words that were delivered to the kernel.
+pub spec fn History.inputs(self) -> [Int] { inputs_of(@records) }
+
+// Whether those are the first so many of the clients' inputs, once each and in order.
+pub spec fn History.follows(self, requests: [Input]) -> Bool {
+  @inputs().size <= requests.size
+    and every index, value in @inputs() { value == requests[index].value }
+}
+
+// The instruction count of the last record.
+pub spec fn History.end(self) -> Int { @records.sum(record => record.instructions) }
+
+pub spec fn History.then(self, checkpoint: Checkpoint) -> History {
+  instructions = Size.of(checkpoint.instructions - @end()) else 0
+  History { ..self, records: @records + [Record { instructions, event: checkpoint.event }] }
+}
+
+// Whether the kernel is what replaying this gives, run on to the same instruction count.
+pub spec fn History.explains(self, kernel: Kernel) -> Bool {
+  replay(@boot, @records) is some(logged)
+    and logged.instructions == @end()
+    and @end() <= kernel.instructions
+    and identical(logged.after(kernel.instructions - @end()), kernel)
+    and kernel.position == @records.size
+    and kernel.inputs == @inputs().size
+    and kernel.outputs == @outputs().size
+}
+
+// Two kernels that had the same events at the same counts are the same in every part.
+pub proof fn same_history_same_kernel(history: History, first: Kernel, second: Kernel) {
+  require history.explains(first), history.explains(second)
+  require first.instructions == second.instructions
+
+  claim identical(first, second)
+}

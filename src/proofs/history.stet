@@ -1,0 +1,37 @@
+part of history
+
+// A history keeps up with its kernel, as long as it gets a record of each checkpoint.
+pub proof fn keeps_up(history: History, earlier: Kernel, kernel: Kernel, checkpoint: Checkpoint?) {
+  about history.explains(earlier), kernel.comes_from(earlier, checkpoint)
+
+  require history.explains(earlier), kernel.comes_from(earlier, checkpoint)
+
+  claim if checkpoint is some(made) {
+    history.is_one_behind(kernel, made)
+  } else {
+    history.explains(kernel)
+  }
+
+  if replay(history.boot, history.records) is some(logged) {
+    stretches_join(
+      logged,
+      earlier.instructions - history.end(),
+      kernel.instructions - earlier.instructions,
+    )
+  }
+}
+
+// Whether the kernel has just made this checkpoint, which the history has yet to get.
+pub spec fn History.is_one_behind(self, kernel: Kernel, checkpoint: Checkpoint) -> Bool {
+  next = @then(checkpoint)
+  next.explains(kernel)
+    and @end() <= checkpoint.instructions
+    and next.end() == checkpoint.instructions
+    and checkpoint.position == next.records.size
+    and next.inputs() == @inputs() + (if checkpoint.event is :input(value) { [value] } else { [] })
+    and if checkpoint.output is some(output) {
+      next.outputs() == @outputs() + [output] and output.number == @outputs().size + 1
+    } else {
+      next.outputs() == @outputs()
+    }
+}
