@@ -6,6 +6,8 @@
 //   LEB128   for an input or a clock reading only, its value, which for an input is signed
 must not panic
 
+part proofs/event_log
+
 import leb128
 import ./bytecode { TaskId }
 
@@ -52,6 +54,10 @@ pub fn write(edit log: List<u8>, record: Record) {
 // Returns the first record and the bytes after it, or none if the log doesn't start with a whole
 // one.
 pub fn read(log: [u8]) -> (Record, [u8])? {
+  claim never panics
+  claim terminates
+  claim if result is some((_, rest)) { rest.size < log.size }
+
   tag = try log.first()
   (instructions, after_count) = try read_size(log[1..])
   (event, rest) = try read_event(tag, after_count)
@@ -94,6 +100,16 @@ spec fn payload(event: Event) -> [u8] {
 
 spec fn encoding(record: Record) -> [u8] {
   [record.event.tag()] + leb128.encoding(record.instructions) + payload(record.event)
+}
+
+pub spec fn encodings(records: [Record]) -> [u8] { records.flat_map(record => encoding(record)) }
+
+// The records that come of reading until no whole one is left.
+pub spec fn records_in(log: [u8]) -> [Record] {
+  decreases log.size
+
+  (record, rest) = read(log) else return []
+  [record] + records_in(rest)
 }
 
 // The standby reads just the record that the primary wrote, whatever follows it.
