@@ -56,6 +56,10 @@ pub spec fn History.then(self, checkpoint: Checkpoint) -> History {
   History { ..self, records: @records + [Record { instructions, event: checkpoint.event }] }
 }
 
+pub spec fn History.is_start_of(self, longer: History) -> Bool {
+  identical(@boot, longer.boot) and @records.is_prefix_of(longer.records)
+}
+
 // Whether the kernel is what replaying this gives, run on to the same instruction count.
 pub spec fn History.explains(self, kernel: Kernel) -> Bool {
   replay(@boot, @records) is some(logged)

@@ -10,7 +10,12 @@ pub fn new<T>(rng: random.Rng, latency: Time, jitter: Time) -> Link<T> {
   Link { rng, latency, jitter, queue: Deque() }
 }
 
+// What has been sent and not yet received, oldest first.
+pub spec fn Link.messages(self) -> [T] { @queue.items().map(item => item.message) }
+
 pub fn Link.send(edit self, now: Duration, take message: T) {
+  claim identical(@messages(), (old self).messages() + [message])
+
   arrives_at = now + @latency + @rng.between(0, @jitter.micros()) * 1us
   @queue.push_back(InFlight { arrives_at, message })
 }
@@ -19,6 +24,12 @@ pub fn Link.send(edit self, now: Duration, take message: T) {
 pub fn Link.next_arrival(self) -> Duration? { @queue.first()?.arrives_at }
 
 pub fn Link.receive(edit self, now: Duration) -> T? {
+  claim if result is some(message) {
+    identical((old self).messages(), [message] + @messages())
+  } else {
+    identical(self, old self)
+  }
+
   if now < try @next_arrival() { return none }
   arrived = try @queue.pop_front()
   take arrived.message
@@ -27,11 +38,22 @@ pub fn Link.receive(edit self, now: Duration) -> T? {
 // The sender has crashed, and a random number of its latest messages never left it. Returns the
 // first of those, which it may have been partway through.
 pub fn Link.cut(edit self) -> T? {
+  claim (old self).was_cut_to(self, result)
+
   survivors = @rng.between(0, @queue.size)
   var first_lost: T? = none
   while @queue.size > survivors and @queue.pop_back() is some(lost) {
+    invariant (old self).was_cut_to(self, first_lost)
+
     first_lost = take lost.message
   }
 
   first_lost
+}
+
+pub spec fn Link.was_cut_to(self, later: Link<T>, first_lost: T?) -> Bool {
+  survivors = later.messages().size
+  survivors <= @messages().size
+    and identical(later.messages(), @messages()[..survivors])
+    and identical(first_lost, @messages().get(survivors))
 }

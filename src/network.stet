@@ -1,5 +1,6 @@
 // The links between the primary, the standby and the receiver.
 import random
+import ./event_log { Record, cut_loses_only_the_end, records_in }
 import ./kernel { Output }
 import ./link { Link }
 import ./settings { Settings }
@@ -42,11 +43,19 @@ fn connect<T>(settings: Settings, edit rng: random.Rng) -> Link<T> {
   link.new(random.new(rng.next()), settings.latency, settings.jitter)
 }
 
+// The whole records that are on their way to the standby.
+pub spec fn Network.records_in_flight(self) -> [Record] {
+  @log.messages().flat_map(frame => records_in(frame.records))
+}
+
 // Loses the end of what the primary was sending. The log may stop in the middle of a record.
 pub fn Network.cut_off_primary(edit self, now: Duration) {
+  claim @records_in_flight().is_prefix_of((old self).records_in_flight())
+
   _ = @primary.outputs.cut()
   if @log.cut() is some(frame) {
     sent = @rng.between(0, frame.records.size)
+    proof cut_loses_only_the_end(frame.records[..sent], frame.records)
     if sent > 0 {
       @log.send(now, Frame { ..frame, records: frame.records[..sent] })
     }

@@ -3,7 +3,7 @@
 import random
 import ./bytecode { Program }
 import ./driver { Driver }
-import ./event_log { Record }
+import ./event_log { Record, all_read_back, encodings }
 import ./history { History }
 import ./inputs { Input }
 import ./kernel { Checkpoint, Kernel, Output }
@@ -26,8 +26,10 @@ pub type Primary {
 }
 
 // What's true of the primary between any two calls.
-pub spec fn Primary.is_sound(self, inputs: [Input]) -> Bool {
-  @history.explains(@kernel) and @logged_instructions == @history.end() and @history.follows(inputs)
+pub spec fn Primary.is_sound(self) -> Bool { @has_logged_all() and @frame.is_empty() }
+
+spec fn Primary.has_logged_all(self) -> Bool {
+  @history.explains(@kernel) and @logged_instructions == @history.end()
 }
 
 pub fn Primary.new(program: Program, settings: Settings, rng: random.Rng) -> Primary {
@@ -62,14 +64,21 @@ pub fn Primary.run(
   edit network: Network,
   observe: fn(take Checkpoint),
 ) {
-  proved require @is_sound(inputs)
-  claim @is_sound(inputs) and identical(@history.boot, old @history.boot)
+  proved require @is_sound()
+  claim @is_sound() and (old @history).is_start_of(@history)
+  claim if (old @history).follows(inputs) { @history.follows(inputs) }
+
+  // It sends a record of each event, and no others.
+  claim network.records_in_flight()
+    == (old network).records_in_flight() + @history.records[old @history.records.size..]
 
   while network.primary.receipts.receive(now) is some(count) { @confirmed = count }
 
   var budget: Size = min(@settings.primary_speed, @headroom())
   while @driver.advance(edit @kernel, inputs, now, edit budget) is some(checkpoint) {
-    invariant @is_sound(inputs) and identical(@history.boot, old @history.boot)
+    invariant @has_logged_all() and (old @history).is_start_of(@history)
+    invariant if (old @history).follows(inputs) { @history.follows(inputs) }
+    invariant @frame == encodings(@history.records[old @history.records.size..])
 
     @log(checkpoint)
     observe(checkpoint)
@@ -87,6 +96,7 @@ pub fn Primary.run(
     observe(checkpoint)
   }
 
+  proof all_read_back(@frame, @history.records[old @history.records.size..])
   if is_heartbeat_due or not @frame.is_empty() {
     @log_bytes += @frame.size
     network.log.send(now, Frame { records: replace(edit @frame, []), confirmed: @confirmed })
@@ -109,6 +119,15 @@ pub fn Primary.wakes_at(self, inputs: [Input]) -> Duration {
 fn Primary.headroom(self) -> Int { @ack.instructions + @settings.max_lag - @kernel.instructions }
 
 fn Primary.log(edit self, checkpoint: Checkpoint) {
+  proved require @history.is_one_behind(@kernel, checkpoint)
+  proved require @logged_instructions == @history.end()
+  claim @has_logged_all() and identical(@history, (old @history).then(checkpoint))
+  claim every earlier in 0..=old @history.records.size {
+    if old @frame == encodings((old @history).records[earlier..]) {
+      @frame == encodings(@history.records[earlier..])
+    }
+  }
+
   instructions = checkpoint.instructions - @logged_instructions
   event_log.write(edit @frame, Record { instructions, event: checkpoint.event })
   @logged_instructions = checkpoint.instructions

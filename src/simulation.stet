@@ -58,10 +58,10 @@ fn Simulation.new(program: Program, settings: Settings, crash_at: Duration?) -> 
 }
 
 fn Simulation.finish(edit self, inputs: [Input]) fails Violation | OutOfTime {
-  proved require @is_sound(inputs)
+  proved require @is_sound() and @follows(inputs)
 
   loop {
-    invariant @is_sound(inputs)
+    invariant @is_sound() and @follows(inputs)
 
     @tick(inputs)
     if @is_over() { return @audit_ending(inputs) }
@@ -106,29 +106,51 @@ fn keep_earlier(edit earliest: Duration?, other: Duration?) {
 }
 
 fn Simulation.tick(edit self, inputs: [Input]) fails Violation {
-  proved require @is_sound(inputs)
-  claim if succeeds { @is_sound(inputs) }
+  proved require @is_sound() and @follows(inputs)
+  claim if succeeds { @is_sound() and @follows(inputs) }
 
-  // Each kernel is what replaying its own events gives, from the same start.
+  // Each kernel is what replaying its own events gives, and until the takeover, the standby's
+  // events are the start of the primary's. So the standby is just as the primary was at that point.
   claim if succeeds {
     @primary.history.explains(@primary.kernel)
       and @standby.history.explains(@standby.kernel)
-      and identical(@primary.history.boot, @standby.history.boot)
+      and (@standby.role is :in_charge(_) or @standby.history.is_start_of(@primary.history))
   }
+
+  // The inputs are delivered once each and in order, before a takeover and after it.
+  claim if succeeds { @standby.history.follows(inputs) }
+
+  if @crash_at is some(due) and @now == due { @crash() }
+  if not @has_crashed { @run_primary(inputs) }
+  @run_standby(inputs)
+  @deliver(:primary)
+  @deliver(:standby)
+}
+
+fn Simulation.crash(edit self) {
+  proved require @is_sound()
+  claim @is_sound()
+
+  @has_crashed = true
+  @network.cut_off_primary(@now)
+}
+
+fn Simulation.run_primary(edit self, inputs: [Input]) fails Violation {
+  proved require @is_sound() and @follows(inputs) and not @has_crashed
+  claim if succeeds { @is_sound() and @follows(inputs) }
 
   now = @now
-  if @crash_at is some(due) and now == due {
-    @has_crashed = true
-    @network.cut_off_primary(now)
-  }
+  @primary.release(now, edit @network, output => @audit.released(now, output, @standby.records()))
+  @primary.run(now, inputs, edit @network, (take checkpoint) => @audit.logged(now, checkpoint))
+  behind = @primary.kernel.instructions - @standby.kernel.instructions
+  @most_instructions_behind = max(@most_instructions_behind, behind)
+}
 
-  if not @has_crashed {
-    @primary.release(now, edit @network, output => @audit.released(now, output, @standby.records()))
-    @primary.run(now, inputs, edit @network, (take checkpoint) => @audit.logged(now, checkpoint))
-    behind = @primary.kernel.instructions - @standby.kernel.instructions
-    @most_instructions_behind = max(@most_instructions_behind, behind)
-  }
+fn Simulation.run_standby(edit self, inputs: [Input]) fails Violation {
+  proved require @is_sound() and @follows(inputs)
+  claim if succeeds { @is_sound() and @follows(inputs) }
 
+  now = @now
   @standby.run(now, inputs, edit @network, (checkpoint, source) => {
     if source is :log { @audit.replayed(now, checkpoint) }
     @audit.applied_on_standby(checkpoint.event, inputs)
@@ -136,12 +158,14 @@ fn Simulation.tick(edit self, inputs: [Input]) fails Violation {
     fail Violation.diverged(@standby.kernel.position + 1)
   }
 
+  prove (old @standby).role is :in_charge(_) or @standby.history.is_start_of(@primary.history)
   if not @has_crashed and @standby.role is not :following { fail :deposed }
-  @deliver(:primary)
-  @deliver(:standby)
 }
 
 fn Simulation.deliver(edit self, sender: Machine) fails Violation {
+  proved require @is_sound()
+  claim if succeeds { @is_sound() }
+
   edit connection = if sender is :primary { @network.primary } else { @network.standby }
   while connection.outputs.receive(@now) is some(output) {
     match @receiver.offer(output) {

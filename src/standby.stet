@@ -2,7 +2,7 @@
 import random
 import ./bytecode { Program }
 import ./driver { Driver }
-import ./event_log { Record }
+import ./event_log { Record, records_in }
 import ./history { History }
 import ./inputs { Input }
 import ./kernel { Checkpoint, ImpossibleEvent, Kernel, Output }
@@ -42,6 +42,17 @@ pub spec fn Standby.is_sound(self) -> Bool {
     and if @role is :in_charge(_) { @pending.is_empty() } else { @last_event_at == @history.end() }
 }
 
+// All the records that this machine has, whether or not it has replayed them yet.
+pub spec fn Standby.log(self) -> History {
+  History { ..@history, records: @history.records + @pending.items() }
+}
+
+// Those, and the ones that it would still accept from the link.
+pub spec fn Standby.log_to_come(self, network: Network) -> History {
+  if @role is not :following { return @log() }
+  History { ..@history, records: @log().records + network.records_in_flight() }
+}
+
 pub fn Standby.new(program: Program, settings: Settings, rng: random.Rng) -> Standby {
   kernel = Kernel(program)
   Standby {
@@ -61,14 +72,30 @@ pub fn Standby.run<E>(
   observe: fn(Checkpoint, Source) fails E,
 ) {
   proved require @is_sound()
-  claim if succeeds { @is_sound() and identical(@history.boot, old @history.boot) }
+  claim if succeeds { @is_sound() and (old self).log().is_start_of(@log()) }
+
+  // Until it's in charge, it has only records from the link, and while it follows, it drops none.
+  claim if succeeds and old @role is not :in_charge(_) {
+    @log_to_come(network).is_start_of((old self).log_to_come(old network))
+  }
+
+  claim if succeeds and @role is :following {
+    old @role is :following
+      and @log_to_come(network).records == (old self).log_to_come(old network).records
+  }
+
+  // Once it's in charge, it stays so, and goes on from the first input that its log lacks.
+  claim if succeeds and old @role is :in_charge(_) {
+    @role == old @role and if (old @history).follows(inputs) { @history.follows(inputs) }
+  }
 
   @read_log(now, edit network)
   if @role is :following and now >= @gives_up_at() { @role = :catching_up(now) }
 
+  spec received = @log()
   var budget: Size = @settings.standby_speed
   while @replay_next(edit budget) is some(checkpoint) {
-    invariant @is_sound() and identical(@history.boot, old @history.boot)
+    invariant @is_sound() and identical(@log(), received)
 
     if checkpoint.output is some(output) { @unconfirmed.push_back(output) }
     observe(checkpoint, :log)
@@ -101,7 +128,15 @@ pub fn Standby.wakes_at(self, inputs: [Input]) -> Duration? {
 fn Standby.gives_up_at(self) -> Duration { @heard_at + @settings.timeout() }
 
 fn Standby.read_log(edit self, now: Duration, edit network: Network) {
+  claim identical(@log_to_come(network), (old self).log_to_come(old network))
+  claim (old self).log().is_start_of(@log())
+  claim @role is :following or identical(self, old self)
+
   while network.log.receive(now) is some(frame) {
+    invariant identical(@log_to_come(network), (old self).log_to_come(old network))
+    invariant (old self).log().is_start_of(@log())
+    invariant @role is :following or identical(self, old self)
+
     // A late frame mustn't reach a kernel that has moved on.
     if @role is not :following { continue }
     @heard_at = now
@@ -109,7 +144,11 @@ fn Standby.read_log(edit self, now: Duration, edit network: Network) {
 
     // Only a crash leaves part of a record at the end. It was never acknowledged, so it's dropped.
     var unread = frame.records[..]
+    spec earlier = @pending.items()
     while event_log.read(unread) is some((record, rest)) {
+      invariant @pending.items() + records_in(unread) == earlier + records_in(frame.records)
+      invariant earlier.is_prefix_of(@pending.items())
+
       @pending.push_back(record)
       unread = rest
     }
@@ -119,7 +158,7 @@ fn Standby.read_log(edit self, now: Duration, edit network: Network) {
 // Runs toward the next record, and applies it if the budget reaches its exact instruction count.
 fn Standby.replay_next(edit self, edit budget: Size) -> Checkpoint? fails ImpossibleEvent {
   proved require @is_sound()
-  claim if succeeds { @is_sound() and identical(@history.boot, old @history.boot) }
+  claim if succeeds { @is_sound() and identical(@log(), (old self).log()) }
   claim if succeeds and result is some(checkpoint) {
     (old @pending).first() is some(record)
       and checkpoint.event == record.event
@@ -180,11 +219,13 @@ fn Standby.serve<E>(
   observe: fn(Checkpoint, Source) fails E,
 ) {
   proved require @is_sound() and @role is :in_charge(_)
-  claim if succeeds { @is_sound() and identical(@history.boot, old @history.boot) }
+  claim if succeeds { @is_sound() and (old @history).is_start_of(@history) }
+  claim if succeeds and (old @history).follows(inputs) { @history.follows(inputs) }
 
   var budget: Size = @settings.standby_speed
   while @driver.advance(edit @kernel, inputs, now, edit budget) is some(checkpoint) {
-    invariant @is_sound() and identical(@history.boot, old @history.boot)
+    invariant @is_sound() and (old @history).is_start_of(@history)
+    invariant if (old @history).follows(inputs) { @history.follows(inputs) }
 
     @history = proof_only(@history.then(checkpoint))
     if checkpoint.output is some(output) {

@@ -35,3 +35,18 @@ pub spec fn History.is_one_behind(self, kernel: Kernel, checkpoint: Checkpoint) 
       next.outputs() == @outputs()
     }
 }
+
+// Later records never change what the earlier ones delivered or sent.
+pub proof fn past_is_fixed(history: History, longer: History) {
+  about history.is_start_of(longer)
+
+  require history.is_start_of(longer)
+  decreases longer.records.size
+
+  claim history.inputs().is_prefix_of(longer.inputs())
+  claim history.outputs().is_prefix_of(longer.outputs())
+
+  if history.records.size < longer.records.size {
+    past_is_fixed(history, History { ..longer, records: longer.records[..longer.records.size - 1] })
+  }
+}

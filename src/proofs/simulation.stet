@@ -1,8 +1,21 @@
 part of simulation
 
-// What's true between any two ticks. The claims in simulation.stet follow from it.
-spec fn Simulation.is_sound(self, inputs: [Input]) -> Bool {
-  @primary.is_sound(inputs)
+// What's true between any two phases of a tick. The claims in simulation.stet follow from it.
+spec fn Simulation.is_sound(self) -> Bool {
+  @primary.is_sound()
     and @standby.is_sound()
-    and identical(@primary.history.boot, @standby.history.boot)
+    and (@has_crashed or @standby.role is :following)
+    and @loses_no_record()
+}
+
+// Records are only lost in the crash, and then only from the end.
+spec fn Simulation.loses_no_record(self) -> Bool {
+  if @standby.role is :in_charge(_) { return true }
+  to_come = @standby.log_to_come(@network)
+  to_come.is_start_of(@primary.history)
+    and (@has_crashed or to_come.records == @primary.history.records)
+}
+
+spec fn Simulation.follows(self, inputs: [Input]) -> Bool {
+  @primary.history.follows(inputs) and @standby.history.follows(inputs)
 }
