@@ -39,6 +39,11 @@ spec fn inputs_of(records: [Record]) -> [Int] {
 // What any kernel would send, if it replayed these records.
 pub spec fn History.outputs(self) -> [Output] { outputs_of(@boot, @records) }
 
+// Whether they would send just this output, under its number.
+pub spec fn History.causes(self, output: Output) -> Bool {
+  @outputs().get(output.number - 1) == output
+}
+
 // The words that were delivered to the kernel.
 pub spec fn History.inputs(self) -> [Int] { inputs_of(@records) }
 
@@ -54,6 +59,10 @@ pub spec fn History.end(self) -> Int { @records.sum(record => record.instruction
 pub spec fn History.then(self, checkpoint: Checkpoint) -> History {
   instructions = Size.of(checkpoint.instructions - @end()) else 0
   History { ..self, records: @records + [Record { instructions, event: checkpoint.event }] }
+}
+
+pub spec fn History.up_to(self, position: Size) -> History {
+  History { ..self, records: @records[..min(position, @records.size)] }
 }
 
 pub spec fn History.is_start_of(self, longer: History) -> Bool {

@@ -48,9 +48,14 @@ pub spec fn Network.records_in_flight(self) -> [Record] {
   @log.messages().flat_map(frame => records_in(frame.records))
 }
 
+pub spec fn Network.acks_at_most(self, records: Int) -> Bool {
+  every ack in @acks.messages() { ack.records <= records }
+}
+
 // Loses the end of what the primary was sending. The log may stop in the middle of a record.
 pub fn Network.cut_off_primary(edit self, now: Duration) {
   claim @records_in_flight().is_prefix_of((old self).records_in_flight())
+  claim @primary.outputs.messages().is_prefix_of((old @primary.outputs).messages())
 
   _ = @primary.outputs.cut()
   if @log.cut() is some(frame) {

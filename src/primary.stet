@@ -16,7 +16,7 @@ pub type Primary {
   settings: Settings,
   driver: Driver,
   outbox: Outbox = Outbox(),
-  ack: Ack = Ack {},
+  pub readonly ack: Ack = Ack {},
   confirmed: Size = 0,
   frame: List<u8> = [],  // This microsecond's records, which are sent together.
   logged_instructions: Size = 0,
@@ -29,7 +29,19 @@ pub type Primary {
 pub spec fn Primary.is_sound(self) -> Bool { @has_logged_all() and @frame.is_empty() }
 
 spec fn Primary.has_logged_all(self) -> Bool {
-  @history.explains(@kernel) and @logged_instructions == @history.end()
+  @history.explains(@kernel) and @logged_instructions == @history.end() and @holds_by_cause()
+}
+
+// Each output is held under a position at which the log already causes it.
+spec fn Primary.holds_by_cause(self) -> Bool {
+  every item in @outbox.held.items() {
+    item.position <= @history.records.size and @history.up_to(item.position).causes(item.output)
+  }
+}
+
+// Whether no ack that it has had, or is about to, is for more records than this.
+pub spec fn Primary.acks_at_most(self, network: Network, records: Int) -> Bool {
+  @ack.records <= records and network.acks_at_most(records)
 }
 
 pub fn Primary.new(program: Program, settings: Settings, rng: random.Rng) -> Primary {
@@ -49,11 +61,38 @@ pub fn Primary.release<E>(
   edit network: Network,
   observe: fn(Output) fails E,
 ) {
-  while network.acks.receive(now) is some(ack) { @ack = ack }
+  proved require @is_sound()
+  claim @is_sound()
+
+  // It believes only the acks, and sends only outputs that the acknowledged records cause.
+  claim every records: Size {
+    if (old self).acks_at_most(old network, records) { @acks_at_most(network, records) }
+  }
+
+  claim @sent_only_acknowledged(old network, network)
+
+  while network.acks.receive(now) is some(ack) {
+    invariant every records: Size {
+      if (old self).acks_at_most(old network, records) { @acks_at_most(network, records) }
+    }
+
+    @ack = ack
+  }
+
   while @outbox.release(@ack.records) is some(item) {
+    invariant @is_sound() and @sent_only_acknowledged(old network, network)
+
+    prove @history.up_to(item.position).is_start_of(@history.up_to(@ack.records))
     observe(item.output)
     network.primary.outputs.send(now, item.output)
   }
+}
+
+spec fn Primary.sent_only_acknowledged(self, before: Network, after: Network) -> Bool {
+  earlier = before.primary.outputs.messages()
+  later = after.primary.outputs.messages()
+  earlier.is_prefix_of(later)
+    and every i in earlier.size..later.size { @history.up_to(@ack.records).causes(later[i]) }
 }
 
 // Runs for one microsecond, and sends its records.
@@ -120,7 +159,7 @@ fn Primary.headroom(self) -> Int { @ack.instructions + @settings.max_lag - @kern
 
 fn Primary.log(edit self, checkpoint: Checkpoint) {
   proved require @history.is_one_behind(@kernel, checkpoint)
-  proved require @logged_instructions == @history.end()
+  proved require @logged_instructions == @history.end() and @holds_by_cause()
   claim @has_logged_all() and identical(@history, (old @history).then(checkpoint))
   claim every earlier in 0..=old @history.records.size {
     if old @frame == encodings((old @history).records[earlier..]) {

@@ -5,7 +5,7 @@ import random
 import ./audit { Audit, Violation }
 import ./bytecode { Program }
 import ./inputs { Input }
-import ./kernel { ImpossibleEvent }
+import ./kernel { ImpossibleEvent, Output }
 import ./network { Network }
 import ./primary { Primary }
 import ./receiver { Receiver }
@@ -139,8 +139,16 @@ fn Simulation.run_primary(edit self, inputs: [Input]) fails Violation {
   proved require @is_sound() and @follows(inputs) and not @has_crashed
   claim if succeeds { @is_sound() and @follows(inputs) }
 
+  // Whatever the primary has sent, replaying the records that the standby holds would send too.
+  claim if succeeds {
+    every output in @network.primary.outputs.messages() { @standby.log().causes(output) }
+  }
+
   now = @now
+  prove Size.of(@standby.log().records.size) is not none
   @primary.release(now, edit @network, output => @audit.released(now, output, @standby.records()))
+  prove @primary.history.up_to(@primary.ack.records).is_start_of(@standby.log())
+  prove @is_sound()
   @primary.run(now, inputs, edit @network, (take checkpoint) => @audit.logged(now, checkpoint))
   behind = @primary.kernel.instructions - @standby.kernel.instructions
   @most_instructions_behind = max(@most_instructions_behind, behind)

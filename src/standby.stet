@@ -84,6 +84,11 @@ pub fn Standby.run<E>(
       and @log_to_come(network).records == (old self).log_to_come(old network).records
   }
 
+  // It acknowledges only records that it has.
+  claim if succeeds and (old network).acks_at_most((old self).log().records.size) {
+    network.acks_at_most(@log().records.size)
+  }
+
   // Once it's in charge, it stays so, and goes on from the first input that its log lacks.
   claim if succeeds and old @role is :in_charge(_) {
     @role == old @role and if (old @history).follows(inputs) { @history.follows(inputs) }

@@ -45,6 +45,9 @@ pub proof fn past_is_fixed(history: History, longer: History) {
 
   claim history.inputs().is_prefix_of(longer.inputs())
   claim history.outputs().is_prefix_of(longer.outputs())
+  claim every output: Output {
+    if history.causes(output) { longer.causes(output) }
+  }
 
   if history.records.size < longer.records.size {
     past_is_fixed(history, History { ..longer, records: longer.records[..longer.records.size - 1] })
