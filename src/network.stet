@@ -15,6 +15,10 @@ pub data Frame { records: List<u8>, confirmed: Size = 0 }
 // One machine's connection to the receiver. A receipt says how many outputs have been accepted.
 pub data Connection { outputs: Link<Output>, receipts: Link<Size> }
 
+pub spec fn Connection.is_quiet(self) -> Bool {
+  @outputs.messages().is_empty() and @receipts.messages().is_empty()
+}
+
 pub type Network {
   pub log: Link<Frame>,
   pub acks: Link<Ack>,
@@ -24,6 +28,9 @@ pub type Network {
 }
 
 pub fn Network.new(settings: Settings, take rng: random.Rng) -> Network {
+  claim result.log.messages().is_empty() and result.acks.messages().is_empty()
+  claim result.primary.is_quiet() and result.standby.is_quiet()
+
   Network {
     log: connect(settings, edit rng),
     acks: connect(settings, edit rng),
@@ -52,10 +59,30 @@ pub spec fn Network.acks_at_most(self, records: Int) -> Bool {
   every ack in @acks.messages() { ack.records <= records }
 }
 
+// Whether no receipt, even one that's being passed on, is for more outputs than this.
+pub spec fn Network.confirms_at_most(self, accepted: Int) -> Bool {
+  (every count in @primary.receipts.messages() { count <= accepted })
+    and (every count in @standby.receipts.messages() { count <= accepted })
+    and every frame in @log.messages() { frame.confirmed <= accepted }
+}
+
+// Whether the outputs are numbered one after another, ending with `last`.
+pub spec fn counts_up_to(outputs: [Output], last: Int) -> Bool {
+  every index, output in outputs { output.number == last - outputs.size + 1 + index }
+}
+
+// Whether a receiver that has `accepted` outputs would get all up to `last`, with no gap.
+pub spec fn Connection.leads_to(self, last: Int, accepted: Int) -> Bool {
+  counts_up_to(@outputs.messages(), last) and last - @outputs.messages().size <= accepted
+}
+
 // Loses the end of what the primary was sending. The log may stop in the middle of a record.
 pub fn Network.cut_off_primary(edit self, now: Duration) {
   claim @records_in_flight().is_prefix_of((old self).records_in_flight())
   claim @primary.outputs.messages().is_prefix_of((old @primary.outputs).messages())
+  claim every accepted: Size {
+    if (old self).confirms_at_most(accepted) { @confirms_at_most(accepted) }
+  }
 
   _ = @primary.outputs.cut()
   if @log.cut() is some(frame) {

@@ -7,7 +7,7 @@ import ./event_log { Record, all_read_back, encodings }
 import ./history { History }
 import ./inputs { Input }
 import ./kernel { Checkpoint, Kernel, Output }
-import ./network { Ack, Frame, Network }
+import ./network { Ack, Frame, Network, counts_up_to }
 import ./outbox { Held, Outbox }
 import ./settings { Settings }
 
@@ -34,9 +34,18 @@ spec fn Primary.has_logged_all(self) -> Bool {
 
 // Each output is held under a position at which the log already causes it.
 spec fn Primary.holds_by_cause(self) -> Bool {
-  every item in @outbox.held.items() {
-    item.position <= @history.records.size and @history.up_to(item.position).causes(item.output)
+  every index, item in @outbox.held.items() {
+    item.position <= @history.records.size
+      and @history.up_to(item.position).causes(item.output)
+      and item.output.number == @released() + 1 + index
   }
+}
+
+// How many outputs have left.
+pub spec fn Primary.released(self) -> Int { @history.outputs().size - @outbox.held.size }
+
+pub spec fn Primary.confirms_at_most(self, network: Network, accepted: Int) -> Bool {
+  @confirmed <= accepted and network.confirms_at_most(accepted)
 }
 
 // Whether no ack that it has had, or is about to, is for more records than this.
@@ -45,6 +54,9 @@ pub spec fn Primary.acks_at_most(self, network: Network, records: Int) -> Bool {
 }
 
 pub fn Primary.new(program: Program, settings: Settings, rng: random.Rng) -> Primary {
+  claim result.is_sound() and result.history.records.is_empty()
+  claim identical(result.history.boot, Kernel(program))
+
   kernel = Kernel(program)
   Primary {
     history: proof_only(History { boot: kernel }),
@@ -71,6 +83,9 @@ pub fn Primary.release<E>(
 
   claim @sent_only_acknowledged(old network, network)
 
+  // It skips no number.
+  claim if succeeds { @sent_in_order(network, old self, old network) }
+
   while network.acks.receive(now) is some(ack) {
     invariant every records: Size {
       if (old self).acks_at_most(old network, records) { @acks_at_most(network, records) }
@@ -81,6 +96,7 @@ pub fn Primary.release<E>(
 
   while @outbox.release(@ack.records) is some(item) {
     invariant @is_sound() and @sent_only_acknowledged(old network, network)
+    invariant @sent_in_order(network, old self, old network)
 
     prove @history.up_to(item.position).is_start_of(@history.up_to(@ack.records))
     observe(item.output)
@@ -93,6 +109,13 @@ spec fn Primary.sent_only_acknowledged(self, before: Network, after: Network) ->
   later = after.primary.outputs.messages()
   earlier.is_prefix_of(later)
     and every i in earlier.size..later.size { @history.up_to(@ack.records).causes(later[i]) }
+}
+
+spec fn Primary.sent_in_order(self, network: Network, earlier: Primary, was: Network) -> Bool {
+  before = was.primary.outputs.messages()
+  after = network.primary.outputs.messages()
+  after.size - before.size == @released() - earlier.released()
+    and if counts_up_to(before, earlier.released()) { counts_up_to(after, @released()) }
 }
 
 // Runs for one microsecond, and sends its records.
@@ -111,12 +134,25 @@ pub fn Primary.run(
   claim network.records_in_flight()
     == (old network).records_in_flight() + @history.records[old @history.records.size..]
 
-  while network.primary.receipts.receive(now) is some(count) { @confirmed = count }
+  // It lets no output go, and passes on only the receipts that it was sent.
+  claim @released() == (old self).released()
+  claim every accepted: Size {
+    if (old self).confirms_at_most(old network, accepted) { @confirms_at_most(network, accepted) }
+  }
+
+  while network.primary.receipts.receive(now) is some(count) {
+    invariant every accepted: Size {
+      if (old self).confirms_at_most(old network, accepted) { @confirms_at_most(network, accepted) }
+    }
+
+    @confirmed = count
+  }
 
   var budget: Size = min(@settings.primary_speed, @headroom())
   while @driver.advance(edit @kernel, inputs, now, edit budget) is some(checkpoint) {
     invariant @has_logged_all() and (old @history).is_start_of(@history)
     invariant if (old @history).follows(inputs) { @history.follows(inputs) }
+    invariant @released() == (old self).released()
     invariant @frame == encodings(@history.records[old @history.records.size..])
 
     @log(checkpoint)
@@ -161,6 +197,7 @@ fn Primary.log(edit self, checkpoint: Checkpoint) {
   proved require @history.is_one_behind(@kernel, checkpoint)
   proved require @logged_instructions == @history.end() and @holds_by_cause()
   claim @has_logged_all() and identical(@history, (old @history).then(checkpoint))
+  claim @released() == (old self).released()
   claim every earlier in 0..=old @history.records.size {
     if old @frame == encodings((old @history).records[earlier..]) {
       @frame == encodings(@history.records[earlier..])

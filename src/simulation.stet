@@ -4,6 +4,7 @@ part proofs/simulation
 import random
 import ./audit { Audit, Violation }
 import ./bytecode { Program }
+import ./history { History }
 import ./inputs { Input }
 import ./kernel { ImpossibleEvent, Output }
 import ./network { Network }
@@ -41,6 +42,14 @@ pub fn run(
   crash_at: Duration?,
   keeps_history: Bool = false,
 ) -> Simulation fails Violation | OutOfTime {
+  // The receiver ends up with just the outputs that the surviving kernel made, the last included,
+  // and that kernel was given the inputs once each and in order.
+  claim if succeeds {
+    result.standby.history.explains(result.standby.kernel)
+      and result.receiver.accepted == result.standby.history.outputs()
+      and result.standby.history.follows(inputs)
+  }
+
   var world = Simulation(program, settings, crash_at)
   world.audit = Audit(keeps_history)
   world.finish(inputs)
@@ -48,6 +57,8 @@ pub fn run(
 }
 
 fn Simulation.new(program: Program, settings: Settings, crash_at: Duration?) -> Simulation {
+  claim result.is_sound()
+
   Simulation {
     primary: Primary(program, settings, random.stream(settings.seed, 0)),
     standby: Standby(program, settings, random.stream(settings.seed, 1)),
@@ -59,6 +70,9 @@ fn Simulation.new(program: Program, settings: Settings, crash_at: Duration?) -> 
 
 fn Simulation.finish(edit self, inputs: [Input]) fails Violation | OutOfTime {
   proved require @is_sound() and @follows(inputs)
+  claim if succeeds {
+    @is_sound() and @follows(inputs) and @receiver.accepted == @standby.history.outputs()
+  }
 
   loop {
     invariant @is_sound() and @follows(inputs)
@@ -117,6 +131,14 @@ fn Simulation.tick(edit self, inputs: [Input]) fails Violation {
       and (@standby.role is :in_charge(_) or @standby.history.is_start_of(@primary.history))
   }
 
+  // The standby forgets no output that the receiver lacks, and contradicts none that it has.
+  claim if succeeds {
+    @standby.forgotten() <= @receiver.accepted.size
+      and @receiver.accepted.is_prefix_of(@standby.log().outputs())
+  }
+
+  claim if succeeds and @standby.is_done() { @receiver.accepted == @standby.history.outputs() }
+
   // The inputs are delivered once each and in order, before a takeover and after it.
   claim if succeeds { @standby.history.follows(inputs) }
 
@@ -125,6 +147,7 @@ fn Simulation.tick(edit self, inputs: [Input]) fails Violation {
   @run_standby(inputs)
   @deliver(:primary)
   @deliver(:standby)
+  proof accepted_in_order(@receiver, @standby.log())
 }
 
 fn Simulation.crash(edit self) {
@@ -157,6 +180,7 @@ fn Simulation.run_primary(edit self, inputs: [Input]) fails Violation {
 fn Simulation.run_standby(edit self, inputs: [Input]) fails Violation {
   proved require @is_sound() and @follows(inputs)
   claim if succeeds { @is_sound() and @follows(inputs) }
+  claim if succeeds and @standby.is_done() { @standby.log().records == @standby.history.records }
 
   now = @now
   @standby.run(now, inputs, edit @network, (checkpoint, source) => {
@@ -172,10 +196,15 @@ fn Simulation.run_standby(edit self, inputs: [Input]) fails Violation {
 
 fn Simulation.deliver(edit self, sender: Machine) fails Violation {
   proved require @is_sound()
-  claim if succeeds { @is_sound() }
+  claim @is_sound()
+
+  // Neither machine ever sends the receiver a gap, or a second version of an output.
+  claim succeeds
 
   edit connection = if sender is :primary { @network.primary } else { @network.standby }
   while connection.outputs.receive(@now) is some(output) {
+    invariant @is_sound()
+
     match @receiver.offer(output) {
       :accepted => @deliveries.push(Delivery { at: @now, sender })
       :repeat => @repeats += 1

@@ -6,7 +6,7 @@ import ./event_log { Record, records_in }
 import ./history { History }
 import ./inputs { Input }
 import ./kernel { Checkpoint, ImpossibleEvent, Kernel, Output }
-import ./network { Ack, Network }
+import ./network { Ack, Network, counts_up_to }
 import ./settings { Settings }
 
 pub data Takeover {
@@ -39,7 +39,38 @@ pub type Standby {
 // What's true of the standby between any two calls.
 pub spec fn Standby.is_sound(self) -> Bool {
   @history.explains(@kernel)
+    and @keeps_latest_outputs()
     and if @role is :in_charge(_) { @pending.is_empty() } else { @last_event_at == @history.end() }
+}
+
+spec fn Standby.keeps_latest_outputs(self) -> Bool {
+  counts_up_to(@unconfirmed.items(), @history.outputs().size)
+    and every output in @unconfirmed.items() { @history.causes(output) }
+}
+
+// How many of its outputs it no longer keeps.
+pub spec fn Standby.forgotten(self) -> Int { @history.outputs().size - @unconfirmed.size }
+
+// Whether, if the receiver has `accepted` outputs, this machine has forgotten only those, and has
+// either sent nothing or sent all the others.
+pub spec fn Standby.accounts_for_outputs(self, network: Network, accepted: Int) -> Bool {
+  sent = network.standby.outputs.messages()
+  @forgotten() <= accepted
+    and @confirmed <= accepted
+    and network.confirms_at_most(accepted)
+    and (every output in sent { @history.causes(output) })
+    and if @role is :in_charge(_) {
+      network.standby.leads_to(@history.outputs().size, accepted)
+    } else {
+      sent.is_empty()
+    }
+}
+
+// Whether it does so for each count that it did earlier. It never learns the true one.
+pub spec fn Standby.still_accounts(self, network: Network, earlier: Standby, was: Network) -> Bool {
+  every accepted: Size {
+    if earlier.accounts_for_outputs(was, accepted) { @accounts_for_outputs(network, accepted) }
+  }
 }
 
 // All the records that this machine has, whether or not it has replayed them yet.
@@ -54,6 +85,9 @@ pub spec fn Standby.log_to_come(self, network: Network) -> History {
 }
 
 pub fn Standby.new(program: Program, settings: Settings, rng: random.Rng) -> Standby {
+  claim result.is_sound() and result.log().records.is_empty()
+  claim identical(result.history.boot, Kernel(program))
+
   kernel = Kernel(program)
   Standby {
     history: proof_only(History { boot: kernel }),
@@ -89,6 +123,12 @@ pub fn Standby.run<E>(
     network.acks_at_most(@log().records.size)
   }
 
+  // It keeps each output until a receipt covers it, and when in charge, has sent all that it keeps.
+  claim if succeeds { @still_accounts(network, old self, old network) }
+
+  // No record comes after a shutdown.
+  claim if succeeds and @kernel.mode is :off { @log().records == @history.records }
+
   // Once it's in charge, it stays so, and goes on from the first input that its log lacks.
   claim if succeeds and old @role is :in_charge(_) {
     @role == old @role and if (old @history).follows(inputs) { @history.follows(inputs) }
@@ -101,8 +141,8 @@ pub fn Standby.run<E>(
   var budget: Size = @settings.standby_speed
   while @replay_next(edit budget) is some(checkpoint) {
     invariant @is_sound() and identical(@log(), received)
+    invariant @still_accounts(network, old self, old network)
 
-    if checkpoint.output is some(output) { @unconfirmed.push_back(output) }
     observe(checkpoint, :log)
   }
 
@@ -136,11 +176,13 @@ fn Standby.read_log(edit self, now: Duration, edit network: Network) {
   claim identical(@log_to_come(network), (old self).log_to_come(old network))
   claim (old self).log().is_start_of(@log())
   claim @role is :following or identical(self, old self)
+  claim @still_accounts(network, old self, old network)
 
   while network.log.receive(now) is some(frame) {
     invariant identical(@log_to_come(network), (old self).log_to_come(old network))
     invariant (old self).log().is_start_of(@log())
     invariant @role is :following or identical(self, old self)
+    invariant @still_accounts(network, old self, old network)
 
     // A late frame mustn't reach a kernel that has moved on.
     if @role is not :following { continue }
@@ -164,6 +206,12 @@ fn Standby.read_log(edit self, now: Duration, edit network: Network) {
 fn Standby.replay_next(edit self, edit budget: Size) -> Checkpoint? fails ImpossibleEvent {
   proved require @is_sound()
   claim if succeeds { @is_sound() and identical(@log(), (old self).log()) }
+  claim if succeeds {
+    @forgotten() == (old self).forgotten() and (old @history).is_start_of(@history)
+  }
+
+  claim if succeeds and result is none { @pending.is_empty() or @kernel.mode is :running }
+  claim if @role is :in_charge(_) { identical(self, old self) }
   claim if succeeds and result is some(checkpoint) {
     (old @pending).first() is some(record)
       and checkpoint.event == record.event
@@ -184,13 +232,35 @@ fn Standby.replay_next(edit self, edit budget: Size) -> Checkpoint? fails Imposs
   @last_event_at = due_at
   checkpoint = @kernel.apply(next.event)
   prove @kernel.comes_from(old @kernel, checkpoint)
-  @history = proof_only(@history.then(checkpoint))
+  @keep(checkpoint)
   checkpoint
 }
 
+fn Standby.keep(edit self, checkpoint: Checkpoint) {
+  proved require @history.is_one_behind(@kernel, checkpoint) and @keeps_latest_outputs()
+  claim identical(@history, (old @history).then(checkpoint)) and @keeps_latest_outputs()
+  claim @forgotten() == (old self).forgotten() and (old @history).is_start_of(@history)
+
+  @history = proof_only(@history.then(checkpoint))
+  prove (old @history).is_start_of(@history)
+  if checkpoint.output is some(output) { @unconfirmed.push_back(output) }
+}
+
 fn Standby.read_receipts(edit self, now: Duration, edit network: Network) {
-  while network.standby.receipts.receive(now) is some(count) { @confirmed = count }
+  proved require @is_sound()
+  claim @is_sound()
+  claim @still_accounts(network, old self, old network)
+
+  while network.standby.receipts.receive(now) is some(count) {
+    invariant @still_accounts(network, old self, old network)
+
+    @confirmed = count
+  }
+
   while @unconfirmed.first() is some(oldest) and oldest.number <= @confirmed {
+    invariant @is_sound()
+    invariant @still_accounts(network, old self, old network)
+
     @unconfirmed.pop_front()
   }
 }
@@ -204,6 +274,8 @@ fn Standby.acknowledge(edit self, now: Duration, edit network: Network) {
 
 fn Standby.take_over(edit self, detected_at: Duration, now: Duration, edit network: Network) {
   proved require @pending.is_empty()
+  claim network.standby.outputs.messages()
+    == (old network.standby.outputs).messages() + @unconfirmed.items()
 
   // There's no telling which of these the primary got out. The receiver drops the repeats.
   for output in @unconfirmed { network.standby.outputs.send(now, output) }
@@ -226,18 +298,16 @@ fn Standby.serve<E>(
   proved require @is_sound() and @role is :in_charge(_)
   claim if succeeds { @is_sound() and (old @history).is_start_of(@history) }
   claim if succeeds and (old @history).follows(inputs) { @history.follows(inputs) }
+  claim if succeeds { @still_accounts(network, old self, old network) }
 
   var budget: Size = @settings.standby_speed
   while @driver.advance(edit @kernel, inputs, now, edit budget) is some(checkpoint) {
     invariant @is_sound() and (old @history).is_start_of(@history)
     invariant if (old @history).follows(inputs) { @history.follows(inputs) }
+    invariant @still_accounts(network, old self, old network)
 
-    @history = proof_only(@history.then(checkpoint))
-    if checkpoint.output is some(output) {
-      @unconfirmed.push_back(output)
-      network.standby.outputs.send(now, output)
-    }
-
+    @keep(checkpoint)
+    if checkpoint.output is some(output) { network.standby.outputs.send(now, output) }
     observe(checkpoint, :driver)
   }
 }

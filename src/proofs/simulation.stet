@@ -8,6 +8,10 @@ spec fn Simulation.is_sound(self) -> Bool {
     and @loses_no_record()
     and @primary.acks_at_most(@network, @standby.log().records.size)
     and @standby_has_causes(@network.primary.outputs.messages())
+    and @standby_has_causes(@receiver.accepted)
+    and @primary.confirms_at_most(@network, @receiver.accepted.size)
+    and @network.primary.leads_to(@last_from_primary(), @receiver.accepted.size)
+    and @standby.accounts_for_outputs(@network, @receiver.accepted.size)
 }
 
 // Records are only lost in the crash, and then only from the end.
@@ -18,10 +22,29 @@ spec fn Simulation.loses_no_record(self) -> Bool {
     and (@has_crashed or to_come.records == @primary.history.records)
 }
 
+// The crash may lose the latest outputs that the primary sent.
+spec fn Simulation.last_from_primary(self) -> Int {
+  if @has_crashed {
+    @network.primary.outputs.messages().last()?.number else 0
+  } else {
+    @primary.released()
+  }
+}
+
 spec fn Simulation.standby_has_causes(self, outputs: [Output]) -> Bool {
   every output in outputs { @standby.log().causes(output) }
 }
 
 spec fn Simulation.follows(self, inputs: [Input]) -> Bool {
   @primary.history.follows(inputs) and @standby.history.follows(inputs)
+}
+
+proof fn accepted_in_order(receiver: Receiver, log: History) {
+  require every output in receiver.accepted { log.causes(output) }
+
+  claim receiver.accepted.is_prefix_of(log.outputs())
+
+  prove every index, output in receiver.accepted { log.outputs().get(index) == output }
+
+  if receiver.accepted.last() is some(last) { prove log.causes(last) }
 }
