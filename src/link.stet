@@ -57,3 +57,16 @@ pub spec fn Link.was_cut_to(self, later: Link<T>, first_lost: T?) -> Bool {
     and identical(later.messages(), @messages()[..survivors])
     and identical(first_lost, @messages().get(survivors))
 }
+
+pub spec fn Link.longest_delay(self) -> Int { @latency.micros() + @jitter.micros() }
+
+// Whether the far end, which last heard from this link at `heard_at`, will never wait longer than
+// `period` and the longest delay, provided that the next message is sent by `due`.
+pub spec fn Link.is_steady(self, heard_at: Duration, period: Duration, due: Duration) -> Bool {
+  queue = @queue.items()
+  latest = queue.last()?.arrives_at else heard_at
+  due.micros() <= latest.micros() + period.micros() and every index, item in queue {
+    before = if index == 0 { heard_at } else { queue[index - 1].arrives_at }
+    item.arrives_at.micros() <= before.micros() + period.micros() + @longest_delay()
+  }
+}

@@ -13,14 +13,14 @@ import ./settings { Settings }
 
 pub type Primary {
   pub readonly kernel: Kernel,
-  settings: Settings,
+  pub readonly settings: Settings,
   driver: Driver,
   outbox: Outbox = Outbox(),
   pub readonly ack: Ack = Ack {},
   confirmed: Size = 0,
   frame: List<u8> = [],  // This microsecond's records, which are sent together.
   logged_instructions: Size = 0,
-  heartbeat_at: Duration = 0s,
+  pub readonly heartbeat_at: Duration = 0s,
   pub readonly log_bytes: Size = 0,
   pub readonly history: ProofOnly<History>,
 }
@@ -138,6 +138,15 @@ pub fn Primary.run(
   claim @released() == (old self).released()
   claim every accepted: Size {
     if (old self).confirms_at_most(old network, accepted) { @confirms_at_most(network, accepted) }
+  }
+
+  // If it's run in time, it's never silent for longer than a heartbeat.
+  claim if 0s <= now <= old @heartbeat_at and now.micros() <= 1 << 56 {
+    now < @heartbeat_at and every heard_at: Duration {
+      if (old network.log).is_steady(heard_at, @settings.heartbeat, old @heartbeat_at) {
+        network.log.is_steady(heard_at, @settings.heartbeat, @heartbeat_at)
+      }
+    }
   }
 
   while network.primary.receipts.receive(now) is some(count) {

@@ -57,7 +57,7 @@ pub fn run(
 }
 
 fn Simulation.new(program: Program, settings: Settings, crash_at: Duration?) -> Simulation {
-  claim result.is_sound()
+  claim result.is_sound() and result.is_on_time()
 
   Simulation {
     primary: Primary(program, settings, random.stream(settings.seed, 0)),
@@ -69,13 +69,13 @@ fn Simulation.new(program: Program, settings: Settings, crash_at: Duration?) -> 
 }
 
 fn Simulation.finish(edit self, inputs: [Input]) fails Violation | OutOfTime {
-  proved require @is_sound() and @follows(inputs)
+  proved require @is_sound() and @follows(inputs) and @is_on_time()
   claim if succeeds {
     @is_sound() and @follows(inputs) and @receiver.accepted == @standby.history.outputs()
   }
 
   loop {
-    invariant @is_sound() and @follows(inputs)
+    invariant @is_sound() and @follows(inputs) and @is_on_time()
 
     @tick(inputs)
     if @is_over() { return @audit_ending(inputs) }
@@ -120,8 +120,9 @@ fn keep_earlier(edit earliest: Duration?, other: Duration?) {
 }
 
 fn Simulation.tick(edit self, inputs: [Input]) fails Violation {
-  proved require @is_sound() and @follows(inputs)
-  claim if succeeds { @is_sound() and @follows(inputs) }
+  proved require @is_sound() and @follows(inputs) and @is_on_time()
+  claim if succeeds { @is_sound() and @follows(inputs) and @is_on_time() }
+  claim if succeeds and not @has_crashed { @now < @primary.heartbeat_at }
 
   // Each kernel is what replaying its own events gives, and until the takeover, the standby's
   // events are the start of the primary's. So the standby is just as the primary was at that point.
@@ -159,8 +160,9 @@ fn Simulation.crash(edit self) {
 }
 
 fn Simulation.run_primary(edit self, inputs: [Input]) fails Violation {
-  proved require @is_sound() and @follows(inputs) and not @has_crashed
-  claim if succeeds { @is_sound() and @follows(inputs) }
+  proved require @is_sound() and @follows(inputs) and @is_on_time() and not @has_crashed
+  claim if succeeds { @is_sound() and @follows(inputs) and @is_on_time() }
+  claim if succeeds { @now < @primary.heartbeat_at }
 
   // Whatever the primary has sent, replaying the records that the standby holds would send too.
   claim if succeeds {
@@ -178,9 +180,12 @@ fn Simulation.run_primary(edit self, inputs: [Input]) fails Violation {
 }
 
 fn Simulation.run_standby(edit self, inputs: [Input]) fails Violation {
-  proved require @is_sound() and @follows(inputs)
-  claim if succeeds { @is_sound() and @follows(inputs) }
+  proved require @is_sound() and @follows(inputs) and @is_on_time()
+  claim if succeeds { @is_sound() and @follows(inputs) and @is_on_time() }
   claim if succeeds and @standby.is_done() { @standby.log().records == @standby.history.records }
+
+  // The check at the end never fires: the standby gives up only on a primary that has crashed.
+  claim never fails :deposed
 
   now = @now
   @standby.run(now, inputs, edit @network, (checkpoint, source) => {

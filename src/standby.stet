@@ -25,7 +25,7 @@ pub type Source = log | driver
 pub type Standby {
   pub readonly kernel: Kernel,
   pub readonly role: Role = :following,
-  settings: Settings,
+  pub readonly settings: Settings,
   driver: Driver,  // Unused until a takeover.
   pending: Deque<Record> = Deque(),  // Received, and not yet replayed.
   last_event_at: Size = 0,  // The instruction count of the latest record that was replayed.
@@ -71,6 +71,14 @@ pub spec fn Standby.still_accounts(self, network: Network, earlier: Standby, was
   every accepted: Size {
     if earlier.accounts_for_outputs(was, accepted) { @accounts_for_outputs(network, accepted) }
   }
+}
+
+// Whether it's following, and will hear from the primary in time, if that sends again by `due`.
+pub spec fn Standby.hears_primary(self, network: Network, due: Duration) -> Bool {
+  @role is :following
+    and @heard_at >= 0s
+    and network.log.longest_delay() == @settings.latency.micros() + @settings.jitter.micros()
+    and network.log.is_steady(@heard_at, @settings.heartbeat, due)
 }
 
 // All the records that this machine has, whether or not it has replayed them yet.
@@ -126,6 +134,13 @@ pub fn Standby.run<E>(
   // It keeps each output until a receipt covers it, and when in charge, has sent all that it keeps.
   claim if succeeds { @still_accounts(network, old self, old network) }
 
+  // It never gives up on a primary whose next heartbeat is still to come.
+  claim every due: Duration {
+    if (old self).hears_primary(old network, due) and 0s <= now <= due and now.micros() <= 1 << 56 {
+      @hears_primary(network, due)
+    }
+  }
+
   // No record comes after a shutdown.
   claim if succeeds and @kernel.mode is :off { @log().records == @history.records }
 
@@ -176,12 +191,21 @@ fn Standby.read_log(edit self, now: Duration, edit network: Network) {
   claim identical(@log_to_come(network), (old self).log_to_come(old network))
   claim (old self).log().is_start_of(@log())
   claim @role is :following or identical(self, old self)
+  claim if network.log.next_arrival() is some(next) { now < next }
+  claim every due: Duration {
+    if (old self).hears_primary(old network, due) and now >= 0s { @hears_primary(network, due) }
+  }
+
   claim @still_accounts(network, old self, old network)
 
   while network.log.receive(now) is some(frame) {
     invariant identical(@log_to_come(network), (old self).log_to_come(old network))
     invariant (old self).log().is_start_of(@log())
     invariant @role is :following or identical(self, old self)
+    invariant every due: Duration {
+      if (old self).hears_primary(old network, due) and now >= 0s { @hears_primary(network, due) }
+    }
+
     invariant @still_accounts(network, old self, old network)
 
     // A late frame mustn't reach a kernel that has moved on.

@@ -35,6 +35,15 @@ spec fn Simulation.standby_has_causes(self, outputs: [Output]) -> Bool {
   every output in outputs { @standby.log().causes(output) }
 }
 
+// A live primary is run in time for its heartbeat, and the standby will hear that in time.
+spec fn Simulation.is_on_time(self) -> Bool {
+  0 <= @now.micros() <= 1 << 56
+    and @primary.settings.heartbeat == @standby.settings.heartbeat
+    and (@has_crashed
+      or (@now <= @primary.heartbeat_at
+        and @standby.hears_primary(@network, @primary.heartbeat_at)))
+}
+
 spec fn Simulation.follows(self, inputs: [Input]) -> Bool {
   @primary.history.follows(inputs) and @standby.history.follows(inputs)
 }
