@@ -37,6 +37,20 @@ pub fn Driver.advance(
     inputs.get(old kernel.inputs) is some(input) and input.value == value and input.at <= now
   }
 
+  // A task reads the true time, whichever machine took the reading before.
+  claim if result is some(checkpoint) and checkpoint.event is :clock(_) {
+    kernel.clock == now.micros()
+  }
+
+  // Unless it's told to stop, it shuts down only when no task is ready or has an input to wait for.
+  claim if result is some(checkpoint) and checkpoint.event is :shutdown {
+    (@stop_at is some(deadline) and now >= deadline) or every task in kernel.tasks {
+      task.status is not :ready
+        and (task.status is not :awaiting_input
+          or (kernel.inbox.is_empty() and kernel.inputs >= inputs.size))
+    }
+  }
+
   loop {
     invariant kernel.comes_from(old kernel, none)
 

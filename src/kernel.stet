@@ -194,7 +194,19 @@ fn Kernel.can_run(self, task: TaskId) -> Bool {
 
 // The next task that can run, in round-robin order, which puts the current task last.
 pub fn Kernel.next_in_turn(self) -> TaskId? {
+  // No task is passed over.
+  claim if result is some(task) {
+    @can_run(task)
+  } else {
+    every task in 0..@tasks.size { not @can_run(task) }
+  }
+
   for offset in 1..=@tasks.size {
+    invariant every task in 0..@tasks.size {
+      distance = if task > @current { task - @current } else { task + @tasks.size - @current }
+      if distance < offset { not @can_run(task) }
+    }
+
     task = (@current + offset) % @tasks.size
     if @can_run(task) { return task }
   }
