@@ -120,6 +120,22 @@ test "a sweep crashes at each step of the run" with scenarios {
   })
 }
 
+test "a sweep counts the runs that lost records" with scenarios {
+  with_tool(() => {
+    // The seed decides whether the frame that's in flight at 105us gets through.
+    var total = 0
+    for seed in 1..=10 {
+      report = run_command("run {echo} --crash-at 105us --seed {seed}").stdout
+      lost = if report.contains("  0 records lost,") { 0 } else { 1 }
+      expect run_command("sweep {echo} --step 105us --seed {seed}").stdout
+        .contains("log records were lost in {lost.with_noun("run")}\n")
+      total += lost
+    }
+
+    expect 0 < total < 10
+  })
+}
+
 test "tasks that fault or never finish are reported" with scenarios {
   with_tool(() => {
     report = run_command("run stuck.asm --stop-at 5us").stdout

@@ -172,7 +172,10 @@ data Trial {
 }
 
 fn Trial.start(self) -> (Simulation, List<Input>) {
-  body = @lines.map(line => line.text).join("\n")
+  @start_with(@lines.map(line => line.text).join("\n"), stop_at: 60us)
+}
+
+fn Trial.start_with(self, body: Str, stop_at: Duration?) -> (Simulation, List<Input>) {
   program = assembler.assemble("{".task 0\n".repeat(@tasks)}{body}\njump 0")
   settings = Settings {
     primary_speed: @speeds.0,
@@ -182,7 +185,7 @@ fn Trial.start(self) -> (Simulation, List<Input>) {
     latency: (@latency - 1) * 1us,
     jitter: @jitter * 1us,
     heartbeat: @heartbeat * 1us,
-    stop_at: 60us,
+    stop_at,
     seed: @seed,
   }
 
@@ -229,4 +232,17 @@ test "skipping quiet microseconds changes nothing" (trial: Trial) {
   expect fast.receiver.accepted == plain.receiver.accepted and fast.deliveries == plain.deliveries
   expect fast.primary.log_bytes == plain.primary.log_bytes
   expect fast.standby.kernel.tasks == plain.standby.kernel.tasks
+}
+
+// Nothing stops this service, so it has to finish by itself. The test doesn't rely on the audit.
+test "under any timing, a takeover finishes, and answers each input once" (trial: Trial) {
+  var (world, requests) = trial.start_with("recv r1\nyield\nsend r1", stop_at: none)
+  for index, edit request in requests { request.value = index }
+  while not world.is_over() {
+    expect world.now < 100ms
+    world.tick(requests)
+    world.now += 1us
+  }
+
+  expect world.values().sorted() == List.filled_by(requests.size, index => index)
 }
