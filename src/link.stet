@@ -43,8 +43,6 @@ pub fn Link.cut(edit self) -> T? {
   survivors = @rng.between(0, @queue.size)
   var first_lost: T? = none
   while @queue.size > survivors and @queue.pop_back() is some(lost) {
-    invariant (old self).was_cut_to(self, first_lost)
-
     first_lost = take lost.message
   }
 

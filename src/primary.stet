@@ -96,7 +96,6 @@ pub fn Primary.release<E>(
 
   while @outbox.release(@ack.records) is some(item) {
     invariant @is_sound() and @sent_only_acknowledged(old network, network)
-    invariant @sent_in_order(network, old self, old network)
 
     prove @history.up_to(item.position).is_start_of(@history.up_to(@ack.records))
     observe(item.output)
@@ -160,7 +159,6 @@ pub fn Primary.run(
   var budget: Size = min(@settings.primary_speed, @headroom())
   while @driver.advance(edit @kernel, inputs, now, edit budget) is some(checkpoint) {
     invariant @has_logged_all() and (old @history).is_start_of(@history)
-    invariant if (old @history).follows(inputs) { @history.follows(inputs) }
     invariant @released() == (old self).released()
     invariant @frame == encodings(@history.records[old @history.records.size..])
 

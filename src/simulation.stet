@@ -75,6 +75,7 @@ fn Simulation.finish(edit self, inputs: [Input]) fails Violation | OutOfTime {
   }
 
   loop {
+    // Skipping quiet time never skips a heartbeat.
     invariant @is_sound() and @follows(inputs) and @is_on_time()
 
     @tick(inputs)

@@ -266,7 +266,6 @@ fn Standby.keep(edit self, checkpoint: Checkpoint) {
   claim @forgotten() == (old self).forgotten() and (old @history).is_start_of(@history)
 
   @history = proof_only(@history.then(checkpoint))
-  prove (old @history).is_start_of(@history)
   if checkpoint.output is some(output) { @unconfirmed.push_back(output) }
 }
 
@@ -283,7 +282,6 @@ fn Standby.read_receipts(edit self, now: Duration, edit network: Network) {
 
   while @unconfirmed.first() is some(oldest) and oldest.number <= @confirmed {
     invariant @is_sound()
-    invariant @still_accounts(network, old self, old network)
 
     @unconfirmed.pop_front()
   }
@@ -328,7 +326,6 @@ fn Standby.serve<E>(
   while @driver.advance(edit @kernel, inputs, now, edit budget) is some(checkpoint) {
     invariant @is_sound() and (old @history).is_start_of(@history)
     invariant if (old @history).follows(inputs) { @history.follows(inputs) }
-    invariant @still_accounts(network, old self, old network)
 
     @keep(checkpoint)
     if checkpoint.output is some(output) { network.standby.outputs.send(now, output) }

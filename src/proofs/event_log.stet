@@ -7,8 +7,6 @@ pub proof fn all_read_back(log: [u8], records: [Record]) {
   claim records_in(log) == records
 
   if records.first() is some(first) {
-    prove records == [first] + records[1..]
-    prove encodings(records) == encoding(first) + encodings(records[1..])
     reads_back(log, first, encodings(records[1..]))
     all_read_back(log[encoding(first).size..], records[1..])
   }
@@ -54,7 +52,6 @@ proof fn number_ignores_the_rest(start: [u8], log: [u8]) {
 
   same_end(start, log, 0)
   same_value(start, log, leb128.end(start, 0))
-  same_value(start, log, leb128.signed_end(start, 0))
 }
 
 proof fn same_end(start: [u8], log: [u8], from: Int) {

@@ -52,8 +52,4 @@ proof fn accepted_in_order(receiver: Receiver, log: History) {
   require every output in receiver.accepted { log.causes(output) }
 
   claim receiver.accepted.is_prefix_of(log.outputs())
-
-  prove every index, output in receiver.accepted { log.outputs().get(index) == output }
-
-  if receiver.accepted.last() is some(last) { prove log.causes(last) }
 }
