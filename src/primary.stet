@@ -25,34 +25,6 @@ pub type Primary {
   pub readonly history: ProofOnly<History>,
 }
 
-// What's true of the primary between any two calls.
-pub spec fn Primary.is_sound(self) -> Bool { @has_logged_all() and @frame.is_empty() }
-
-spec fn Primary.has_logged_all(self) -> Bool {
-  @history.explains(@kernel) and @logged_instructions == @history.end() and @holds_by_cause()
-}
-
-// Each output is held under a position at which the log already causes it.
-spec fn Primary.holds_by_cause(self) -> Bool {
-  every index, item in @outbox.held.items() {
-    item.position <= @history.records.size
-      and @history.up_to(item.position).causes(item.output)
-      and item.output.number == @released() + 1 + index
-  }
-}
-
-// How many outputs have left.
-pub spec fn Primary.released(self) -> Int { @history.outputs().size - @outbox.held.size }
-
-pub spec fn Primary.confirms_at_most(self, network: Network, accepted: Int) -> Bool {
-  @confirmed <= accepted and network.confirms_at_most(accepted)
-}
-
-// Whether no ack that it has had, or is about to, is for more records than this.
-pub spec fn Primary.acks_at_most(self, network: Network, records: Int) -> Bool {
-  @ack.records <= records and network.acks_at_most(records)
-}
-
 pub fn Primary.new(program: Program, settings: Settings, rng: random.Rng) -> Primary {
   claim result.is_sound() and result.history.records.is_empty()
   claim identical(result.history.boot, Kernel(program))
@@ -101,20 +73,6 @@ pub fn Primary.release<E>(
     observe(item.output)
     network.primary.outputs.send(now, item.output)
   }
-}
-
-spec fn Primary.sent_only_acknowledged(self, before: Network, after: Network) -> Bool {
-  earlier = before.primary.outputs.messages()
-  later = after.primary.outputs.messages()
-  earlier.is_prefix_of(later)
-    and every i in earlier.size..later.size { @history.up_to(@ack.records).causes(later[i]) }
-}
-
-spec fn Primary.sent_in_order(self, network: Network, earlier: Primary, was: Network) -> Bool {
-  before = was.primary.outputs.messages()
-  after = network.primary.outputs.messages()
-  after.size - before.size == @released() - earlier.released()
-    and if counts_up_to(before, earlier.released()) { counts_up_to(after, @released()) }
 }
 
 // Runs for one microsecond, and sends its records.
@@ -218,4 +176,48 @@ fn Primary.log(edit self, checkpoint: Checkpoint) {
   if checkpoint.output is some(output) {
     @outbox.hold(Held { position: checkpoint.position, output })
   }
+}
+
+// The rest of this file defines the words that its claims use.
+
+// What's true of the primary between any two calls.
+pub spec fn Primary.is_sound(self) -> Bool { @has_logged_all() and @frame.is_empty() }
+
+spec fn Primary.has_logged_all(self) -> Bool {
+  @history.explains(@kernel) and @logged_instructions == @history.end() and @holds_by_cause()
+}
+
+// Each output is held under a position at which the log already causes it.
+spec fn Primary.holds_by_cause(self) -> Bool {
+  every index, item in @outbox.held.items() {
+    item.position <= @history.records.size
+      and @history.up_to(item.position).causes(item.output)
+      and item.output.number == @released() + 1 + index
+  }
+}
+
+// How many outputs have left.
+pub spec fn Primary.released(self) -> Int { @history.outputs().size - @outbox.held.size }
+
+pub spec fn Primary.confirms_at_most(self, network: Network, accepted: Int) -> Bool {
+  @confirmed <= accepted and network.confirms_at_most(accepted)
+}
+
+// Whether no ack that it has had, or is about to, is for more records than this.
+pub spec fn Primary.acks_at_most(self, network: Network, records: Int) -> Bool {
+  @ack.records <= records and network.acks_at_most(records)
+}
+
+spec fn Primary.sent_only_acknowledged(self, before: Network, after: Network) -> Bool {
+  earlier = before.primary.outputs.messages()
+  later = after.primary.outputs.messages()
+  earlier.is_prefix_of(later)
+    and every i in earlier.size..later.size { @history.up_to(@ack.records).causes(later[i]) }
+}
+
+spec fn Primary.sent_in_order(self, network: Network, earlier: Primary, was: Network) -> Bool {
+  before = was.primary.outputs.messages()
+  after = network.primary.outputs.messages()
+  after.size - before.size == @released() - earlier.released()
+    and if counts_up_to(before, earlier.released()) { counts_up_to(after, @released()) }
 }

@@ -36,62 +36,6 @@ pub type Standby {
   pub readonly history: ProofOnly<History>,
 }
 
-// What's true of the standby between any two calls.
-pub spec fn Standby.is_sound(self) -> Bool {
-  @history.explains(@kernel)
-    and @keeps_latest_outputs()
-    and if @role is :in_charge(_) { @pending.is_empty() } else { @last_event_at == @history.end() }
-}
-
-spec fn Standby.keeps_latest_outputs(self) -> Bool {
-  counts_up_to(@unconfirmed.items(), @history.outputs().size)
-    and every output in @unconfirmed.items() { @history.causes(output) }
-}
-
-// How many of its outputs it no longer keeps.
-pub spec fn Standby.forgotten(self) -> Int { @history.outputs().size - @unconfirmed.size }
-
-// Whether, if the receiver has `accepted` outputs, this machine has forgotten only those, and has
-// either sent nothing or sent all the others.
-pub spec fn Standby.accounts_for_outputs(self, network: Network, accepted: Int) -> Bool {
-  sent = network.standby.outputs.messages()
-  @forgotten() <= accepted
-    and @confirmed <= accepted
-    and network.confirms_at_most(accepted)
-    and (every output in sent { @history.causes(output) })
-    and if @role is :in_charge(_) {
-      network.standby.leads_to(@history.outputs().size, accepted)
-    } else {
-      sent.is_empty()
-    }
-}
-
-// Whether it does so for each count that it did earlier. It never learns the true one.
-pub spec fn Standby.still_accounts(self, network: Network, earlier: Standby, was: Network) -> Bool {
-  every accepted: Size {
-    if earlier.accounts_for_outputs(was, accepted) { @accounts_for_outputs(network, accepted) }
-  }
-}
-
-// Whether it's following, and will hear from the primary in time, if that sends again by `due`.
-pub spec fn Standby.hears_primary(self, network: Network, due: Duration) -> Bool {
-  @role is :following
-    and @heard_at >= 0s
-    and network.log.longest_delay() == @settings.latency.micros() + @settings.jitter.micros()
-    and network.log.is_steady(@heard_at, @settings.heartbeat, due)
-}
-
-// All the records that this machine has, whether or not it has replayed them yet.
-pub spec fn Standby.log(self) -> History {
-  History { ..@history, records: @history.records + @pending.items() }
-}
-
-// Those, and the ones that it would still accept from the link.
-pub spec fn Standby.log_to_come(self, network: Network) -> History {
-  if @role is not :following { return @log() }
-  History { ..@history, records: @log().records + network.records_in_flight() }
-}
-
 pub fn Standby.new(program: Program, settings: Settings, rng: random.Rng) -> Standby {
   claim result.is_sound() and result.log().records.is_empty()
   claim identical(result.history.boot, Kernel(program))
@@ -260,6 +204,7 @@ fn Standby.replay_next(edit self, edit budget: Size) -> Checkpoint? fails Imposs
   checkpoint
 }
 
+// Every event goes through here, whether it was replayed or raised.
 fn Standby.keep(edit self, checkpoint: Checkpoint) {
   proved require @history.is_one_behind(@kernel, checkpoint) and @keeps_latest_outputs()
   claim identical(@history, (old @history).then(checkpoint)) and @keeps_latest_outputs()
@@ -331,4 +276,62 @@ fn Standby.serve<E>(
     if checkpoint.output is some(output) { network.standby.outputs.send(now, output) }
     observe(checkpoint, :driver)
   }
+}
+
+// The rest of this file defines the words that its claims use.
+
+// What's true of the standby between any two calls.
+pub spec fn Standby.is_sound(self) -> Bool {
+  @history.explains(@kernel)
+    and @keeps_latest_outputs()
+    and if @role is :in_charge(_) { @pending.is_empty() } else { @last_event_at == @history.end() }
+}
+
+spec fn Standby.keeps_latest_outputs(self) -> Bool {
+  counts_up_to(@unconfirmed.items(), @history.outputs().size)
+    and every output in @unconfirmed.items() { @history.causes(output) }
+}
+
+// How many of its outputs it no longer keeps.
+pub spec fn Standby.forgotten(self) -> Int { @history.outputs().size - @unconfirmed.size }
+
+// Whether, if the receiver has `accepted` outputs, this machine has forgotten only those, and has
+// either sent nothing or sent all the others.
+pub spec fn Standby.accounts_for_outputs(self, network: Network, accepted: Int) -> Bool {
+  sent = network.standby.outputs.messages()
+  @forgotten() <= accepted
+    and @confirmed <= accepted
+    and network.confirms_at_most(accepted)
+    and (every output in sent { @history.causes(output) })
+    and if @role is :in_charge(_) {
+      network.standby.leads_to(@history.outputs().size, accepted)
+    } else {
+      sent.is_empty()
+    }
+}
+
+// Whether it does so for each count that it did earlier. It never learns the true one.
+pub spec fn Standby.still_accounts(self, network: Network, earlier: Standby, was: Network) -> Bool {
+  every accepted: Size {
+    if earlier.accounts_for_outputs(was, accepted) { @accounts_for_outputs(network, accepted) }
+  }
+}
+
+// Whether it's following, and will hear from the primary in time, if that sends again by `due`.
+pub spec fn Standby.hears_primary(self, network: Network, due: Duration) -> Bool {
+  @role is :following
+    and @heard_at >= 0s
+    and network.log.longest_delay() == @settings.latency.micros() + @settings.jitter.micros()
+    and network.log.is_steady(@heard_at, @settings.heartbeat, due)
+}
+
+// All the records that this machine has, whether or not it has replayed them yet.
+pub spec fn Standby.log(self) -> History {
+  History { ..@history, records: @history.records + @pending.items() }
+}
+
+// Those, and the ones that it would still accept from the link.
+pub spec fn Standby.log_to_come(self, network: Network) -> History {
+  if @role is not :following { return @log() }
+  History { ..@history, records: @log().records + network.records_in_flight() }
 }
