@@ -130,8 +130,11 @@ fn Simulation.tick(edit self, inputs: [Input]) fails Violation {
   claim if succeeds {
     @primary.history.explains(@primary.kernel)
       and @standby.history.explains(@standby.kernel)
-      and (@standby.role is :in_charge(_) or @standby.history.is_start_of(@primary.history))
+      and (old @standby.role is :in_charge(_) or @standby.history.is_start_of(@primary.history))
   }
+
+  // The standby never drops or rewrites a record that it holds.
+  claim if succeeds { (old @standby).log().is_start_of(@standby.log()) }
 
   // The standby forgets no output that the receiver lacks, and contradicts none that it has.
   claim if succeeds {
@@ -184,6 +187,10 @@ fn Simulation.run_standby(edit self, inputs: [Input]) fails Violation {
   proved require @is_sound() and @follows(inputs) and @is_on_time()
   claim if succeeds { @is_sound() and @follows(inputs) and @is_on_time() }
   claim if succeeds and @standby.is_done() { @standby.log().records == @standby.history.records }
+  claim if succeeds { (old @standby).log().is_start_of(@standby.log()) }
+  claim if succeeds and old @standby.role is not :in_charge(_) {
+    @standby.history.is_start_of(@primary.history)
+  }
 
   // The check at the end never fires: the standby gives up only on a primary that has crashed.
   claim never fails :deposed
