@@ -93,20 +93,40 @@ signed 32-bit decimal number. `#` starts a comment.
 Each line of an input file has a time in microseconds and a word, in order of time.
 
 ## What's proved, checked and tested
-**Proved**
-- The receiver accepts each output number once, in order and with no gaps, whatever it's sent. It
-  always accepts the next number, and calls an output a repeat only if it has exactly that output.
-- The primary's outbox gives up its oldest output exactly when the acknowledged position that it's
-  given covers the position that it was held under. That it's given the right ones is checked.
-- A log record reads back as it was written. The standby applies a record only after exactly the
-  instructions that the record gives, and starts a takeover only with no record left to replay.
-- The clock that a kernel keeps never goes backward.
+**Proved,** for every program, input file, setting and crash time, of the code that runs
+- **The machines agree.** The same events at the same instruction counts give the same memory and
+  registers, however the instructions are split among microseconds. Until it takes over, the standby
+  applies just the primary's events, in order and at their counts, even if the crash cuts a record.
+- **Output is held.** An output leaves the primary only when the standby really holds records whose
+  replay sends that very output, and the standby never drops or rewrites a record that it holds.
+  The outbox gives up its oldest output as soon as it's shown an ack that covers it.
+- **Each output is accepted once, with no gaps.** The standby keeps each until the receiver has it.
+  Neither machine sends a gap, or a second version of an output. When a run ends, the receiver has
+  exactly the outputs that the standby's kernel made, including the last.
+- **No input is skipped or delivered twice,** across a takeover too. They join the kernel's queue in
+  the file's order, and each leaves it, oldest first, for the register of one `recv`. Short of
+  `--stop-at`, a machine chooses to shut down only when no task is ready or has an input to wait for.
+- **The standby never gives up on a live primary.**
+- **A task reads the simulated time,** and a kernel's clock never goes backward.
 - No byte code can crash the interpreter, make it overrun its count of instructions, or change a
   word of memory without listing it for the comparison below.
 
-**Checked in every run,** which otherwise exits with 1
-- At every log position, both machines have identical task memory and registers. Memory is compared
-  by the words written since the position before, and not by a hash.
+The claims on a whole run are in src/simulation.stet, and src/history.stet defines their words.
+
+**Where the proofs stop**
+- They say that nothing wrong happens, and not that a run gets to its end. One that stalled, panicked
+  or refused a good record would satisfy them, so that's left to the checks and the tests.
+- They show that both machines do the same with an instruction, and not that it's the right thing.
+- They're about the simulated links, which keep their order, never exceed the latency and the jitter,
+  and lose only what the primary was sending when it crashed.
+- That `step`, `Kernel.handle` and `Kernel.apply` return is assumed, where a claim replays them.
+- They start from the assembled program and the parsed inputs, and end at the receiver's list.
+
+**Checked in every run,** by an audit that doesn't rely on the proofs. A failure exits with 1, and
+these checks are what `sweep` means by "every run kept the rules".
+- The standby can apply each record, and at every log position, both machines have identical task
+  memory and registers. Memory is compared by the words written since the position before, and not
+  by a hash.
 - No output leaves the primary before the standby has its record, and all those before it.
 - Neither machine sends the receiver a gap, or a second version of an output, and a run ends with
   every output accepted.
@@ -115,6 +135,6 @@ Each line of an input file has a time in microseconds and a word, in order of ti
 - The standby never gives up on a live primary.
 
 **Only tested**
-- That a takeover finishes.
+- That a takeover finishes, and that the service then answers every input.
 - What each instruction does, against a plain interpreter, and the bank, against a plain ledger.
-- That half a record is never read as a whole one, the limit on lag, the assembler and the report.
+- The order of turns, the limit on lag, the assembler, reading the input file, and the report.
