@@ -95,6 +95,20 @@ test "a crash at the start, in the middle of an output, or too late to matter" w
   })
 }
 
+test "a frame that the crash cuts arrives when it would have" with scenarios {
+  with_tool(() => {
+    // The first frame leaves at 0us. The seed decides how much of it gets through.
+    reports =
+      List.filled_by(10, seed => run_command("run {echo} --crash-at 9us --seed {seed}").stdout)
+    torn = reports.filter(report => report.contains("2 records lost"))
+    expect not torn.is_empty()
+    for report in torn {
+      expect report.contains("from logging to replay: mean 10us, longest 10us\n")
+      expect report.contains("the standby noticed at 220us\n")
+    }
+  })
+}
+
 test "no takeover is needed if the last receipt gets through the crash" with scenarios {
   with_tool(() => {
     reports =
