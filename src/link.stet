@@ -13,6 +13,9 @@ pub fn new<T>(rng: random.Rng, latency: Time, jitter: Time) -> Link<T> {
 // What has been sent and not yet received, oldest first.
 pub spec fn Link.messages(self) -> [T] { @queue.items().map(item => item.message) }
 
+// When each of those is due at the far end.
+pub spec fn Link.arrivals(self) -> [Duration] { @queue.items().map(item => item.arrives_at) }
+
 pub fn Link.send(edit self, now: Duration, take message: T) {
   claim identical(@messages(), (old self).messages() + [message])
 
@@ -39,6 +42,7 @@ pub fn Link.receive(edit self, now: Duration) -> T? {
 // first of those, which it may have been partway through.
 pub fn Link.cut(edit self) -> T? {
   claim (old self).was_cut_to(self, result)
+  claim @arrivals().is_prefix_of((old self).arrivals())
 
   survivors = @rng.between(0, @queue.size)
   var first_lost: T? = none

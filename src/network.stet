@@ -84,6 +84,10 @@ pub fn Network.cut_off_primary(edit self, now: Duration) {
     if (old self).confirms_at_most(accepted) { @confirms_at_most(accepted) }
   }
 
+  // Whatever survives arrives just when it would have.
+  claim @log.arrivals().is_prefix_of((old @log).arrivals())
+  claim @primary.outputs.arrivals().is_prefix_of((old @primary.outputs).arrivals())
+
   _ = @primary.outputs.cut()
   if @log.cut() is some(frame) {
     sent = @rng.between(0, frame.records.size)
