@@ -17,10 +17,10 @@ Output
        5        676us  primary     1  10000
        6        894us  primary     2  561200
        7        933us  primary     2  670050
-       8      1,354us  standby     2  980999
-       9      1,386us  standby     1  -342000
-      10      1,392us  standby     2  10000
-      11      1,427us  standby     3  -910002
+       8      1,307us  standby     2  980999
+       9      1,310us  standby     1  -342000
+      10      1,370us  standby     1  10000
+      11      1,380us  standby     3  -910002
 
 Log
   99 bytes in 32 records, for 8,670 instructions
@@ -33,12 +33,12 @@ Lag
 
 Takeover
   the primary crashed at 880us, at log position 32 and instruction 8,670
-  the standby noticed at 1,219us
-  it took charge at 1,219us, at log position 31 and instruction 8,664
+  the standby noticed at 1,172us
+  it took charge at 1,172us, at log position 31 and instruction 8,664
   1 record lost, 2 unconfirmed outputs sent from the log
 
 End
-  at 1,485us, after 13,607 instructions, with 11 of 11 inputs delivered
+  at 1,438us, after 13,612 instructions, with 11 of 11 inputs delivered
 
 Checks
   memory and registers were identical at 31 log positions

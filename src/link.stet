@@ -2,7 +2,7 @@
 import random
 import ./inputs { Time }
 
-data InFlight<T> { arrives_at: Duration, message: T }
+pub data InFlight<T> { arrives_at: Duration, message: T }
 
 pub type Link<T> { rng: random.Rng, latency: Time, jitter: Time, queue: Deque<InFlight<T>> }
 
@@ -40,24 +40,29 @@ pub fn Link.receive(edit self, now: Duration) -> T? {
 
 // The sender has crashed, and a random number of its latest messages never left it. Returns the
 // first of those, which it may have been partway through.
-pub fn Link.cut(edit self) -> T? {
+pub fn Link.cut(edit self) -> InFlight<T>? {
   claim (old self).was_cut_to(self, result)
   claim @arrivals().is_prefix_of((old self).arrivals())
 
   survivors = @rng.between(0, @queue.size)
-  var first_lost: T? = none
-  while @queue.size > survivors and @queue.pop_back() is some(lost) {
-    first_lost = take lost.message
-  }
-
+  var first_lost: InFlight<T>? = none
+  while @queue.size > survivors { first_lost = @queue.pop_back() }
   first_lost
 }
 
-pub spec fn Link.was_cut_to(self, later: Link<T>, first_lost: T?) -> Bool {
+// Puts back the part of that message which did leave.
+pub fn Link.put_back(edit self, take part: InFlight<T>) {
+  claim identical(@messages(), (old self).messages() + [part.message])
+  claim @arrivals() == (old self).arrivals() + [part.arrives_at]
+
+  @queue.push_back(part)
+}
+
+pub spec fn Link.was_cut_to(self, later: Link<T>, first_lost: InFlight<T>?) -> Bool {
   survivors = later.messages().size
   survivors <= @messages().size
     and identical(later.messages(), @messages()[..survivors])
-    and identical(first_lost, @messages().get(survivors))
+    and identical(first_lost, @queue.items().get(survivors))
 }
 
 pub spec fn Link.longest_delay(self) -> Int { @latency.micros() + @jitter.micros() }

@@ -26,7 +26,7 @@ test "a cut loses the latest messages, from none of them to all" {
       survivors += 1
     }
 
-    expect (first_lost else 4) == survivors
+    expect (first_lost?.message else 4) == survivors
     survivor_counts.add(survivors)
   }
 

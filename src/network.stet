@@ -2,7 +2,7 @@
 import random
 import ./event_log { Record, cut_loses_only_the_end, records_in }
 import ./kernel { Output }
-import ./link { Link }
+import ./link { InFlight, Link }
 import ./settings { Settings }
 
 // How many log records the standby holds, and how many instructions it has replayed.
@@ -77,7 +77,7 @@ pub spec fn Connection.leads_to(self, last: Int, accepted: Int) -> Bool {
 }
 
 // Loses the end of what the primary was sending. The log may stop in the middle of a record.
-pub fn Network.cut_off_primary(edit self, now: Duration) {
+pub fn Network.cut_off_primary(edit self) {
   claim @records_in_flight().is_prefix_of((old self).records_in_flight())
   claim @primary.outputs.messages().is_prefix_of((old @primary.outputs).messages())
   claim every accepted: Size {
@@ -89,11 +89,12 @@ pub fn Network.cut_off_primary(edit self, now: Duration) {
   claim @primary.outputs.arrivals().is_prefix_of((old @primary.outputs).arrivals())
 
   _ = @primary.outputs.cut()
-  if @log.cut() is some(frame) {
+  if @log.cut() is some(lost) {
+    frame = lost.message
     sent = @rng.between(0, frame.records.size)
     proof cut_loses_only_the_end(frame.records[..sent], frame.records)
     if sent > 0 {
-      @log.send(now, Frame { ..frame, records: frame.records[..sent] })
+      @log.put_back(InFlight { ..lost, message: Frame { ..frame, records: frame.records[..sent] } })
     }
   }
 }

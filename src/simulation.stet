@@ -160,7 +160,7 @@ fn Simulation.crash(edit self) {
   claim @is_sound()
 
   @has_crashed = true
-  @network.cut_off_primary(@now)
+  @network.cut_off_primary()
 }
 
 fn Simulation.run_primary(edit self, inputs: [Input]) fails Violation {
