@@ -234,15 +234,40 @@ test "skipping quiet microseconds changes nothing" (trial: Trial) {
   expect fast.standby.kernel.tasks == plain.standby.kernel.tasks
 }
 
-// Nothing stops this service, so it has to finish by itself. The test doesn't rely on the audit.
-test "under any timing, a takeover finishes, and answers each input once" (trial: Trial) {
+// Nothing stops this service, so it has to finish by itself. The check doesn't rely on the audit.
+fn check_each_input_is_answered(trial: Trial) {
   var (world, requests) = trial.start_with("recv r1\nyield\nsend r1", stop_at: none)
   for index, edit request in requests { request.value = index }
+
+  // A request takes up to five instructions, and at the least lag each waits for a round trip. The
+  // other trips allow for the start, the takeover and the end.
+  longest_round_trip = 160us
+  deadline = (5 * requests.size + 20) * longest_round_trip
   while not world.is_over() {
-    expect world.now < 100ms
+    expect world.now < deadline
     world.tick(requests)
     world.now += 1us
   }
 
   expect world.values().sorted() == List.filled_by(requests.size, index => index)
+}
+
+test "under any timing, a takeover finishes, and answers each input once" (trial: Trial) {
+  check_each_input_is_answered(trial)
+}
+
+test "a long queue is answered, even at one instruction for each round trip" {
+  check_each_input_is_answered(Trial {
+    lines: [],
+    tasks: 1,
+    arrivals: List.filled(247, 0),
+    speeds: (1, 1),
+    max_lag: 0,
+    quantum: 1,
+    latency: 4,
+    jitter: 70,
+    heartbeat: 1,
+    crash_at: none,
+    seed: 1,
+  })
 }
