@@ -158,6 +158,18 @@ test "tasks that fault or never finish are reported" with scenarios {
   })
 }
 
+test "a task that's stopped before it reads its input is reported" with scenarios {
+  with_tool(() => {
+    // Task 0 waits, its input comes while task 1 is halting, and then the service is stopped.
+    write_file("two.asm", ".task 0\n.task 3\nrecv r1\nsend r1\nhalt\nset r1, 1\nhalt")
+    write_file("two.in", "2 7")
+    report = run_command("run two.asm --input two.in --primary-speed 1 --stop-at 3us").stdout
+    expect report.contains(
+      "1 of 1 input delivered\n  task 0 was stopped before it had finished\n\n"
+    )
+  })
+}
+
 test "bad files and options are refused" with scenarios {
   with_tool(() => {
     expect run_command("run bad.asm")
