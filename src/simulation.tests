@@ -3,6 +3,7 @@ import ./inputs
 import ./kernel { Output, Task }
 import ./link
 import ./network { Ack }
+import ./report
 
 const race: Str = embed "../examples/race.asm"
 const bank: Str = embed "../examples/bank.asm"
@@ -171,8 +172,8 @@ data Trial {
   seed: Int,
 }
 
-fn Trial.start(self) -> (Simulation, List<Input>) {
-  @start_with(@lines.map(line => line.text).join("\n"), stop_at: 60us)
+fn Trial.start(self, stop_at: Duration = 60us) -> (Simulation, List<Input>) {
+  @start_with(@lines.map(line => line.text).join("\n"), stop_at)
 }
 
 fn Trial.start_with(self, body: Str, stop_at: Duration?) -> (Simulation, List<Input>) {
@@ -232,6 +233,24 @@ test "skipping quiet microseconds changes nothing" (trial: Trial) {
   expect fast.receiver.accepted == plain.receiver.accepted and fast.deliveries == plain.deliveries
   expect fast.primary.log_bytes == plain.primary.log_bytes
   expect fast.standby.kernel.tasks == plain.standby.kernel.tasks
+}
+
+test "the report says so whenever a later stop would have let a task do more" (
+  trial: Trial,
+  stop_at: Soon,
+) {
+  calm = Trial { ..trial, crash_at: none }
+  var (stopped, requests) = calm.start(stop_at * 1us)
+  var longer = calm.start(1ms).0
+  stopped.finish(requests)
+  longer.finish(requests)
+
+  text = report.describe_run(stopped, requests.size)
+  (before, after) = (stopped.standby.kernel, longer.standby.kernel)
+  expect text.contains("was stopped") == (after.instructions > before.instructions)
+  for id, task in before.tasks {
+    if task != after.tasks[id] { expect text.contains("task {id} was stopped") }
+  }
 }
 
 // Nothing stops this service, so it has to finish by itself. The check doesn't rely on the audit.
