@@ -2,7 +2,7 @@
 // Neither machine learns anything from it.
 import ./event_log { Event }
 import ./inputs { Input }
-import ./kernel { Checkpoint, Kernel, Output }
+import ./kernel { Checkpoint, Kernel, Output, Task }
 
 pub type Violation =
   | diverged(position: Int)
@@ -111,13 +111,17 @@ pub fn Audit.ended(self, accepted: Size) fails Violation {
   if accepted > @standby_outputs { fail :contradicted(@standby_outputs + 1) }
 }
 
-// For a service that shut down by itself. This doesn't ask the scheduler, which made that choice.
+// For a service that shut down by itself.
 pub fn Audit.ran_out_of_work(self, kernel: Kernel, inputs: [Input]) fails Violation {
-  has_unread_input = @standby_inputs < inputs.size or not kernel.inbox.is_empty()
-  for task in kernel.tasks {
-    if task.status is :ready or (task.status is :awaiting_input and has_unread_input) {
-      fail :stopped_early
-    }
+  if kernel.tasks.any(task => @is_unfinished(task, kernel, inputs.size)) { fail :stopped_early }
+}
+
+// This doesn't ask the scheduler, which chose to shut down.
+pub fn Audit.is_unfinished(self, task: Task, kernel: Kernel, input_count: Size) -> Bool {
+  match task.status {
+    :ready => true
+    :awaiting_input => @standby_inputs < input_count or not kernel.inbox.is_empty()
+    :halted | :faulted(_) => false
   }
 }
 

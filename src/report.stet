@@ -142,7 +142,9 @@ fn ending(world: Simulation, input_count: Size) -> Text {
       lines.push("task {id} {fault.message}, at pc {task.context.pc}")
     }
 
-    if task.status is :ready { lines.push("task {id} was stopped before it had finished") }
+    if world.audit.is_unfinished(task, kernel, input_count) {
+      lines.push("task {id} was stopped before it had finished")
+    }
   }
 
   section("End", lines)
