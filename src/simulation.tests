@@ -141,6 +141,13 @@ test "a service that shuts down with work left is caught" {
   expect world.finish(inputs.parse(requests)) fails Violation.stopped_early
 }
 
+test "a shutdown before --stop-at is caught, though the run ends after it" {
+  program = assembler.assemble(".task 0\njump 0")
+  var world = Simulation(program, Settings { stop_at: 40us }, none)
+  world.primary = Primary(program, Settings { stop_at: 5us }, random.new(1))
+  expect world.finish([]) fails Violation.stopped_early
+}
+
 // Generated programs are made of these lines, and so use only the first two words of memory.
 table Line  | text: Str {
   count     | "load r1, 0\nadd r1, r1, 1\nstore r1, 0"
