@@ -260,6 +260,31 @@ test "the report says so whenever a later stop would have let a task do more" (
   }
 }
 
+test "on either machine, a busy service may be shut down from --stop-at on, and no sooner" (
+  trial: Trial,
+) {
+  var (watched, requests) = trial.start_with("jump 0", stop_at: 60us)
+  var world = copy watched
+  loop {
+    watched.tick(requests)
+    if watched.primary.kernel.mode is :off { break }
+    if watched.standby.kernel.mode is :off { break }
+    watched.now += 1us
+  }
+
+  // A later crash could lose that shutdown.
+  if not watched.has_crashed { world.crash_at = none }
+
+  // The machines stop as they did, while the audit is given another time.
+  is_early = each(false, true)
+  world.stop_at = if is_early { watched.now + 1us } else { watched.now }
+  if is_early {
+    expect world.finish(requests) fails Violation.stopped_early
+  } else {
+    expect world.finish(requests) succeeds
+  }
+}
+
 // Nothing stops this service, so it has to finish by itself. The check doesn't rely on the audit.
 fn check_each_input_is_answered(trial: Trial) {
   var (world, requests) = trial.start_with("recv r1\nyield\nsend r1", stop_at: none)
