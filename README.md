@@ -131,7 +131,7 @@ these checks are what `sweep` means by "every run kept the rules".
 - Neither machine sends the receiver a gap, or a second version of an output, and a run ends with
   every output accepted.
 - The standby delivers the inputs once each and in the file's order, across a takeover too.
-- The service shuts down only when no task has work left, unless the run reached `--stop-at`.
+- Before `--stop-at`, the service shuts down only when no task has work left.
 - The standby never gives up on a live primary.
 
 **Only tested**

@@ -60,6 +60,7 @@ pub type Audit {
   pub readonly output_hold: Delays = Delays {},
   standby_inputs: Size = 0,
   standby_outputs: Size = 0,
+  pub readonly last_event_at: Duration = 0s,  // When the standby's latest event was first raised.
 }
 
 pub fn Audit.new(keeps_history: Bool = false) -> Audit {
@@ -93,7 +94,10 @@ pub fn Audit.replayed(edit self, now: Duration, checkpoint: Checkpoint) fails Vi
   if primary.checkpoint != checkpoint { fail :diverged(checkpoint.position) }
   @matched += 1
   @replay_lag.add(now - primary.logged_at)
+  @last_event_at = primary.logged_at
 }
+
+pub fn Audit.raised_on_standby(edit self, now: Duration) { @last_event_at = now }
 
 // The standby outlives any crash, so the events that it replays, and then those that it raises
 // itself, are the service's whole story.

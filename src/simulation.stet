@@ -87,8 +87,10 @@ fn Simulation.finish(edit self, inputs: [Input]) fails Violation | OutOfTime {
 
 fn Simulation.audit_ending(self, inputs: [Input]) fails Violation {
   @audit.ended(@receiver.accepted.size)
-  may_have_been_stopped = @stop_at is some(deadline) and @now >= deadline
-  if not may_have_been_stopped { @audit.ran_out_of_work(@standby.kernel, inputs) }
+
+  // The last event is the shutdown, which may be long before the last message arrives.
+  was_stopped = @stop_at is some(deadline) and @audit.last_event_at >= deadline
+  if not was_stopped { @audit.ran_out_of_work(@standby.kernel, inputs) }
 }
 
 // Every output that can still reach the receiver has to do so, or a contradiction could go unseen.
@@ -197,7 +199,11 @@ fn Simulation.run_standby(edit self, inputs: [Input]) fails Violation {
 
   now = @now
   @standby.run(now, inputs, edit @network, (checkpoint, source) => {
-    if source is :log { @audit.replayed(now, checkpoint) }
+    match source {
+      :log => @audit.replayed(now, checkpoint)
+      :driver => @audit.raised_on_standby(now)
+    }
+
     @audit.applied_on_standby(checkpoint.event, inputs)
   }) catch ImpossibleEvent(_) {
     fail Violation.diverged(@standby.kernel.position + 1)
