@@ -10,7 +10,7 @@ pub type Interval = Duration where 1us <= it <= longest_time, "must be from 1us 
 pub type Driver {
   rng: random.Rng,
   quantum: Interval,
-  stop_at: Time?,
+  pub readonly stop_at: Time?,
   timer_at: Duration = 0s,
   interrupt_at: Size? = none,  // Once the timer is due, the instruction count that it interrupts.
   device_free_at: Duration = 0s,

@@ -45,6 +45,16 @@ pub data Checkpoint {
 }
 
 pub fn Kernel.new(program: Program) -> Kernel {
+  // Each task starts at its entry, ready to run, and every register and word starts at 0.
+  claim result.code == program.code and result.tasks.size == program.entries.size
+  claim every id, task in result.tasks {
+    task.context.pc == program.entries[id]
+      and task.status is :ready
+      and every value in task.context.registers { value == 0 }
+  }
+
+  claim every word in result.memory.words { word == 0 }
+
   tasks = program.entries.map(pc => Task { context: Context { pc } })
 
   // Turns go round from the current task, so this gives task 0 the first.

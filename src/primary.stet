@@ -14,7 +14,7 @@ import ./settings { Settings }
 pub type Primary {
   pub readonly kernel: Kernel,
   pub readonly settings: Settings,
-  driver: Driver,
+  pub readonly driver: Driver,
   outbox: Outbox = Outbox(),
   pub readonly ack: Ack = Ack {},
   confirmed: Size = 0,

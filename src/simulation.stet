@@ -4,9 +4,10 @@ part proofs/simulation
 import random
 import ./audit { Audit, Violation }
 import ./bytecode { Program }
+import ./driver { Driver }
 import ./history { History }
 import ./inputs { Input }
-import ./kernel { ImpossibleEvent, Output }
+import ./kernel { ImpossibleEvent, Kernel, Output }
 import ./network { Network }
 import ./primary { Primary }
 import ./receiver { Receiver }
@@ -49,6 +50,12 @@ pub fn run(
       and result.receiver.accepted == result.standby.history.outputs()
       and result.standby.history.follows(inputs)
   }
+
+  // That kernel booted with this program.
+  claim if succeeds { identical(result.standby.history.boot, Kernel(program)) }
+
+  // Each machine is told to stop just when the user asked.
+  claim before Driver.advance(driver, _, _, _, _) { driver.stop_at == settings.stop_at }
 
   var world = Simulation(program, settings, crash_at)
   world.audit = Audit(keeps_history)
@@ -148,6 +155,11 @@ fn Simulation.tick(edit self, inputs: [Input]) fails Violation {
 
   // The inputs are delivered once each and in order, before a takeover and after it.
   claim if succeeds { @standby.history.follows(inputs) }
+
+  // Whichever machine is in charge goes by the true time, for its tasks, its inputs and its stop.
+  claim before Driver.advance(driver, _, _, time, _) {
+    time == old @now and driver.stop_at == old @stop_at
+  }
 
   if @crash_at is some(due) and @now == due { @crash() }
   if not @has_crashed { @run_primary(inputs) }

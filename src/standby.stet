@@ -26,7 +26,7 @@ pub type Standby {
   pub readonly kernel: Kernel,
   pub readonly role: Role = :following,
   pub readonly settings: Settings,
-  driver: Driver,  // Unused until a takeover.
+  pub readonly driver: Driver,  // Unused until a takeover.
   pending: Deque<Record> = Deque(),  // Received, and not yet replayed.
   last_event_at: Size = 0,  // The instruction count of the latest record that was replayed.
   heard_at: Duration = 0s,

@@ -35,9 +35,12 @@ spec fn Simulation.standby_has_causes(self, outputs: [Output]) -> Bool {
   every output in outputs { @standby.log().causes(output) }
 }
 
-// A live primary is run in time for its heartbeat, and the standby will hear that in time.
+// Both machines have the user's time to stop. A live primary is run in time for its heartbeat, and
+// the standby will hear that in time.
 spec fn Simulation.is_on_time(self) -> Bool {
   0 <= @now.micros() <= 1 << 56
+    and @primary.driver.stop_at == @stop_at
+    and @standby.driver.stop_at == @stop_at
     and @primary.settings.heartbeat == @standby.settings.heartbeat
     and (@has_crashed
       or (@now <= @primary.heartbeat_at
