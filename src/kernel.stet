@@ -156,6 +156,11 @@ pub fn Kernel.apply(edit self, event: Event) -> Checkpoint fails ImpossibleEvent
     }
   }
 
+  // It has the word that its task sent.
+  claim if succeeds and old @mode is :sending(value) {
+    result.output is some(sent) and sent.value == value and sent.task == old @current
+  }
+
   var output: Output? = none
   match (event, @mode) {
     (:dispatch(task), :idle) | (:preempt(task), :running) if @can_run(task) => {
