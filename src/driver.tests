@@ -7,9 +7,10 @@ fn events(
   inputs: [Input] = [],
   stop_at: Time? = none,
   seed: Int = 1,
+  quantum: Interval = 1us,
 ) -> List<(Int, Event)> {
   var kernel = Kernel(assembler.assemble(lines.replace(";", "\n")))
-  var driver = Driver(random.new(seed), 1us, stop_at), seen = List<(Int, Event)>()
+  var driver = Driver(random.new(seed), quantum, stop_at), seen = List<(Int, Event)>()
   for micros in 0..20 {
     var budget: Size = 2
     while driver.advance(edit kernel, inputs, micros * 1us, edit budget) is some(checkpoint) {
@@ -30,6 +31,30 @@ test "the timer shares the processor, and can interrupt any instruction" {
   }
 
   expect landings.keys().sorted() == [(2, 4), (2, 5), (3, 4), (3, 5)]
+}
+
+test "turns go round in a circle, past a task that has halted" {
+  expect events(".task 0; .task 1; .task 0; .task 0; yield; halt", quantum: 1h) == [
+    (0, :dispatch(0)),
+    (1, :dispatch(1)),
+    (2, :dispatch(2)),
+    (3, :dispatch(3)),
+    (4, :dispatch(0)),
+    (5, :dispatch(2)),
+    (6, :dispatch(3)),
+    (7, :shutdown),
+  ]
+}
+
+test "a time slice has any length below twice the quantum" {
+  var lengths = Set<Int>()
+  for seed in 0..50 {
+    (instructions, event) = events(".task 0; .task 0; jump 0", seed: seed, quantum: 3us)[1]
+    expect event == :preempt(1)
+    lengths.add(instructions / 2)
+  }
+
+  expect lengths.keys().sorted() == [1, 2, 3, 4, 5]
 }
 
 test "a task that runs alone logs no timer interrupts" {

@@ -134,6 +134,15 @@ test "a sweep crashes at each step of the run" with scenarios {
   })
 }
 
+test "a sweep's longest takeover includes the time to catch up" with scenarios {
+  with_tool(() => {
+    // The standby notices the crash at 600us by 810us, but is replaying until 1,009us.
+    options = "--latency 10us --jitter 0s --primary-speed 1000 --standby-speed 1 --stop-at 1us"
+    expect run_command("sweep stuck.asm {options} --step 600us").stdout
+      .contains("2 takeovers, at most 409us after the crash")
+  })
+}
+
 test "a sweep counts the runs that lost records" with scenarios {
   with_tool(() => {
     // The seed decides whether the frame that's in flight at 105us gets through.
@@ -155,6 +164,7 @@ test "tasks that fault or never finish are reported" with scenarios {
     report = run_command("run stuck.asm --stop-at 5us").stdout
     expect report.contains("task 0 used an address outside memory, at pc 0\n")
     expect report.contains("task 1 was stopped before it had finished\n")
+    expect run_command("run {echo} --stop-at 5us").stdout.contains("1 of 2 inputs delivered\n")
   })
 }
 

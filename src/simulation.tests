@@ -70,6 +70,15 @@ test "at every crash time, each input is answered once, and the clock goes forwa
   }
 }
 
+test "after a takeover, the standby runs at its own speed, and with its own timer" {
+  program = assembler.assemble(".task 0\n.task 1\njump 0\nclock r1\nsend r1\nhalt")
+  world = run(program, [], Settings { standby_speed: 7, quantum: 1us, stop_at: 371us }, 0s)
+
+  // It takes charge at 270us, runs from 271us, and preempts task 0 a microsecond later.
+  expect world.standby.kernel.instructions == 700
+  expect world.values() == [272]
+}
+
 const honest = ".task 0\nset r1, 5\nstore r1, 9\nsend 1\nhalt"
 
 test "a standby that computes anything else is caught" {
