@@ -42,6 +42,7 @@ test complaint {
   "clock r16"            => "1: 'r16' isn't a register from r0 to r15"
   "jump nowhere"         => "1: 'nowhere' isn't a defined name or a signed 32-bit number"
   "send 2147483648"      => "1: '2147483648' isn't a defined name or a signed 32-bit number"
+  ".task 0\nsend +5"     => "accepted"
   "r1: halt"             => "1: 'r1' can't be a name"
   ".const 5, 6"          => "1: '5' can't be a name"
   "a:\na:"               => "2: 'a' is already defined"
