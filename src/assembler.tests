@@ -27,6 +27,16 @@ test "labels, constants, comments and each form of operand" {
   expect program.code == expected
 }
 
+test "a constant means the same wherever it's written" (constant: i32, register: Register) {
+  number = "{if constant < 0 { "" } else { each("", "+") }}{constant}"
+  word = each(number, "name")
+  (operand, c) =
+    each((word, 0), ("r{register}+{word}", register), ("r{register} + {word}", register))
+  program = assemble(".const name, {number}\n.task {word}\nsend {operand}")
+  expect program.entries == [Int(constant)]
+  expect bytecode.decode(program.code.load_le64(0)) == Instruction { op: :send, c, constant }
+}
+
 fn complaint(source: Str) -> Text {
   _ = assemble(source) catch mistake { return "{mistake.line}: {mistake.problem.message()}" }
   "accepted"
