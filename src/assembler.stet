@@ -120,9 +120,9 @@ fn parse_instruction(statement: Statement, names: Names) -> Instruction {
   instruction
 }
 
-// Reads "r2", "limit" or "r2+limit".
+// Reads "r2", "limit" or "r2+limit". A plus at the start is a number's sign.
 fn parse_x(operand: Str, names: Names) -> (Register, i32) {
-  if operand.cut('+') is (base, some(offset)) {
+  if operand.cut('+') is (base, some(offset)) and not base.is_empty() {
     return (parse_register(base.trim()), parse_constant(offset.trim(), names))
   }
 
