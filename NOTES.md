@@ -7,6 +7,12 @@
   messages but lose none until then. Should a partition, or a crash of the standby, be simulated?
 - SPEC.md doesn't say what happens to an input whose log record dies with the primary. Clients are
   taken to send it again, so the standby goes on from the first input that its log lacks.
+- Every heartbeat is simulated, so by default a quiet hour takes about 6 seconds, an input that's
+  years away seems to hang, and `--latency 10m` holds 300 MB of them. Should idle heartbeats be
+  skipped, which would change what each seed gives, or should such a run be refused?
+- A sweep uses one seed, so that `run --crash-at` repeats any of its runs. But neighboring crashes
+  then lose much the same part of what's in flight, and a short sweep may lose no record at all.
+  Should it try several losses at each crash time?
 
 ## Rules that must always hold
 1. At every matching log position, both machines have identical task memory and registers.
@@ -18,13 +24,15 @@
 7. The standby never gives up on a live primary.
 
 ## Other rules
-- Tasks take turns in a fixed circle. A time slice is random, and at most twice `--quantum`.
+- Tasks take turns in a fixed circle. A time slice is random, and at most twice `--quantum`, unless
+  a wait for the standby stretches it.
 - Every attempt at an instruction counts as one, including a fault and a `recv` that has to wait.
 - A bad address, jump, shift or division stops only its task. The report names it, and the exit code
   is still 0, since both machines agree on it.
 - The service shuts down when no task can run, and none is waiting for an input that's still to come.
 - `--stop-at` takes effect when the machine in charge can next run, so a takeover or a wait for the
-  standby delays it.
+  standby delays it. The report names each task that it left ready, or with an input still to read.
+- What survives a crash, even part of a frame, arrives just when it would have.
 - At most one input is delivered each microsecond, in the file's order.
 - Both machines read the same simulated clock.
 - The standby takes over after a silence of the latency, the jitter and two heartbeats.

@@ -54,7 +54,8 @@ at which the primary could crash, and the third lists the speeds and delays that
     tmp/shadow run --help
 
 The same `--seed` gives the same run. A program that never ends needs `--stop-at`. The exit code is
-0 if the rules held, 1 if one broke, and 2 for a bad file or option.
+0 if the rules held, 1 if one broke, 2 for a bad file or option, and 101 if the report couldn't be
+written. The seed also decides what a crash loses, so sweep with several.
 
 ## How it works
 - **The log** takes about three bytes a record. src/event_log.stet has the format.
@@ -66,12 +67,13 @@ The same `--seed` gives the same run. A program that never ends needs `--stop-at
 
 A million bank requests, which is 1.2 billion instructions on each kernel, took about 8 seconds
 and 140 MB. Every heartbeat is simulated, so raise `--heartbeat` for delays or quiet spells of hours.
+The audit keeps up to 2.5 KB for each record that's yet to be replayed, which `--max-lag` limits.
 
 ## Writing tasks
 Up to 16 tasks share 65,536 words of memory. Each has the registers r0 to r15, and r0 is always 0.
 Words are signed, have 64 bits and start at 0. Below, `a` and `b` are registers, and `x` is a
-register, a constant or their sum, as in `r2`, `-5` or `r2+balances`. A constant is a name or a
-signed 32-bit decimal number. `#` starts a comment.
+register, a constant or a register plus a constant, as in `r2`, `-5` or `r2+balances`. A constant is
+a name or a signed 32-bit decimal number. `#` starts a comment.
 
 | Line | Meaning |
 |-|-|
@@ -108,6 +110,10 @@ Each line of an input file has a time in microseconds and a word, in order of ti
   `--stop-at`, a machine chooses to shut down only when no task is ready or has an input to wait for.
 - **The standby never gives up on a live primary.**
 - **A task reads the simulated time,** and a kernel's clock never goes backward.
+- Each task starts at its entry, with its registers and memory at 0, and an output has the word and
+  the task of its `send`.
+- A crash doesn't change when the primary's surviving messages are due.
+- A run that fails one of the checks below exits with 1, even in a sweep.
 - No byte code can crash the interpreter, make it overrun its count of instructions, or change a
   word of memory without listing it for the comparison below.
 
@@ -137,4 +143,6 @@ these checks are what `sweep` means by "every run kept the rules".
 **Only tested**
 - That a takeover finishes, and that the service then answers every input.
 - What each instruction does, against a plain interpreter, and the bank, against a plain ledger.
-- The order of turns, the limit on lag, the assembler, reading the input file, and the report.
+- The order and length of turns, each machine's speed, the limit on lag, and the links' delays.
+- That a crash does lose records and outputs, and that the audit catches each kind of broken rule.
+- The assembler, reading the input file, and the report.
