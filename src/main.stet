@@ -73,7 +73,7 @@ fn complain(exit_code: u8, message: Str) -> u8 {
 
 fn main() -> u8 {
   // A run that fails its checks is never passed over, even as one of a sweep's.
-  claim if (simulation.run failed Violation) { result == 1 }
+  claim result == 1 or not simulation.run failed Violation
 
   command = cli.read<Command>("shadow") catch e { return cli.report(e) }
   text = execute(command) catch e {
