@@ -7,6 +7,7 @@ fn with_tool(scene: fn()) {
     files: [
       ("echo.asm", ".task 0\nrecv r1\nsend r1\njump 0\n"),
       ("echo.in", "0 7\n100 8\n"),
+      ("once.asm", ".task 0\nsend 5\nhalt\n"),
       ("stuck.asm", ".task 0\n.task 1\nload r1, -1\njump 1\n"),
       ("bad.asm", ".task 0\nfly r1\n"),
     ],
@@ -206,5 +207,143 @@ test "a run that outlasts the clock says so" with scenarios {
         exit_code: 2,
         stderr: "shadow: the simulated clock ran out, after more than 2,000 years\n",
       }
+  })
+}
+
+fn refusal(message: Str) -> CommandResult {
+  CommandResult { exit_code: 2, stderr: "shadow: {message}\n" }
+}
+
+const late_input =
+  "the last input is more than 1,000,000,000 times --heartbeat away, as times count from boot"
+
+const slow_links = "--latency plus --jitter is more than 1,000,000 times --heartbeat"
+
+test "an input that's stamped with the time since 1970 is refused" with scenarios {
+  with_tool(() => {
+    write_file("late.in", "1799280000000000 7\n")
+    expect run_command("run echo.asm --input late.in") == refusal(late_input)
+    expect run_command("sweep echo.asm --input late.in") == refusal(late_input)
+  })
+}
+
+test "an earlier --stop-at counts in place of the last input" with scenarios {
+  expected = """
+    Output
+      none
+
+    Log
+      6 bytes in 3 records, for 1 instruction
+      0 preemptions, 1 dispatch, 0 inputs, 0 clock readings, 0 outputs, 2 markers
+
+    Lag
+      the standby was at most 1 instruction behind
+      from logging to replay: mean 50us, longest 50us
+      output held for its ack: none to measure
+
+    Takeover
+      none: no crash was injected
+
+    End
+      at 1,050us, after 1 instruction, with 0 of 1 input delivered
+      task 0 was stopped before it had finished
+
+    Checks
+      memory and registers were identical at 3 log positions
+      no output left the primary before the standby had its record
+      0 outputs accepted, each once and with no gaps, and 0 repeats dropped
+
+    """
+
+  with_tool(() => {
+    write_file("late.in", "1799280000000000 7\n")
+    expect run_command("run echo.asm --input late.in --jitter 0s --stop-at 1ms")
+      == CommandResult { stdout: expected }
+    expect run_command("run once.asm --input late.in --stop-at 100000000000us").exit_code == 0
+    expect run_command("run once.asm --input late.in --stop-at 100000000001us")
+      == refusal(late_input)
+
+    // A late stop is no reason to refuse a run whose inputs are early, or that has none.
+    expect run_command("run {echo} --stop-at 876000h").exit_code == 0
+    expect run_command("run once.asm --stop-at 876000h").exit_code == 0
+  })
+}
+
+test "the last input may be a billion heartbeats away, and no more" with scenarios {
+  expected = """
+    Output
+      number     accepted  from     task  value
+           1        150us  primary     0  5
+
+    Log
+      6 bytes in 3 records, for 2 instructions
+      0 preemptions, 1 dispatch, 0 inputs, 0 clock readings, 1 output, 1 marker
+
+    Lag
+      the standby was at most 2 instructions behind
+      from logging to replay: mean 50us, longest 50us
+      output held for its ack: mean 100us, longest 100us
+
+    Takeover
+      none: no crash was injected
+
+    End
+      at 250us, after 2 instructions, with 0 of 1 input delivered
+
+    Checks
+      memory and registers were identical at 3 log positions
+      no output left the primary before the standby had its record
+      1 output accepted, each once and with no gaps, and 0 repeats dropped
+
+    """
+
+  with_tool(() => {
+    command = "run once.asm --input late.in --jitter 0s"
+    write_file("late.in", "100000000000 7\n")
+    expect run_command(command) == CommandResult { stdout: expected }
+
+    for lines in ["100000000001 7\n", "0 6\n100000000001 7\n"] {
+      write_file("late.in", lines)
+      expect run_command(command) == refusal(late_input)
+      expect run_command("{command} --crash-at 1us") == refusal(late_input)
+      expect run_command("{command} --heartbeat 101us").exit_code == 0
+      expect run_command("{command} --heartbeat 876000h").exit_code == 0
+    }
+  })
+}
+
+// A run that's exactly at this limit is slow, so it's in test/large.sh.
+test "a delay of more than a million heartbeats is refused" with scenarios {
+  with_tool(() => {
+    expect run_command("run once.asm --latency 100s --jitter 1us") == refusal(slow_links)
+    expect run_command("sweep once.asm --latency 1us --jitter 1s --heartbeat 1us")
+      == refusal(slow_links)
+  })
+}
+
+test "a sweep of more than a million crash times is refused, with a step that would do"
+    with scenarios {
+  with_tool(() => {
+    write_file("late.in", "2000000 7\n")
+    expect run_command("sweep echo.asm --input late.in")
+      == refusal("2,000,370 crash times are more than a sweep's 1,000,000: use at least --step 3us")
+
+    // This run ends at 1,000s. The step has no comma, so that it can be pasted.
+    write_file("late.in", "999000000 7\n")
+    expect run_command(
+      "sweep echo.asm --input late.in --latency 0s --jitter 0s --heartbeat 1s --step 1ms"
+    )
+      == refusal(
+        "1,000,001 crash times are more than a sweep's 1,000,000: use at least --step 1001us"
+      )
+  })
+}
+
+test "a late input is reported before a long delay" with scenarios {
+  with_tool(() => {
+    write_file("late.in", "1799280000000000 7\n")
+    for command in ["run", "sweep"] {
+      expect run_command("{command} echo.asm --input late.in --latency 10m") == refusal(late_input)
+    }
   })
 }

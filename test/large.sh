@@ -43,3 +43,32 @@ most=72057594037927936
 "$PROGRAM" run echo.asm --input short.in --crash-at 100us \
   --primary-speed $most --standby-speed $most --max-lag $most > report
 grep -q "40 outputs accepted" report
+
+# A message may take exactly a million heartbeats.
+printf '.task 0\nsend 5\nhalt\n' > once.asm
+"$PROGRAM" run once.asm --latency 100s --jitter 0s > report
+cmp - report <<'END'
+Output
+  number     accepted  from     task  value
+       1  300,000,000us  primary     0  5
+
+Log
+  6 bytes in 3 records, for 2 instructions
+  0 preemptions, 1 dispatch, 0 inputs, 0 clock readings, 1 output, 1 marker
+
+Lag
+  the standby was at most 2 instructions behind
+  from logging to replay: mean 100,000,000us, longest 100,000,000us
+  output held for its ack: mean 200,000,000us, longest 200,000,000us
+
+Takeover
+  none: no crash was injected
+
+End
+  at 500,000,000us, after 2 instructions, with 0 of 0 inputs delivered
+
+Checks
+  memory and registers were identical at 3 log positions
+  no output left the primary before the standby had its record
+  1 output accepted, each once and with no gaps, and 0 repeats dropped
+END
