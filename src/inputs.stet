@@ -15,6 +15,11 @@ pub table Problem   | message: Str {
 }
 
 pub fn parse(text: Str) -> List<Input> fails BadLine {
+  // No input is later than the last, so a limit on that one covers them all.
+  claim if succeeds and result.last() is some(last) {
+    every input in result { input.at <= last.at }
+  }
+
   var parsed = List<Input>()
   for index, line in text.lines() {
     content = line.cut('#').0

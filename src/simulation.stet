@@ -57,6 +57,12 @@ pub fn run(
   // Each machine is told to stop just when the user asked.
   claim before Driver.advance(driver, _, _, _, _) { driver.stop_at == settings.stop_at }
 
+  // Every heartbeat is simulated, so no run starts that could wait over a billion of them for its
+  // last input, or over a million for a message.
+  claim before Simulation.finish(_, _) {
+    is_within_reach(inputs, settings) and has_short_delays(settings)
+  }
+
   var world = Simulation(program, settings, crash_at)
   world.audit = Audit(keeps_history)
   world.finish(inputs)
@@ -245,4 +251,16 @@ fn Simulation.deliver(edit self, sender: Machine) fails Violation {
 
     connection.receipts.send(@now, @receiver.accepted.size)
   }
+}
+
+// The rest of this file defines the words that its claims use.
+
+spec fn is_within_reach(inputs: [Input], settings: Settings) -> Bool {
+  last = inputs.last() else return true
+  reach = 1_000_000_000 * settings.heartbeat.micros()
+  last.at.micros() <= reach or (settings.stop_at is some(stop) and stop.micros() <= reach)
+}
+
+spec fn has_short_delays(settings: Settings) -> Bool {
+  settings.latency.micros() + settings.jitter.micros() <= 1_000_000 * settings.heartbeat.micros()
 }

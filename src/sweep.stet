@@ -18,6 +18,9 @@ pub data Summary {
 pub data BrokenByCrash { at: Duration, violation: Violation }
 
 pub fn run(program: Program, inputs: [Input], settings: Settings, step: Interval) -> Summary {
+  // It makes one run with no crash, and at most a million with one.
+  claim simulation.run.calls.size <= 1 + 1_000_000
+
   end = simulation.run(program, inputs, settings, none).now
   var summary = Summary {}
   for index in 0..=end / step {
