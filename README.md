@@ -54,8 +54,20 @@ at which the primary could crash, and the third lists the speeds and delays that
     tmp/shadow run --help
 
 The same `--seed` gives the same run. A program that never ends needs `--stop-at`. The exit code is
-0 if the rules held, 1 if one broke, 2 for a bad file or option, and 101 if the report couldn't be
-written. The seed also decides what a crash loses, so sweep with several.
+0 if the rules held, 1 if one broke, 2 for a bad file or option or for work that's over a limit, and
+101 if the report couldn't be written. The seed also decides what a crash loses, so sweep with several.
+
+## Limits
+Every heartbeat is simulated, and a sweep makes a whole run for each crash time. So work is refused
+if it's over one of these limits, which are tried in order. Exactly at a limit is allowed.
+1. The last input's time, or `--stop-at` if that's earlier, is at most 1,000,000,000 times
+   `--heartbeat`. Times count from boot, so subtract the start from a trace that counts from 1970.
+2. `--latency` plus `--jitter` is at most 1,000,000 times `--heartbeat`.
+3. A sweep has at most 1,000,000 crash times. It counts them by one run with no crash, and if there
+   are too many, it gives the least `--step` that's allowed.
+
+Work that's near a limit can still take minutes or more, so raise `--heartbeat` for long delays or
+quiet spells.
 
 ## How it works
 - **The log** takes about three bytes a record. src/event_log.stet has the format.
@@ -66,8 +78,8 @@ written. The seed also decides what a crash loses, so sweep with several.
   receiver may lack, and goes on with its own timer. The receiver drops the repeats by their numbers.
 
 A million bank requests, which is 1.2 billion instructions on each kernel, took about 8 seconds
-and 140 MB. Every heartbeat is simulated, so raise `--heartbeat` for delays or quiet spells of hours.
-The audit keeps up to 2.5 KB for each record that's yet to be replayed, which `--max-lag` limits.
+and 140 MB. The audit keeps up to 2.5 KB for each record that's yet to be replayed, which
+`--max-lag` limits.
 
 ## Writing tasks
 Up to 16 tasks share 65,536 words of memory. Each has the registers r0 to r15, and r0 is always 0.
@@ -92,7 +104,7 @@ a name or a signed 32-bit decimal number. `#` starts a comment.
 | `send x` | Outputs x |
 | `yield`, `halt` | Gives up this turn, or ends the task |
 
-Each line of an input file has a time in microseconds and a word, in order of time.
+Each line of an input file has a time in microseconds since boot and a word, in order of time.
 
 ## What's proved, checked and tested
 **Proved,** for every program, input file, setting and crash time, of the code that runs
@@ -113,6 +125,9 @@ Each line of an input file has a time in microseconds and a word, in order of ti
 - Each task starts at its entry, with its registers and memory at 0, and an output has the word and
   the task of its `send`.
 - A crash doesn't change when the primary's surviving messages are due.
+- A run is refused for its size just when it's over one of the first two limits, and before any of
+  it is simulated. A sweep never tries more than 1,000,000 crashes, and the step that it works out
+  for a refusal is the least that's allowed.
 - A run that fails one of the checks below exits with 1, even in a sweep.
 - No byte code can crash the interpreter, make it overrun its count of instructions, or change a
   word of memory without listing it for the comparison below.
@@ -145,4 +160,4 @@ these checks are what `sweep` means by "every run kept the rules".
 - What each instruction does, against a plain interpreter, and the bank, against a plain ledger.
 - The order and length of turns, each machine's speed, the limit on lag, and the links' delays.
 - That a crash does lose records and outputs, and that the audit catches each kind of broken rule.
-- The assembler, reading the input file, and the report.
+- The assembler, reading the input file, the report, and the refusals' order, words and exit code.

@@ -10,6 +10,7 @@ import ./report
 import ./settings { Settings }
 import ./simulation { OutOfTime }
 import ./sweep { BrokenByCrash }
+import ./workload { TooMuchWork }
 
 // Keeps a simulated standby kernel in step with a primary, and lets it take over after a crash.
 type Command =
@@ -82,6 +83,7 @@ fn main() -> u8 {
       BrokenByCrash(crash) =>
         complain(1, "a crash at {crash.at.micros()}us broke a rule: {crash.violation.message()}")
       OutOfTime(_) => complain(2, "the simulated clock ran out, after more than 2,000 years")
+      TooMuchWork(excess) => complain(2, excess.message())
       BadFile(bad) => complain(2, bad.message)
     }
   }

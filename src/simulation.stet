@@ -13,6 +13,7 @@ import ./primary { Primary }
 import ./receiver { Receiver }
 import ./settings { Settings }
 import ./standby { Standby }
+import ./workload { TooMuchWork }
 
 pub type Machine = primary | standby
 pub data Delivery { at: Duration, sender: Machine }
@@ -42,7 +43,7 @@ pub fn run(
   settings: Settings,
   crash_at: Duration?,
   keeps_history: Bool = false,
-) -> Simulation fails Violation | OutOfTime {
+) -> Simulation fails Violation | OutOfTime | TooMuchWork {
   // The receiver ends up with just the outputs that the surviving kernel made, the last included,
   // and that kernel was given the inputs once each and in order.
   claim if succeeds {
@@ -63,6 +64,12 @@ pub fn run(
     is_within_reach(inputs, settings) and has_short_delays(settings)
   }
 
+  // No other run is refused.
+  claim if fails TooMuchWork(_) {
+    not (is_within_reach(inputs, settings) and has_short_delays(settings))
+  }
+
+  workload.check_run(inputs, settings)
   var world = Simulation(program, settings, crash_at)
   world.audit = Audit(keeps_history)
   world.finish(inputs)

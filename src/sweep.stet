@@ -5,6 +5,7 @@ import ./driver { Interval }
 import ./inputs { Input }
 import ./settings { Settings }
 import ./simulation { Simulation }
+import ./workload
 
 pub data Summary {
   runs: Size = 0,
@@ -23,7 +24,7 @@ pub fn run(program: Program, inputs: [Input], settings: Settings, step: Interval
 
   end = simulation.run(program, inputs, settings, none).now
   var summary = Summary {}
-  for index in 0..=end / step {
+  for index in 0..workload.count_crash_times(end, step) {
     at = index * step
     world = simulation.run(program, inputs, settings, at) catch Violation(violation) {
       fail BrokenByCrash { at, violation }
