@@ -79,6 +79,19 @@ test "after a takeover, the standby runs at its own speed, and with its own time
   expect world.values() == [272]
 }
 
+test "with any seed, one early crash loses a record and another loses none" {
+  program = assembler.assemble(".task 0\nsend 5\nhalt")
+  settings = Settings { seed: each(1..=200) }
+  var outcomes = Set<Bool>()
+  for micros in 1..=49 {
+    world = run(program, [], settings, micros * 1us)
+    outcomes.add(world.audit.matched < world.primary.kernel.position)
+    if outcomes.size == 2 { break }
+  }
+
+  expect outcomes.size == 2
+}
+
 const honest = ".task 0\nset r1, 5\nstore r1, 9\nsend 1\nhalt"
 
 test "a standby that computes anything else is caught" {
