@@ -92,6 +92,44 @@ test "with any seed, one early crash loses a record and another loses none" {
   expect outcomes.size == 2
 }
 
+type Fate = whole | torn | lost
+data Loss { frame: Fate, is_output_lost: Bool }
+
+// Crashes this long after 2s. Until 3s, the same output and frame of four records are in flight.
+fn loss_at(seed: Int, micros: Int) -> Loss {
+  settings = Settings { latency: 1s, jitter: 0s, heartbeat: 1h, seed }
+  requests = inputs.parse("0 7\n2000000 8")
+  world = run(assembler.assemble(echo_each), requests, settings, 2s + micros * 1us)
+  frame: Fate = match world.primary.kernel.position - world.audit.matched {
+    0 => :whole
+    4 => :lost
+    else => :torn
+  }
+
+  Loss { frame, is_output_lost: world.deliveries[0].sender is :standby }
+}
+
+// Independent crashes give all 36 pairs of the six losses. That takes about 400 tries, and the
+// chance that it takes 6,000 is under one in a trillion.
+fn check_independent<E>(pair_for: fn(Int) -> (Loss, Loss) fails E) {
+  var pairs = Set<(Loss, Loss)>()
+  for index in 0..6000 {
+    pairs.add(pair_for(index))
+    if pairs.size == 36 { break }
+  }
+
+  expect pairs.size == 36
+}
+
+test "under one seed, what a crash loses says nothing of the next microsecond's" (seed: Int) {
+  check_independent(index => (loss_at(seed, 2 * index + 1), loss_at(seed, 2 * index + 2)))
+}
+
+test "no two neighboring crash times are tied together, whatever the seed" (offset: u16) {
+  micros = Int(offset) + 1
+  check_independent(seed => (loss_at(seed, micros), loss_at(seed, micros + 1)))
+}
+
 const honest = ".task 0\nset r1, 5\nstore r1, 9\nsend 1\nhalt"
 
 test "a standby that computes anything else is caught" {
