@@ -10,9 +10,6 @@
 - Every heartbeat is simulated, so by default a quiet hour takes about 6 seconds, an input that's
   years away seems to hang, and `--latency 10m` holds 300 MB of them. Should idle heartbeats be
   skipped, which would change what each seed gives, or should such a run be refused?
-- A sweep uses one seed, so that `run --crash-at` repeats any of its runs. But neighboring crashes
-  then lose much the same part of what's in flight, and a short sweep may lose no record at all.
-  Should it try several losses at each crash time?
 
 ## Rules that must always hold
 1. At every matching log position, both machines have identical task memory and registers.
@@ -22,6 +19,8 @@
 5. Whenever the primary crashes, the service goes on, with no input lost or delivered twice.
 6. The clock that tasks read never goes backward, even across a takeover.
 7. The standby never gives up on a live primary.
+8. Nothing that happens before a crash depends on when it comes, or on whether one does.
+9. `run --crash-at`, with a sweep's settings and seed, repeats exactly that sweep's run for that time.
 
 ## Other rules
 - Tasks take turns in a fixed circle. A time slice is random, and at most twice `--quantum`, unless

@@ -5,7 +5,7 @@ preemption, task switch, input and clock reading at its exact instruction count,
 replays them at the same counts. Crash the primary at any moment, and the standby takes over.
 
     stet build -o tmp/shadow
-    tmp/shadow run examples/bank.asm --input examples/bank.in --crash-at 880us
+    tmp/shadow run examples/bank.asm --input examples/bank.in --crash-at 883us
 
 ```
 Output
@@ -16,11 +16,11 @@ Output
        4        609us  primary     3  250300
        5        676us  primary     1  10000
        6        894us  primary     2  561200
-       7        933us  primary     2  670050
-       8      1,307us  standby     2  980999
-       9      1,310us  standby     1  -342000
-      10      1,370us  standby     1  10000
-      11      1,380us  standby     3  -910002
+       7      1,140us  standby     2  670050
+       8      1,177us  standby     2  980999
+       9      1,203us  standby     3  -910002
+      10      1,291us  standby     1  -342000
+      11      1,351us  standby     2  10000
 
 Log
   99 bytes in 32 records, for 8,670 instructions
@@ -32,18 +32,18 @@ Lag
   output held for its ack: mean 122us, longest 132us
 
 Takeover
-  the primary crashed at 880us, at log position 32 and instruction 8,670
-  the standby noticed at 1,172us
-  it took charge at 1,172us, at log position 31 and instruction 8,664
+  the primary crashed at 883us, at log position 32 and instruction 8,670
+  the standby noticed at 1,075us
+  it took charge at 1,075us, at log position 31 and instruction 8,664
   1 record lost, 2 unconfirmed outputs sent from the log
 
 End
-  at 1,438us, after 13,612 instructions, with 11 of 11 inputs delivered
+  at 1,409us, after 13,608 instructions, with 11 of 11 inputs delivered
 
 Checks
   memory and registers were identical at 31 log positions
   no output left the primary before the standby had its record
-  11 outputs accepted, each once and with no gaps, and 2 repeats dropped
+  11 outputs accepted, each once and with no gaps, and 1 repeat dropped
 ```
 
 The first of these lists the log of a data race. The second runs the bank once for each microsecond
@@ -55,7 +55,10 @@ at which the primary could crash, and the third lists the speeds and delays that
 
 The same `--seed` gives the same run. A program that never ends needs `--stop-at`. The exit code is
 0 if the rules held, 1 if one broke, 2 for a bad file or option or for work that's over a limit, and
-101 if the report couldn't be written. The seed also decides what a crash loses, so sweep with several.
+101 if the report couldn't be written.
+
+The seed and the crash time together decide what a crash loses, so each of a sweep's crashes draws
+its own loss. To repeat one of its runs, give `run` the same settings and seed, and that `--crash-at`.
 
 ## Limits
 Every heartbeat is simulated, and a sweep makes a whole run for each crash time. So work is refused
@@ -160,4 +163,6 @@ these checks are what `sweep` means by "every run kept the rules".
 - What each instruction does, against a plain interpreter, and the bank, against a plain ledger.
 - The order and length of turns, each machine's speed, the limit on lag, and the links' delays.
 - That a crash does lose records and outputs, and that the audit catches each kind of broken rule.
+- That crashes a microsecond apart draw their losses independently, and that `run --crash-at`
+  repeats a sweep's run.
 - The assembler, reading the input file, the report, and the refusals' order, words and exit code.

@@ -40,11 +40,11 @@ pub fn Link.receive(edit self, now: Duration) -> T? {
 
 // The sender has crashed, and a random number of its latest messages never left it. Returns the
 // first of those, which it may have been partway through.
-pub fn Link.cut(edit self) -> InFlight<T>? {
+pub fn Link.cut(edit self, edit rng: random.Rng) -> InFlight<T>? {
   claim (old self).was_cut_to(self, result)
   claim @arrivals().is_prefix_of((old self).arrivals())
 
-  survivors = @rng.between(0, @queue.size)
+  survivors = rng.between(0, @queue.size)
   var first_lost: InFlight<T>? = none
   while @queue.size > survivors { first_lost = @queue.pop_back() }
   first_lost

@@ -19,8 +19,8 @@ test "messages arrive in order, within the latency and the jitter" (seed: Int) {
 test "a cut loses the latest messages, from none of them to all" {
   var survivor_counts = Set<Int>()
   for seed in 0..100 {
-    var link = busy_link(seed), survivors = 0
-    first_lost = link.cut()
+    var link = busy_link(seed), rng = random.stream(seed, 1), survivors = 0
+    first_lost = link.cut(edit rng)
     while link.receive(1s) is some(sent) {
       expect sent == survivors
       survivors += 1

@@ -148,7 +148,7 @@ test "a sweep counts the runs that lost records" with scenarios {
   with_tool(() => {
     // The seed decides whether the frame that's in flight at 105us gets through.
     var total = 0
-    for seed in 1..=10 {
+    for seed in 1..=40 {
       report = run_command("run {echo} --crash-at 105us --seed {seed}").stdout
       lost = if report.contains("  0 records lost,") { 0 } else { 1 }
       expect run_command("sweep {echo} --step 105us --seed {seed}").stdout
@@ -156,7 +156,28 @@ test "a sweep counts the runs that lost records" with scenarios {
       total += lost
     }
 
-    expect 0 < total < 10
+    expect 0 < total < 40
+  })
+}
+
+test "run --crash-at repeats each of a sweep's runs" with scenarios {
+  with_tool(() => {
+    options = "once.asm --latency 8us --jitter 3us --heartbeat 5us --seed {each(1..=3)}"
+    var reports = List<Text>()
+    loop {
+      report = run_command("run {options} --crash-at {reports.size}us").stdout
+      if not report.contains("the primary crashed") { break }
+      reports.push(report)
+    }
+
+    takeovers = reports.filter(report => report.contains("it took charge"))
+    losses = takeovers.count(report => not report.contains("  0 records lost"))
+    repeats = reports.count(report => not report.contains("and 0 repeats dropped"))
+    summary = run_command("sweep {options}").stdout
+    expect summary.contains("  {reports.size} runs, with a crash")
+    expect summary.contains("  {takeovers.size} takeovers,")
+    expect summary.contains("records were lost in {losses.with_noun("run")}\n")
+    expect summary.contains("dropped repeats in {repeats.with_noun("run")}\n")
   })
 }
 

@@ -24,13 +24,13 @@ pub type Network {
   pub acks: Link<Ack>,
   pub primary: Connection,
   pub standby: Connection,
-  rng: random.Rng,
 }
 
-pub fn Network.new(settings: Settings, take rng: random.Rng) -> Network {
+pub fn Network.new(settings: Settings, seeds: random.Rng) -> Network {
   claim result.log.messages().is_empty() and result.acks.messages().is_empty()
   claim result.primary.is_quiet() and result.standby.is_quiet()
 
+  var rng = seeds
   Network {
     log: connect(settings, edit rng),
     acks: connect(settings, edit rng),
@@ -42,7 +42,6 @@ pub fn Network.new(settings: Settings, take rng: random.Rng) -> Network {
       outputs: connect(settings, edit rng),
       receipts: connect(settings, edit rng),
     },
-    rng,
   }
 }
 
@@ -77,7 +76,7 @@ pub spec fn Connection.leads_to(self, last: Int, accepted: Int) -> Bool {
 }
 
 // Loses the end of what the primary was sending. The log may stop in the middle of a record.
-pub fn Network.cut_off_primary(edit self) {
+pub fn Network.cut_off_primary(edit self, edit rng: random.Rng) {
   claim @records_in_flight().is_prefix_of((old self).records_in_flight())
   claim @primary.outputs.messages().is_prefix_of((old @primary.outputs).messages())
   claim every accepted: Size {
@@ -88,10 +87,10 @@ pub fn Network.cut_off_primary(edit self) {
   claim @log.arrivals().is_prefix_of((old @log).arrivals())
   claim @primary.outputs.arrivals().is_prefix_of((old @primary.outputs).arrivals())
 
-  _ = @primary.outputs.cut()
-  if @log.cut() is some(lost) {
+  _ = @primary.outputs.cut(edit rng)
+  if @log.cut(edit rng) is some(lost) {
     frame = lost.message
-    sent = @rng.between(0, frame.records.size)
+    sent = rng.between(0, frame.records.size)
     proof cut_loses_only_the_end(frame.records[..sent], frame.records)
     if sent > 0 {
       @log.put_back(InFlight { ..lost, message: Frame { ..frame, records: frame.records[..sent] } })

@@ -6,7 +6,8 @@ test "a crash loses the primary's latest outputs, from none of them to all" {
       network.primary.outputs.send(0s, Output { number, task: 0, value: 7 })
     }
 
-    network.cut_off_primary()
+    var rng = random.stream(seed, 1)
+    network.cut_off_primary(edit rng)
     while network.primary.outputs.receive(1s) is not none { survivors += 1 }
     survivor_counts.add(survivors)
   }

@@ -27,6 +27,7 @@ pub type Simulation {
   pub readonly receiver: Receiver = Receiver(),
   pub readonly audit: Audit = Audit(),
   network: Network,
+  seed: Int,
   pub readonly now: Duration = 0s,
   pub readonly crash_at: Duration?,
   stop_at: Duration?,
@@ -83,6 +84,7 @@ fn Simulation.new(program: Program, settings: Settings, crash_at: Duration?) -> 
     primary: Primary(program, settings, random.stream(settings.seed, 0)),
     standby: Standby(program, settings, random.stream(settings.seed, 1)),
     network: Network(settings, random.stream(settings.seed, 2)),
+    seed: settings.seed,
     crash_at,
     stop_at: settings.stop_at,
   }
@@ -187,7 +189,10 @@ fn Simulation.crash(edit self) {
   claim @is_sound()
 
   @has_crashed = true
-  @network.cut_off_primary()
+
+  // Each crash time has a stream of its own, after the three that `new` gives out.
+  var rng = random.stream(@seed, 3 + @now.micros())
+  @network.cut_off_primary(edit rng)
 }
 
 fn Simulation.run_primary(edit self, inputs: [Input]) fails Violation {
