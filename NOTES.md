@@ -1,15 +1,11 @@
 # Notes
 
 ## Open questions
-- SPEC.md holds output until the standby acknowledges it, but after a takeover there's no standby
-  left. The survivor sends its output at once. Should it wait for a new standby instead?
-- SPEC.md names one fault, a crash. So only the primary crashes, at most once, and the links delay
-  messages but lose none until then. Should a partition, or a crash of the standby, be simulated?
-- SPEC.md doesn't say what happens to an input whose log record dies with the primary. Clients are
-  taken to send it again, so the standby goes on from the first input that its log lacks.
-- Every heartbeat is simulated, so by default a quiet hour takes about 6 seconds, an input that's
-  years away seems to hang, and `--latency 10m` holds 300 MB of them. Should idle heartbeats be
-  skipped, which would change what each seed gives, or should such a run be refused?
+- The three limits are separate, so work that's within each can still in effect never finish. A sweep
+  may make a million runs of a billion heartbeats each, and a program that never ends still needs
+  `--stop-at`. Should the total be limited too?
+- With delays of decades, a sweep can crash later than the 100 years that `--crash-at` accepts, so
+  rule 9's `run` is refused. Should `--crash-at` accept more?
 
 ## Rules that must always hold
 1. At every matching log position, both machines have identical task memory and registers.
@@ -23,6 +19,14 @@
 9. `run --crash-at`, with a sweep's settings and seed, repeats exactly that sweep's run for that time.
 
 ## Other rules
+- After a takeover there's no standby left, so the survivor sends its output at once.
+- Only the primary crashes, at most once. There are no partitions: the links delay messages, but lose
+  none until the crash.
+- Clients send again an input whose record died with the primary, so the standby goes on from the
+  first input that its log lacks.
+- Every heartbeat is simulated, however quiet the run. README.md gives the three limits.
+- The audit keeps each record until it's replayed, and only `--max-lag` limits that memory.
+- A bad option, program or input file is reported before any of the three limits is tried.
 - Tasks take turns in a fixed circle. A time slice is random, and at most twice `--quantum`, unless
   a wait for the standby stretches it.
 - Every attempt at an instruction counts as one, including a fault and a `recv` that has to wait.
