@@ -129,8 +129,8 @@ Each line of an input file has a time in microseconds since boot and a word, in 
   the task of its `send`.
 - A crash doesn't change when the primary's surviving messages are due.
 - A run is refused for its size just when it's over one of the first two limits, and before any of
-  it is simulated. A sweep never tries more than 1,000,000 crashes, and the step that it works out
-  for a refusal is the least that's allowed.
+  it is simulated. A sweep never tries more than 1,000,000 crashes. Given when the run with no
+  crash ends, the step that it works out for a refusal is the least that's allowed.
 - A run that fails one of the checks below exits with 1, even in a sweep.
 - No byte code can crash the interpreter, make it overrun its count of instructions, or change a
   word of memory without listing it for the comparison below.
