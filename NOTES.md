@@ -1,30 +1,49 @@
 # Notes
 
 ## Open questions
-- The three limits are separate, so work that's within each can still in effect never finish. A sweep
-  may make a million runs of a billion heartbeats each, and a program that never ends still needs
-  `--stop-at`. Should the total be limited too?
-- With delays of decades, a sweep can crash later than the 100 years that `--crash-at` accepts, so
-  rule 9's `run` is refused. Should `--crash-at` accept more?
+- Has the service "shut down" if the primary did, and the standby then crashes before it has replayed
+  that? For now it has, so with all output accepted nothing is lost, and End describes the primary.
+- Should a sweep print its line on lost services when it has `--spare-after` but no `--crash-at`? For
+  now it doesn't, since a first crash can't lose the service.
 
 ## Rules that must always hold
+From a copy on, "the primary" is the machine that made it, and "the standby" is its spare.
+
 1. At every matching log position, both machines have identical task memory and registers.
 2. No output leaves the primary until the standby has acknowledged the events that caused it.
 3. Across a takeover, the receiver accepts each output number once, with no gaps.
 4. The standby never contradicts an output that the receiver has already accepted.
-5. Whenever the primary crashes, the service goes on, with no input lost or delivered twice.
+5. Whenever the primary crashes with its standby ready, the service goes on, with no input lost or
+   delivered twice. The first standby is ready at boot, and a spare from the microsecond after its
+   copy arrives.
 6. The clock that tasks read never goes backward, even across a takeover.
 7. The standby never gives up on a live primary.
 8. Nothing that happens before a crash depends on when it comes, or on whether one does.
-9. `run --crash-at`, with a sweep's settings and seed, repeats exactly that sweep's run for that time.
+9. `run`, with a sweep's settings, seed and crashes, and one more `--crash-at` of up to 100 years,
+   repeats exactly that sweep's run for that time.
+10. Even if the service is lost, the accepted outputs have no gap or repeat.
+11. Without `--spare-after`, a run with at most one `--crash-at`, or a sweep with none, prints just what
+    it did before there were spares.
 
 ## Other rules
-- After a takeover there's no standby left, so the survivor sends its output at once.
-- Only the primary crashes, at most once. There are no partitions: the links delay messages, but lose
-  none until the crash.
+- From a takeover until the copy there's no standby, so the survivor sends its output at once.
+- There are no partitions: the links delay messages, and lose only what a machine was sending when it
+  crashed.
+- A copy counts as a message, so the first heartbeat is due `--heartbeat` after it. The first record
+  counts its instructions from the copy, and so does the lag, even while the copy is on its way.
+- A crash comes first in its microsecond. Whether it loses the service is settled then, so an output
+  that's still on its way counts as not accepted, even if it survives.
+- After a crash with no successor ready, only outputs arrive. A copy doesn't, and a later crash hits
+  nothing, so the report leaves out one that's due before the run ends.
+- The report says when a machine noticed a crash only if it went on to take charge.
+- `--show-log` marks each record that was never replayed. Positions after a takeover go on from the
+  last that was, so one can be listed twice.
+- A sweep counts lost records only where the added crash led to a takeover, and repeats only of an
+  output that the machine which then took charge sent.
 - Clients send again an input whose record died with the primary, so the standby goes on from the
   first input that its log lacks.
-- Every heartbeat is simulated, however quiet the run. README.md gives the three limits.
+- Every heartbeat is simulated, however quiet the run. README.md gives the three limits. They're
+  separate, so work that's within each can still in effect never finish.
 - The audit keeps each record until it's replayed, and only `--max-lag` limits that memory.
 - A bad option, program or input file is reported before any of the three limits is tried.
 - Tasks take turns in a fixed circle. A time slice is random, and at most twice `--quantum`, unless
@@ -40,7 +59,7 @@
 - Both machines read the same simulated clock.
 - The standby takes over after a silence of the latency, the jitter and two heartbeats.
 - The standby may order the work that no output has yet revealed differently than the primary did.
-- The log's size counts the records' bytes, including those lost in the crash, and not heartbeats,
-  acks or receipts. The report's "markers" are the progress and shutdown records.
+- The log's size counts the records' bytes, including those lost in a crash, and not copies,
+  heartbeats, acks or receipts. The report's "markers" are the progress and shutdown records.
 - A time in an option or an input file is at most 100 years. A run that lasts over 2^56 simulated
   microseconds ends with exit code 2.
