@@ -99,13 +99,21 @@ pub fn Audit.replayed(edit self, now: Duration, checkpoint: Checkpoint) fails Vi
 
 pub fn Audit.raised_on_standby(edit self, now: Duration) { @last_event_at = now }
 
-// The standby outlives any crash, so the events that it replays, and then those that it raises
-// itself, are the service's whole story.
+// The standby outlives the primary, so the events that it replays, and then those that it raises
+// itself, are the service's story.
 pub fn Audit.applied_on_standby(edit self, event: Event, inputs: [Input]) fails Violation {
   if event is :output { @standby_outputs += 1 }
   if event is :input(value) {
     if inputs.get(@standby_inputs)?.value != value { fail :misdelivered(@standby_inputs + 1) }
     @standby_inputs += 1
+  }
+}
+
+// If no standby will ever replay the rest of the log, then that is how the story ends.
+pub fn Audit.ended_on_primary(edit self, inputs: [Input]) fails Violation {
+  while @unmatched.pop_front() is some(primary) {
+    @applied_on_standby(primary.checkpoint.event, inputs)
+    @last_event_at = primary.logged_at
   }
 }
 

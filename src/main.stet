@@ -17,11 +17,14 @@ type Command =
   | run(program: cli.File, Run, Settings)      // run a program on both kernels, and report
   | sweep(program: cli.File, Sweep, Settings)  // run it again and again, crashing later each time
 
+type CrashTimes = List<Time>
+  where every i in 1..it.size { it[i - 1] < it[i] }, "must be later each time"
+
 data Run {
-  input: cli.File?,  // lines of a time in microseconds and a value
-  crash_at: Time?,   // crash the primary at this time, such as 800us
-  show_log: Bool,    // list every record of the primary's log
-}
+  input: cli.File?,      // lines of a time in microseconds and a value
+  crash_at: CrashTimes,  // crash the primary at this time, such as 800us, and then each successor
+  show_log: Bool,        // list every record of the log
+} where crash_at.size <= 9, "--crash-at may be given at most 9 times"
 
 data Sweep {
   input: cli.File?,      // lines of a time in microseconds and a value
@@ -53,17 +56,21 @@ fn read_inputs(named: cli.File?) -> List<Input> {
   }
 }
 
-fn execute(command: Command) -> Text {
+data Outcome { report: Text, exit_code: u8 = 0 }
+
+fn execute(command: Command) -> Outcome {
   match command {
     :run(file, options, settings) => {
       program = read_program(file)
       requests = read_inputs(options.input)
       world = simulation.run(program, requests, settings, options.crash_at, options.show_log)
-      report.describe_run(world, requests.size)
+      exit_code: u8 = if world.is_lost() { 3 } else { 0 }
+      Outcome { report: report.describe_run(world, requests.size), exit_code }
     }
     :sweep(file, options, settings) => {
       program = read_program(file)
-      report.describe_sweep(sweep.run(program, read_inputs(options.input), settings, options.step))
+      summary = sweep.run(program, read_inputs(options.input), settings, options.step)
+      Outcome { report: report.describe_sweep(summary) }
     }
   }
 }
@@ -77,7 +84,7 @@ fn main() -> u8 {
   claim result == 1 or not simulation.run failed Violation
 
   command = cli.read<Command>("shadow") catch e { return cli.report(e) }
-  text = execute(command) catch e {
+  outcome = execute(command) catch e {
     return match e {
       Violation(violation) => complain(1, "a rule was broken: {violation.message()}")
       BrokenByCrash(crash) =>
@@ -88,6 +95,9 @@ fn main() -> u8 {
     }
   }
 
-  io.with_stdout(add => add(text)) catch e { return complain(101, "output was lost: {e}") }
-  0
+  io.with_stdout(add => add(outcome.report)) catch e {
+    return complain(101, "output was lost: {e}")
+  }
+
+  outcome.exit_code
 }

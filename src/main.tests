@@ -9,6 +9,11 @@ fn with_tool(scene: fn()) {
       ("echo.in", "0 7\n100 8\n"),
       ("once.asm", ".task 0\nsend 5\nhalt\n"),
       ("stuck.asm", ".task 0\n.task 1\nload r1, -1\njump 1\n"),
+      (
+        "sum.asm",
+        ".task go\ngo: recv r1\nload r2, 0\nadd r2, r2, r1\nstore r2, 0\nsend r2\njump go\n",
+      ),
+      ("sum.in", "100 5\n750 6\n1030 7\n2010 9\n"),
       ("bad.asm", ".task 0\nfly r1\n"),
     ],
     scene,
@@ -365,6 +370,126 @@ test "a late input is reported before a long delay" with scenarios {
     write_file("late.in", "1799280000000000 7\n")
     for command in ["run", "sweep"] {
       expect run_command("{command} echo.asm --input late.in --latency 10m") == refusal(late_input)
+    }
+  })
+}
+
+const sum = "sum.asm --input sum.in --jitter 0s"
+
+test "a crash of the standby before it takes charge loses the service" with scenarios {
+  expected = """
+    Output
+      number     accepted  from     task  value
+           1        250us  primary     0  5
+
+    Log
+      11 bytes in 5 records, for 8 instructions
+      0 preemptions, 2 dispatches, 1 input, 0 clock readings, 1 output, 1 marker
+
+    Lag
+      the standby was at most 8 instructions behind
+      from logging to replay: mean 50us, longest 50us
+      output held for its ack: mean 100us, longest 100us
+
+    Takeover
+      the primary crashed at 480us, at log position 5 and instruction 8
+      the standby crashed at 600us, at log position 5 and instruction 8
+      the service was lost: no standby was ready
+
+    End
+      at 600us, after 8 instructions, with 1 of 4 inputs delivered
+      task 0 was stopped before it had finished
+
+    Checks
+      memory and registers were identical at 5 log positions
+      no output left the primary before the standby had its record
+      1 output accepted, each once and with no gaps, and 0 repeats dropped
+
+    """
+
+  with_tool(() => {
+    expect run_command("run {sum} --crash-at 480us --crash-at 600us")
+      == CommandResult { exit_code: 3, stdout: expected }
+    expect run_command(
+      "run {sum} --crash-at 480us --crash-at 600us --crash-at 601us --crash-at 1s"
+    ).stdout.contains("no standby was ready\n  the run ended before the crash at 601us\n\n")
+  })
+}
+
+test "a lost service's run ends when the outputs that survive have arrived" with scenarios {
+  with_tool(() => {
+    // The standby sent the second output at 750us. The third crash has nothing left to hit.
+    command = "run {sum} --crash-at 480us --crash-at 760us --crash-at 770us"
+    var survivals = 0
+    for seed in 1..=10 {
+      result = run_command("{command} --seed {seed}")
+      expect result.exit_code == 3
+      if result.stdout.contains("2        800us  standby     0  11\n") {
+        expect result.stdout.contains("no standby was ready\n\nEnd\n  at 800us, after 15 instr")
+        survivals += 1
+      } else {
+        expect result.stdout.contains(
+          "before the crash at 770us\n\nEnd\n  at 760us, after 15 instr"
+        )
+      }
+    }
+
+    expect 0 < survivals < 10
+  })
+}
+
+const unneeded = "none was needed: the service had done all its work\n"
+
+test "a service that has shut down is lost only until its last output is accepted" with scenarios {
+  with_tool(() => {
+    // The standby shuts down at 2,010us, and its last output is accepted at 2,060us.
+    expect run_command("run {sum} --crash-at 480us --crash-at 2060us").exit_code == 3
+    result = run_command("run {sum} --crash-at 480us --crash-at 2061us")
+    expect result.exit_code == 0
+    expect result.stdout.contains("instruction 29\n  {unneeded}\nEnd\n  at 2,061us, after 29 instr")
+  })
+}
+
+test "a service that finished on the primary isn't lost with a standby that's behind"
+    with scenarios {
+  with_tool(() => {
+    write_file("long.asm", ".task 0\nsend 5\nset r1, 500\nsub r1, r1, 1\nbne r1, r0, 2\nhalt")
+    command = "run long.asm --jitter 0s --standby-speed 1 --crash-at 140us"
+    expect run_command("{command} --crash-at 150us").exit_code == 3
+
+    // The seed decides whether the output that the primary sent at 100us gets through.
+    results = List.filled_by(10, seed => run_command("{command} --crash-at 151us --seed {seed}"))
+    expect results.any(result => result.exit_code == 0)
+    for result in results {
+      is_accepted = result.stdout.contains("1 output accepted")
+      expect result.exit_code == if is_accepted { 0 } else { 3 }
+      expect is_accepted
+        == result.stdout.contains("after 1,003 instructions, with 0 of 0 inputs delivered\n\n")
+    }
+  })
+}
+
+fn crashes_at_each_second(count: Int) -> Text {
+  List.filled_by(count, index => "--crash-at {index + 1}s").join(" ")
+}
+
+fn check_refused(command: Str, option: Str) {
+  result = run_command(command)
+  expect result.exit_code == 2 and result.stdout.is_empty() and result.stderr.contains(option)
+}
+
+test "a run takes up to nine crashes, each later than the last" with scenarios {
+  with_tool(() => {
+    expect run_command("run {sum} {crashes_at_each_second(9)}").stdout
+      .contains("Takeover\n  none: the run ended before the crash at 1,000,000us\n\n")
+    for crashes in [
+      crashes_at_each_second(10),
+      "--crash-at 480us --crash-at 480us",
+      "--crash-at 1us --crash-at 3us --crash-at 2us",
+      "--crash-at 1us --crash-at 900000h",
+      "--crash-at=-1us --crash-at 1us",
+    ] {
+      check_refused("run {sum} {crashes}", "--crash-at")
     }
   })
 }

@@ -49,6 +49,17 @@ fn connect<T>(settings: Settings, edit rng: random.Rng) -> Link<T> {
   link.new(random.new(rng.next()), settings.latency, settings.jitter)
 }
 
+// When the receiver next gets an output, from any machine.
+pub fn Network.next_output_arrival(self) -> Duration? {
+  var earliest = @primary.outputs.next_arrival()
+  keep_earlier(edit earliest, @standby.outputs.next_arrival())
+  earliest
+}
+
+pub fn keep_earlier(edit earliest: Duration?, other: Duration?) {
+  if other is some(time) { earliest = min(time, earliest else time) }
+}
+
 // The whole records that are on their way to the standby.
 pub spec fn Network.records_in_flight(self) -> [Record] {
   @log.messages().flat_map(frame => records_in(frame.records))

@@ -1,7 +1,7 @@
 // Words the result of a run or a sweep.
 import ./audit { Delays, Logged }
 import ./event_log { Event }
-import ./simulation { Simulation }
+import ./simulation { Machine, Simulation }
 import ./sweep { Summary }
 
 pub fn describe_run(world: Simulation, input_count: Size) -> Text {
@@ -30,6 +30,12 @@ pub fn describe_sweep(summary: Summary) -> Text {
 }
 
 fn micros(time: Duration) -> Text { "{time.micros().with_commas()}us" }
+
+fn name(machine: Machine) -> Text {
+  if machine == 0 { "primary" } else { "standby" }
+}
+
+fn subject(machine: Machine) -> Text { "the {name(machine)}" }
 
 fn section(title: Str, lines: [Text]) -> Text {
   var text = "{title}\n"
@@ -70,7 +76,7 @@ fn outputs(world: Simulation) -> Text {
     number = "{output.number}".pad_start(8)
     time = micros(delivery.at).pad_start(11)
     task = "{output.task}".pad_start(4)
-    text.add("{number}  {time}  {delivery.sender.name}  {task}  {output.value}\n")
+    text.add("{number}  {time}  {name(delivery.sender)}  {task}  {output.value}\n")
   }
 
   text
@@ -107,24 +113,35 @@ fn spread(delays: Delays) -> Text {
 }
 
 fn takeover(world: Simulation) -> Text {
-  crash_at = world.crash_at else return section("Takeover", ["none: no crash was injected"])
-  if not world.has_crashed {
-    return section("Takeover", ["none: the run ended before the crash at {micros(crash_at)}"])
+  var lines = List<Text>()
+  for machine, crash in world.crashes {
+    crashed = "{subject(machine)} crashed at {micros(crash.at)}"
+    lines.push("{crashed}, {place(crash.position, crash.instructions)}")
+    if world.takeover_from(machine) is some(resumed) {
+      lost = crash.position - resumed.position
+      lines.append([
+        "{subject(machine + 1)} noticed at {micros(resumed.detected_at)}",
+        "it took charge at {micros(resumed.resumed_at)}, {place(resumed.position, resumed.instructions)}",
+        "{lost.with_noun("record")} lost, {resumed.resent.with_noun("unconfirmed output")} sent from the log",
+      ])
+    } else if machine == world.crashes.size - 1 {
+      lines.push(
+        if world.is_lost() {
+          "the service was lost: no standby was ready"
+        } else {
+          "none was needed: the service had done all its work"
+        }
+      )
+    }
   }
 
-  crashed = world.primary.kernel
-  crash =
-    "the primary crashed at {micros(crash_at)}, {place(crashed.position, crashed.instructions)}"
-  :in_charge(resumed) = world.standby.role
-    else return section("Takeover", [crash, "none was needed: the service had done all its work"])
+  if world.crash_times.first_where(at => at > world.now) is some(at) {
+    missed = "the run ended before the crash at {micros(at)}"
+    lines.push(if lines.is_empty() { "none: {missed}" } else { missed })
+  }
 
-  lost = crashed.position - resumed.position
-  section("Takeover", [
-    crash,
-    "the standby noticed at {micros(resumed.detected_at)}",
-    "it took charge at {micros(resumed.resumed_at)}, {place(resumed.position, resumed.instructions)}",
-    "{lost.with_noun("record")} lost, {resumed.resent.with_noun("unconfirmed output")} sent from the log",
-  ])
+  if lines.is_empty() { lines.push("none: no crash was injected") }
+  section("Takeover", lines)
 }
 
 fn place(position: Int, instructions: Int) -> Text {
@@ -132,7 +149,7 @@ fn place(position: Int, instructions: Int) -> Text {
 }
 
 fn ending(world: Simulation, input_count: Size) -> Text {
-  kernel = world.standby.kernel
+  kernel = world.last_kernel()
   delivered = "{kernel.inputs.with_commas()} of {input_count.with_noun("input")} delivered"
   var lines: List<Text> = [
     "at {micros(world.now)}, after {kernel.instructions.with_noun("instruction")}, with {delivered}",

@@ -8,15 +8,23 @@ import ./driver { Driver }
 import ./history { History }
 import ./inputs { Input }
 import ./kernel { ImpossibleEvent, Kernel, Output }
-import ./network { Network }
+import ./network { Network, keep_earlier }
 import ./primary { Primary }
 import ./receiver { Receiver }
 import ./settings { Settings }
-import ./standby { Standby }
+import ./standby { Standby, Takeover }
 import ./workload { TooMuchWork }
 
-pub type Machine = primary | standby
+// Machines are numbered in the order that crashes hit them: 0 is the primary, and 1 the standby.
+pub type Machine = Size
+
 pub data Delivery { at: Duration, sender: Machine }
+pub data Crash { at: Duration, position: Size, instructions: Size }
+pub type Side = primary | standby
+
+// A crash with no successor ready takes the service down. If it had finished, that's no loss. Each
+// case names the machine that its story ends with.
+pub type Service = up | finished(Side) | lost(Side)
 
 // The run outlasted the 2^56 microseconds that a clock reading holds.
 pub data OutOfTime {}
@@ -29,32 +37,34 @@ pub type Simulation {
   network: Network,
   seed: Int,
   pub readonly now: Duration = 0s,
-  pub readonly crash_at: Duration?,
+  pub readonly crash_times: List<Duration>,
   stop_at: Duration?,
-  pub readonly has_crashed: Bool = false,
+  pub readonly crashes: List<Crash> = [],  // One for each machine that has crashed.
+  has_crashed: Bool = false,               // Whether `primary` is one of those.
+  pub readonly service: Service = :up,
   pub readonly deliveries: List<Delivery> = [],  // One for each output that was accepted.
   pub readonly repeats: Size = 0,
   pub readonly most_instructions_behind: Int = 0,
 }
 
-// Runs until the service has shut down, and the receiver has all of its output.
+// Runs until the service has shut down or is lost, and the receiver has all that it will get.
 pub fn run(
   program: Program,
   inputs: [Input],
   settings: Settings,
-  crash_at: Duration?,
+  crash_times: [Duration],
   keeps_history: Bool = false,
 ) -> Simulation fails Violation | OutOfTime | TooMuchWork {
-  // The receiver ends up with just the outputs that the surviving kernel made, the last included,
-  // and that kernel was given the inputs once each and in order.
+  // Unless the service is lost, the receiver ends up with just the outputs that the last kernel
+  // made, the last included. That kernel was given the inputs once each and in order.
   claim if succeeds {
-    result.standby.history.explains(result.standby.kernel)
-      and result.receiver.accepted == result.standby.history.outputs()
-      and result.standby.history.follows(inputs)
+    result.last_history().explains(result.last_kernel())
+      and (result.is_lost() or result.receiver.accepted == result.last_history().outputs())
+      and result.last_history().follows(inputs)
   }
 
   // That kernel booted with this program.
-  claim if succeeds { identical(result.standby.history.boot, Kernel(program)) }
+  claim if succeeds { identical(result.last_history().boot, Kernel(program)) }
 
   // Each machine is told to stop just when the user asked.
   claim before Driver.advance(driver, _, _, _, _) { driver.stop_at == settings.stop_at }
@@ -71,13 +81,13 @@ pub fn run(
   }
 
   workload.check_run(inputs, settings)
-  var world = Simulation(program, settings, crash_at)
+  var world = Simulation(program, settings, crash_times)
   world.audit = Audit(keeps_history)
   world.finish(inputs)
   world
 }
 
-fn Simulation.new(program: Program, settings: Settings, crash_at: Duration?) -> Simulation {
+fn Simulation.new(program: Program, settings: Settings, crash_times: [Duration]) -> Simulation {
   claim result.is_sound() and result.is_on_time()
 
   Simulation {
@@ -85,15 +95,31 @@ fn Simulation.new(program: Program, settings: Settings, crash_at: Duration?) -> 
     standby: Standby(program, settings, random.stream(settings.seed, 1)),
     network: Network(settings, random.stream(settings.seed, 2)),
     seed: settings.seed,
-    crash_at,
+    crash_times,
     stop_at: settings.stop_at,
   }
+}
+
+pub fn Simulation.is_lost(self) -> Bool { @service is :lost(_) }
+
+// The kernel that the service's story ends with.
+pub fn Simulation.last_kernel(self) -> read Kernel {
+  if @ends_on_primary() { @primary.kernel } else { @standby.kernel }
+}
+
+fn Simulation.ends_on_primary(self) -> Bool { @service is :finished(:primary) | :lost(:primary) }
+
+// How the next machine took charge after this one crashed, if it did.
+pub fn Simulation.takeover_from(self, machine: Machine) -> Takeover? {
+  if machine == 0 and @standby.role is :in_charge(takeover) { takeover } else { none }
 }
 
 fn Simulation.finish(edit self, inputs: [Input]) fails Violation | OutOfTime {
   proved require @is_sound() and @follows(inputs) and @is_on_time()
   claim if succeeds {
-    @is_sound() and @follows(inputs) and @receiver.accepted == @standby.history.outputs()
+    @is_sound()
+      and @follows(inputs)
+      and (@is_lost() or @receiver.accepted == @last_history().outputs())
   }
 
   loop {
@@ -107,42 +133,43 @@ fn Simulation.finish(edit self, inputs: [Input]) fails Violation | OutOfTime {
   }
 }
 
-fn Simulation.audit_ending(self, inputs: [Input]) fails Violation {
+fn Simulation.audit_ending(edit self, inputs: [Input]) fails Violation {
+  if @ends_on_primary() { @audit.ended_on_primary(inputs) }
+  if @is_lost() { return }
   @audit.ended(@receiver.accepted.size)
 
   // The last event is the shutdown, which may be long before the last message arrives.
   was_stopped = @stop_at is some(deadline) and @audit.last_event_at >= deadline
-  if not was_stopped { @audit.ran_out_of_work(@standby.kernel, inputs) }
+  if not was_stopped { @audit.ran_out_of_work(@last_kernel(), inputs) }
 }
 
 // Every output that can still reach the receiver has to do so, or a contradiction could go unseen.
 fn Simulation.is_over(self) -> Bool {
-  @standby.is_done()
+  (@service is not :up or @standby.is_done())
     and (@has_crashed or not @primary.is_holding_output())
-    and @network.primary.outputs.next_arrival() is none
-    and @network.standby.outputs.next_arrival() is none
+    and @network.next_output_arrival() is none
 }
 
 // Skips the microseconds in which a tick would change nothing.
 fn Simulation.next_busy_time(self, inputs: [Input]) -> Duration {
-  var earliest = @standby.wakes_at(inputs)
-  keep_earlier(edit earliest, @network.log.next_arrival())
-  keep_earlier(edit earliest, @network.primary.outputs.next_arrival())
-  keep_earlier(edit earliest, @network.standby.outputs.next_arrival())
-  keep_earlier(edit earliest, @network.standby.receipts.next_arrival())
+  var earliest = @network.next_output_arrival()
+  if @service is :up {
+    keep_earlier(edit earliest, @standby.wakes_at(inputs))
+    keep_earlier(edit earliest, @network.log.next_arrival())
+    keep_earlier(edit earliest, @network.standby.receipts.next_arrival())
+    keep_earlier(edit earliest, @next_crash_at())
+  }
+
   if not @has_crashed {
     keep_earlier(edit earliest, @primary.wakes_at(inputs))
     keep_earlier(edit earliest, @network.acks.next_arrival())
     keep_earlier(edit earliest, @network.primary.receipts.next_arrival())
-    keep_earlier(edit earliest, @crash_at)
   }
 
   max(@now + 1us, earliest else panic("a run that isn't over has something to wait for"))
 }
 
-fn keep_earlier(edit earliest: Duration?, other: Duration?) {
-  if other is some(time) { earliest = min(time, earliest else time) }
-}
+fn Simulation.next_crash_at(self) -> Duration? { @crash_times.get(@crashes.size) }
 
 fn Simulation.tick(edit self, inputs: [Input]) fails Violation {
   proved require @is_sound() and @follows(inputs) and @is_on_time()
@@ -176,11 +203,11 @@ fn Simulation.tick(edit self, inputs: [Input]) fails Violation {
     time == old @now and driver.stop_at == old @stop_at
   }
 
-  if @crash_at is some(due) and @now == due { @crash() }
+  if @service is :up and @next_crash_at() == @now { @crash() }
   if not @has_crashed { @run_primary(inputs) }
-  @run_standby(inputs)
-  @deliver(:primary)
-  @deliver(:standby)
+  if @service is :up { @run_standby(inputs) }
+  @deliver(0)
+  @deliver(1)
   proof accepted_in_order(@receiver, @standby.log())
 }
 
@@ -188,11 +215,27 @@ fn Simulation.crash(edit self) {
   proved require @is_sound()
   claim @is_sound()
 
+  victim: Side = if @has_crashed { :standby } else { :primary }
+  kernel = if victim is :primary { @primary.kernel } else { @standby.kernel }
+  @crashes.push(Crash { at: @now, position: kernel.position, instructions: kernel.instructions })
   @has_crashed = true
 
   // Each crash time has a stream of its own, after the three that `new` gives out.
   var rng = random.stream(@seed, 3 + @now.micros())
-  @network.cut_off_primary(edit rng)
+  match victim {
+    :primary => @network.cut_off_primary(edit rng)
+    :standby => _ = @network.standby.outputs.cut(edit rng)
+  }
+
+  if victim is :standby { @service = @service_without(victim) }
+}
+
+// What becomes of the service if this machine crashes with no successor ready.
+fn Simulation.service_without(self, victim: Side) -> Service {
+  in_charge: Side = if @standby.role is :in_charge(_) { :standby } else { :primary }
+  kernel = if in_charge is :primary { @primary.kernel } else { @standby.kernel }
+  has_finished = kernel.mode is :off and kernel.outputs == @receiver.accepted.size
+  if has_finished { :finished(in_charge) } else { :lost(victim) }
 }
 
 fn Simulation.run_primary(edit self, inputs: [Input]) fails Violation {
@@ -250,7 +293,7 @@ fn Simulation.deliver(edit self, sender: Machine) fails Violation {
   // Neither machine ever sends the receiver a gap, or a second version of an output.
   claim succeeds
 
-  edit connection = if sender is :primary { @network.primary } else { @network.standby }
+  edit connection = if sender == 0 { @network.primary } else { @network.standby }
   while connection.outputs.receive(@now) is some(output) {
     invariant @is_sound()
 
@@ -266,6 +309,10 @@ fn Simulation.deliver(edit self, sender: Machine) fails Violation {
 }
 
 // The rest of this file defines the words that its claims use.
+
+spec fn Simulation.last_history(self) -> History {
+  if @ends_on_primary() { @primary.history } else { @standby.history }
+}
 
 spec fn is_within_reach(inputs: [Input], settings: Settings) -> Bool {
   last = inputs.last() else return true

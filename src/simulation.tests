@@ -14,7 +14,7 @@ fn Simulation.values(self) -> List<Int> { @receiver.accepted.map(output => outpu
 test "a race comes out differently for each seed, and the same on both machines" {
   var outcomes = Set<List<Int>>()
   for seed in 1..=3 {
-    world = run(assembler.assemble(race), [], Settings { seed }, none)
+    world = run(assembler.assemble(race), [], Settings { seed }, [])
     expect world.standby.role is :following and world.repeats == 0
     expect world.primary.kernel.tasks == world.standby.kernel.tasks
     expect world.primary.kernel.memory.words == world.standby.kernel.memory.words
@@ -28,7 +28,7 @@ test "a race comes out differently for each seed, and the same on both machines"
 test "whenever the primary crashes, the bank's replies are those of one plain ledger" {
   requests = inputs.parse(bank_requests)
   step = each(0..40)
-  world = run(assembler.assemble(bank), requests, Settings { seed: step }, step * 37us)
+  world = run(assembler.assemble(bank), requests, Settings { seed: step }, [step * 37us])
 
   var balances = [1000; 10], answered = List<Int>()
   for reply in world.values() {
@@ -59,7 +59,7 @@ test "at every crash time, each input is answered once, and the clock goes forwa
     seed: each(1..=3),
   }
 
-  values = run(echo, requests, settings, each(0..55) * 1us).values()
+  values = run(echo, requests, settings, [each(0..55) * 1us]).values()
   expect values.size == 2 * requests.size
   var last_reading = 0
   for index, request in requests {
@@ -72,7 +72,7 @@ test "at every crash time, each input is answered once, and the clock goes forwa
 
 test "after a takeover, the standby runs at its own speed, and with its own timer" {
   program = assembler.assemble(".task 0\n.task 1\njump 0\nclock r1\nsend r1\nhalt")
-  world = run(program, [], Settings { standby_speed: 7, quantum: 1us, stop_at: 371us }, 0s)
+  world = run(program, [], Settings { standby_speed: 7, quantum: 1us, stop_at: 371us }, [0s])
 
   // It takes charge at 270us, runs from 271us, and preempts task 0 a microsecond later.
   expect world.standby.kernel.instructions == 700
@@ -84,7 +84,7 @@ test "with any seed, one early crash loses a record and another loses none" {
   settings = Settings { seed: each(1..=200) }
   var outcomes = Set<Bool>()
   for micros in 1..=49 {
-    world = run(program, [], settings, micros * 1us)
+    world = run(program, [], settings, [micros * 1us])
     outcomes.add(world.audit.matched < world.primary.kernel.position)
     if outcomes.size == 2 { break }
   }
@@ -99,14 +99,14 @@ data Loss { frame: Fate, is_output_lost: Bool }
 fn loss_at(seed: Int, micros: Int) -> Loss {
   settings = Settings { latency: 1s, jitter: 0s, heartbeat: 1h, seed }
   requests = inputs.parse("0 7\n2000000 8")
-  world = run(assembler.assemble(echo_each), requests, settings, 2s + micros * 1us)
+  world = run(assembler.assemble(echo_each), requests, settings, [2s + micros * 1us])
   frame: Fate = match world.primary.kernel.position - world.audit.matched {
     0 => :whole
     4 => :lost
     else => :torn
   }
 
-  Loss { frame, is_output_lost: world.deliveries[0].sender is :standby }
+  Loss { frame, is_output_lost: world.deliveries[0].sender == 1 }
 }
 
 // Independent crashes give all 36 pairs of the six losses. That takes about 400 tries, and the
@@ -134,14 +134,14 @@ const honest = ".task 0\nset r1, 5\nstore r1, 9\nsend 1\nhalt"
 
 test "a standby that computes anything else is caught" {
   (right, wrong) = each(("store r1, 9", "store r1, 8"), ("set r1", "set r2"), ("send 1", "yield"))
-  var world = Simulation(assembler.assemble(honest), Settings {}, none)
+  var world = Simulation(assembler.assemble(honest), Settings {}, [])
   world.standby =
     Standby(assembler.assemble(honest.replace(right, wrong)), Settings {}, random.new(1))
   expect world.finish([]) fails Violation.diverged(2)
 }
 
 test "a forged ack, a wrong output and a gap are caught" {
-  var world = Simulation(assembler.assemble(honest), Settings {}, none)
+  var world = Simulation(assembler.assemble(honest), Settings {}, [])
   match each(0..3) {
     0 => {
       world.network.acks.send(-1s, Ack { records: 9 })
@@ -160,14 +160,14 @@ test "a forged ack, a wrong output and a gap are caught" {
 
 test "a standby that gives up on a live primary is caught" {
   program = assembler.assemble(honest)
-  var world = Simulation(program, Settings {}, none)
+  var world = Simulation(program, Settings {}, [])
   world.standby = Standby(program, Settings { latency: 0s, heartbeat: 1us }, random.new(1))
   expect world.finish([]) fails Violation.deposed
 }
 
 test "a run that loses its last output is caught" {
   // The log arrives at once, and the primary crashes before the ack does.
-  var world = Simulation(assembler.assemble(honest), Settings {}, 1us)
+  var world = Simulation(assembler.assemble(honest), Settings {}, [1us])
   world.network.log = link.new(random.new(1), 0s, 0s)
 
   // A forged receipt makes the standby forget the output that the primary never sent.
@@ -179,7 +179,7 @@ const echo_each = ".task 0\nrecv r1\nsend r1\njump 0"
 
 test "an input that's lost or doubled across a takeover is caught" {
   requests = inputs.parse("0 7\n900 8\n900 9")
-  var world = Simulation(assembler.assemble(echo_each), Settings {}, 500us)
+  var world = Simulation(assembler.assemble(echo_each), Settings {}, [500us])
   while world.standby.role is not :in_charge(_) {
     world.tick(requests)
     world.now += 1us
@@ -196,14 +196,14 @@ test "a service that shuts down with work left is caught" {
   // A task is still running, waits for an input that's to come, or has yet to answer one.
   (source, requests) = each((".task 0\njump 0", ""), (echo_each, "900 7"), (echo_each, "4 7"))
   program = assembler.assemble(source)
-  var world = Simulation(program, Settings { stop_at: each(none, 1s) }, none)
+  var world = Simulation(program, Settings { stop_at: each(none, 1s) }, [])
   world.primary = Primary(program, Settings { stop_at: 5us, primary_speed: 1 }, random.new(1))
   expect world.finish(inputs.parse(requests)) fails Violation.stopped_early
 }
 
 test "a shutdown before --stop-at is caught, though the run ends after it" {
   program = assembler.assemble(".task 0\njump 0")
-  var world = Simulation(program, Settings { stop_at: 40us }, none)
+  var world = Simulation(program, Settings { stop_at: 40us }, [])
   world.primary = Primary(program, Settings { stop_at: 5us }, random.new(1))
   expect world.finish([]) fails Violation.stopped_early
 }
@@ -258,7 +258,8 @@ fn Trial.start_with(self, body: Str, stop_at: Duration?) -> (Simulation, List<In
   }
 
   requests = @arrivals.sorted().map(micros => Input { at: micros * 1us, value: micros })
-  (Simulation(program, settings, @crash_at.map(micros => micros * 1us)), requests)
+  crash_times: List<Duration> = if @crash_at is some(micros) { [micros * 1us] } else { [] }
+  (Simulation(program, settings, crash_times), requests)
 }
 
 // This compares whole states, and so doesn't rely on the audit or its lists of writes.
@@ -333,7 +334,7 @@ test "on either machine, a busy service may be shut down from --stop-at on, and 
   }
 
   // A later crash could lose that shutdown.
-  if not watched.has_crashed { world.crash_at = none }
+  if not watched.has_crashed { world.crash_times = [] }
 
   // The machines stop as they did, while the audit is given another time.
   is_early = each(false, true)

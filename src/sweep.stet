@@ -22,11 +22,11 @@ pub fn run(program: Program, inputs: [Input], settings: Settings, step: Interval
   // It makes one run with no crash, and at most a million with one.
   claim simulation.run.calls.size <= 1 + 1_000_000
 
-  end = simulation.run(program, inputs, settings, none).now
+  end = simulation.run(program, inputs, settings, []).now
   var summary = Summary {}
   for index in 0..workload.count_crash_times(end, step) {
     at = index * step
-    world = simulation.run(program, inputs, settings, at) catch Violation(violation) {
+    world = simulation.run(program, inputs, settings, [at]) catch Violation(violation) {
       fail BrokenByCrash { at, violation }
     }
 
