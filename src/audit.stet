@@ -46,7 +46,18 @@ pub data EventCounts {
   markers: Size = 0,
 }
 
-pub data Logged { at: Duration, instructions: Size, event: Event }
+pub fn EventCounts.total(self) -> Int {
+  @preemptions + @dispatches + @inputs + @clock_readings + @outputs + @markers
+}
+
+pub data Logged {
+  at: Duration,
+  position: Size,
+  instructions: Size,
+  event: Event,
+  was_replayed: Bool = false,
+}
+
 data Unmatched { logged_at: Duration, checkpoint: Checkpoint }
 data Unreleased { logged_at: Duration, position: Size, output: Output }
 
@@ -82,7 +93,12 @@ pub fn Audit.logged(edit self, now: Duration, take checkpoint: Checkpoint) {
   }
 
   if edit @history is some(history) {
-    history.push(Logged { at: now, instructions: checkpoint.instructions, event: checkpoint.event })
+    history.push(Logged {
+      at: now,
+      position: checkpoint.position,
+      instructions: checkpoint.instructions,
+      event: checkpoint.event,
+    })
   }
 
   @unmatched.push_back(Unmatched { logged_at: now, checkpoint })
@@ -93,6 +109,10 @@ pub fn Audit.replayed(edit self, now: Duration, checkpoint: Checkpoint) fails Vi
   primary = @unmatched.pop_front() else fail :diverged(checkpoint.position)
   if primary.checkpoint != checkpoint { fail :diverged(checkpoint.position) }
   @matched += 1
+  if edit @history is some(history) {
+    history[history.size - @unmatched.size - 1].was_replayed = true
+  }
+
   @replay_lag.add(now - primary.logged_at)
   @last_event_at = primary.logged_at
 }

@@ -47,6 +47,16 @@ test "delays are measured from when the record was logged" {
   expect audit.output_hold.mean() == 60us and audit.matched == 2
 }
 
+test "the listing has each record's own position, and whether it was replayed" {
+  var audit = Audit(keeps_history: true)
+  audit.logged(0s, sample())
+  audit.logged(0s, Checkpoint { ..sample(), position: 4 })
+  audit.replayed(1us, sample())
+  expect audit.history is some(history)
+    and history.map(logged => (logged.position, logged.was_replayed)) == [(3, true), (4, false)]
+  expect audit.events.total() == 2
+}
+
 test "an output that was never logged, or leaves out of turn, is caught" {
   var audit = Audit()
   expect audit.replayed(0s, sample()) fails :diverged(3)

@@ -190,7 +190,7 @@ spec fn Primary.has_logged_all(self) -> Bool {
 // Each output is held under a position at which the log already causes it.
 spec fn Primary.holds_by_cause(self) -> Bool {
   every index, item in @outbox.held.items() {
-    item.position <= @history.records.size
+    item.position <= @history.position()
       and @history.up_to(item.position).causes(item.output)
       and item.output.number == @released() + 1 + index
   }

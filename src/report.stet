@@ -6,7 +6,7 @@ import ./sweep { Summary }
 
 pub fn describe_run(world: Simulation, input_count: Size) -> Text {
   var sections = List<Text>()
-  if world.audit.history is some(history) { sections.push(listing(history, world.audit.matched)) }
+  if world.audit.history is some(history) { sections.push(listing(history)) }
   sections.append([
     outputs(world),
     log_size(world),
@@ -43,13 +43,13 @@ fn section(title: Str, lines: [Text]) -> Text {
   text
 }
 
-fn listing(history: [Logged], replayed: Size) -> Text {
+fn listing(history: [Logged]) -> Text {
   var text = "Records\n  position       logged  instruction  event\n"
-  for index, logged in history {
-    position = "{index + 1}".pad_start(10)
+  for logged in history {
+    position = "{logged.position}".pad_start(10)
     time = micros(logged.at).pad_start(11)
     instruction = logged.instructions.with_commas().pad_start(11)
-    fate = if index < replayed { "" } else { " (lost in the crash)" }
+    fate = if logged.was_replayed { "" } else { " (lost in the crash)" }
     text.add("{position}  {time}  {instruction}  {describe_event(logged.event)}{fate}\n")
   }
 
@@ -84,7 +84,7 @@ fn outputs(world: Simulation) -> Text {
 
 fn log_size(world: Simulation) -> Text {
   events = world.audit.events
-  records = world.primary.kernel.position.with_noun("record")
+  records = events.total().with_noun("record")
   instructions = world.primary.kernel.instructions.with_noun("instruction")
   section("Log", [
     "{world.primary.log_bytes.with_noun("byte")} in {records}, for {instructions}",

@@ -64,7 +64,7 @@ pub fn run(
   }
 
   // That kernel booted with this program.
-  claim if succeeds { identical(result.last_history().boot, Kernel(program)) }
+  claim if succeeds { result.last_history().began_with(Kernel(program)) }
 
   // Each machine is told to stop just when the user asked.
   claim before Driver.advance(driver, _, _, _, _) { driver.stop_at == settings.stop_at }
@@ -249,7 +249,7 @@ fn Simulation.run_primary(edit self, inputs: [Input]) fails Violation {
   }
 
   now = @now
-  prove Size.of(@standby.log().records.size) is not none
+  prove Size.of(@standby.log().position()) is not none
   @primary.release(now, edit @network, output => @audit.released(now, output, @standby.records()))
   prove @primary.history.up_to(@primary.ack.records).is_start_of(@standby.log())
   prove @is_sound()

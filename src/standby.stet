@@ -71,8 +71,8 @@ pub fn Standby.run<E>(
   }
 
   // It acknowledges only records that it has.
-  claim if succeeds and (old network).acks_at_most((old self).log().records.size) {
-    network.acks_at_most(@log().records.size)
+  claim if succeeds and (old network).acks_at_most((old self).log().position()) {
+    network.acks_at_most(@log().position())
   }
 
   // It keeps each output until a receipt covers it, and when in charge, has sent all that it keeps.

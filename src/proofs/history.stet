@@ -27,7 +27,7 @@ pub spec fn History.is_one_behind(self, kernel: Kernel, checkpoint: Checkpoint) 
   next.explains(kernel)
     and @end() <= checkpoint.instructions
     and next.end() == checkpoint.instructions
-    and checkpoint.position == next.records.size
+    and checkpoint.position == next.position()
     and next.inputs() == @inputs() + (if checkpoint.event is :input(value) { [value] } else { [] })
     and if checkpoint.output is some(output) {
       next.outputs() == @outputs() + [output] and output.number == @outputs().size + 1

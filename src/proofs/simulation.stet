@@ -6,7 +6,7 @@ spec fn Simulation.is_sound(self) -> Bool {
     and @standby.is_sound()
     and (@has_crashed or @standby.role is :following)
     and @loses_no_record()
-    and @primary.acks_at_most(@network, @standby.log().records.size)
+    and @primary.acks_at_most(@network, @standby.log().position())
     and @standby_has_causes(@network.primary.outputs.messages())
     and @standby_has_causes(@receiver.accepted)
     and @primary.confirms_at_most(@network, @receiver.accepted.size)
