@@ -64,7 +64,7 @@ data Unreleased { logged_at: Duration, position: Size, output: Output }
 pub type Audit {
   unmatched: Deque<Unmatched> = Deque(),
   unreleased: Deque<Unreleased> = Deque(),
-  pub readonly history: List<Logged>?,  // The primary's whole log, if it was asked for.
+  pub readonly history: List<Logged>?,  // Every primary's whole log, if it was asked for.
   pub readonly events: EventCounts = EventCounts {},
   pub readonly matched: Size = 0,
   pub readonly replay_lag: Delays = Delays {},
@@ -104,7 +104,14 @@ pub fn Audit.logged(edit self, now: Duration, take checkpoint: Checkpoint) {
   @unmatched.push_back(Unmatched { logged_at: now, checkpoint })
 }
 
-// Both memories start as zeros, so equal writes at every position mean equal memories.
+// A new pair starts. What the old primary logged or held, and never got out, is gone for good.
+pub fn Audit.copied(edit self, primary: Kernel, spare: Kernel) fails Violation {
+  if primary != spare { fail :diverged(primary.position) }
+  @unmatched.clear()
+  @unreleased.clear()
+}
+
+// Both memories start the same, so equal writes at every position mean equal memories.
 pub fn Audit.replayed(edit self, now: Duration, checkpoint: Checkpoint) fails Violation {
   primary = @unmatched.pop_front() else fail :diverged(checkpoint.position)
   if primary.checkpoint != checkpoint { fail :diverged(checkpoint.position) }
@@ -119,8 +126,8 @@ pub fn Audit.replayed(edit self, now: Duration, checkpoint: Checkpoint) fails Vi
 
 pub fn Audit.raised_on_standby(edit self, now: Duration) { @last_event_at = now }
 
-// The standby outlives the primary, so the events that it replays, and then those that it raises
-// itself, are the service's story.
+// A standby outlives its primary, and a spare goes on from its copy. So the events that each
+// replays, and then those that it raises itself, are the service's story.
 pub fn Audit.applied_on_standby(edit self, event: Event, inputs: [Input]) fails Violation {
   if event is :output { @standby_outputs += 1 }
   if event is :input(value) {

@@ -16,10 +16,11 @@ pub spec fn Link.messages(self) -> [T] { @queue.items().map(item => item.message
 // When each of those is due at the far end.
 pub spec fn Link.arrivals(self) -> [Duration] { @queue.items().map(item => item.arrives_at) }
 
-pub fn Link.send(edit self, now: Duration, take message: T) {
+// `transfer` is the extra time that a large message takes.
+pub fn Link.send(edit self, now: Duration, take message: T, transfer: Duration = 0s) {
   claim identical(@messages(), (old self).messages() + [message])
 
-  arrives_at = now + @latency + @rng.between(0, @jitter.micros()) * 1us
+  arrives_at = now + @latency + @rng.between(0, @jitter.micros()) * 1us + transfer
   @queue.push_back(InFlight { arrives_at, message })
 }
 

@@ -36,6 +36,8 @@ pub fn Memory.store(edit self, address: Address, value: Int) {
   @words[address] = value
 }
 
+pub fn Memory.nonzero_words(self) -> Size { @words.count(word => word != 0) }
+
 // Whether `written` still lists what it did earlier, and also each word that has changed since.
 pub spec fn Memory.accounts_for_changes_since(self, earlier: Memory) -> Bool {
   every address in 0..memory_words {

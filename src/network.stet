@@ -5,6 +5,8 @@ import ./kernel { Output }
 import ./link { InFlight, Link }
 import ./settings { Settings }
 
+const copied_words_per_micro = 100
+
 // How many log records the standby holds, and how many instructions it has replayed.
 pub data Ack { records: Size = 0, instructions: Size = 0 }
 
@@ -24,6 +26,8 @@ pub type Network {
   pub acks: Link<Ack>,
   pub primary: Connection,
   pub standby: Connection,
+  // Those of earlier primaries, whose last outputs may be slow.
+  pub retired: List<Connection> = [],
 }
 
 pub fn Network.new(settings: Settings, seeds: random.Rng) -> Network {
@@ -49,10 +53,27 @@ fn connect<T>(settings: Settings, edit rng: random.Rng) -> Link<T> {
   link.new(random.new(rng.next()), settings.latency, settings.jitter)
 }
 
+// The standby becomes the primary and keeps its connection, and its spare gets new links.
+pub fn Network.add_spare(edit self, settings: Settings, seeds: random.Rng) {
+  self = Network { ..Network(settings, seeds), primary: @standby, retired: @retired + [@primary] }
+}
+
+// Returns when the copy arrives. An empty frame stands for it, so that the log queues behind it.
+pub fn Network.send_copy(edit self, now: Duration, words: Size, confirmed: Size) -> Duration {
+  require @log.next_arrival() is none
+
+  @log.send(now, Frame { records: [], confirmed }, words.ceil_div(copied_words_per_micro) * 1us)
+  @log.next_arrival() else panic("the copy is on its way")
+}
+
 // When the receiver next gets an output, from any machine.
 pub fn Network.next_output_arrival(self) -> Duration? {
   var earliest = @primary.outputs.next_arrival()
   keep_earlier(edit earliest, @standby.outputs.next_arrival())
+  for connection in @retired {
+    keep_earlier(edit earliest, connection.outputs.next_arrival())
+  }
+
   earliest
 }
 

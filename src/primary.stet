@@ -1,5 +1,5 @@
-// The machine that starts in charge. It logs each event, and holds each output for the standby's
-// ack.
+// The machine that's in charge and has a standby. It logs each event, and holds each output for the
+// standby's ack.
 import random
 import ./bytecode { Program }
 import ./driver { Driver }
@@ -10,6 +10,7 @@ import ./kernel { Checkpoint, Kernel, Output }
 import ./network { Ack, Frame, Network, counts_up_to }
 import ./outbox { Held, Outbox }
 import ./settings { Settings }
+import ./standby { Standby }
 
 pub type Primary {
   pub readonly kernel: Kernel,
@@ -21,6 +22,7 @@ pub type Primary {
   frame: List<u8> = [],  // This microsecond's records, which are sent together.
   logged_instructions: Size = 0,
   pub readonly heartbeat_at: Duration = 0s,
+  started_at: Size = 0,  // The instruction count that its log starts from.
   pub readonly log_bytes: Size = 0,
   pub readonly history: ProofOnly<History>,
 }
@@ -35,6 +37,24 @@ pub fn Primary.new(program: Program, settings: Settings, rng: random.Rng) -> Pri
     kernel,
     settings,
     driver: Driver(rng, settings.quantum, settings.stop_at),
+  }
+}
+
+// A standby that took charge, just as it copies its state to a spare. It keeps its speed and its
+// timer, and everything else counts from the copy.
+pub fn Primary.promoted(survivor: Standby, now: Duration) -> Primary {
+  kernel = survivor.kernel
+  settings = survivor.settings
+  Primary {
+    history: proof_only(survivor.history.copied(kernel)),
+    kernel,
+    settings: Settings { ..settings, primary_speed: settings.standby_speed },
+    driver: survivor.driver,
+    ack: Ack { records: kernel.position, instructions: kernel.instructions },
+    confirmed: survivor.confirmed,
+    logged_instructions: kernel.instructions,
+    heartbeat_at: now + settings.heartbeat,
+    started_at: kernel.instructions,
   }
 }
 
@@ -143,6 +163,8 @@ pub fn Primary.run(
     @heartbeat_at = now + @settings.heartbeat
   }
 }
+
+pub fn Primary.instructions_run(self) -> Size { @kernel.instructions - @started_at }
 
 pub fn Primary.is_holding_output(self) -> Bool { not @outbox.held.is_empty() }
 

@@ -31,11 +31,15 @@ pub fn describe_sweep(summary: Summary) -> Text {
 
 fn micros(time: Duration) -> Text { "{time.micros().with_commas()}us" }
 
-fn name(machine: Machine) -> Text {
-  if machine == 0 { "primary" } else { "standby" }
+table name(machine: Machine) -> Text {
+  0    => "primary"
+  1    => "standby"
+  else => "spare-{machine - 1}"
 }
 
-fn subject(machine: Machine) -> Text { "the {name(machine)}" }
+fn subject(machine: Machine) -> Text {
+  if machine <= 1 { "the {name(machine)}" } else { name(machine) }
+}
 
 fn section(title: Str, lines: [Text]) -> Text {
   var text = "{title}\n"
@@ -84,10 +88,11 @@ fn outputs(world: Simulation) -> Text {
 
 fn log_size(world: Simulation) -> Text {
   events = world.audit.events
+  size = world.log_size()
   records = events.total().with_noun("record")
-  instructions = world.primary.kernel.instructions.with_noun("instruction")
+  instructions = size.instructions.with_noun("instruction")
   section("Log", [
-    "{world.primary.log_bytes.with_noun("byte")} in {records}, for {instructions}",
+    "{size.bytes.with_noun("byte")} in {records}, for {instructions}",
     [
       events.preemptions.with_noun("preemption"),
       events.dispatches.with_noun("dispatch", "dispatches"),
@@ -132,6 +137,12 @@ fn takeover(world: Simulation) -> Text {
           "none was needed: the service had done all its work"
         }
       )
+    }
+
+    if world.spare_for(machine) is some(spare) {
+      copied = "{subject(machine + 2)} had its copy of {spare.words.with_noun("word")}"
+      exposed = micros(spare.arrives_at - crash.at)
+      lines.push("{copied} at {micros(spare.arrives_at)}, after {exposed} with no standby")
     }
   }
 

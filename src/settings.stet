@@ -13,6 +13,7 @@ pub data Settings {
   jitter: Time = 20us,               // the most that a message takes beyond that
   heartbeat: Interval = 100us,       // the longest that a live primary stays silent
   stop_at: Time? = none,             // shut the service down at this time, if it's still running
+  spare_after: Interval? = none,     // copy the service to a spare this long after each takeover
   seed: Int = 1,                     // decides the timer, the jitter, and each crash time's loss
 }
 

@@ -1,4 +1,6 @@
 // Steps the primary, the standby and the receiver through simulated time, a microsecond at a time.
+// A standby that brings in a spare becomes the primary of a new pair, with the spare as its
+// standby.
 part proofs/simulation
 
 import random
@@ -15,16 +17,23 @@ import ./settings { Settings }
 import ./standby { Standby, Takeover }
 import ./workload { TooMuchWork }
 
-// Machines are numbered in the order that crashes hit them: 0 is the primary, and 1 the standby.
+// Machines are numbered in the order that crashes hit them: the primary is 0, the standby 1,
+// spare-1 is 2.
 pub type Machine = Size
 
 pub data Delivery { at: Duration, sender: Machine }
 pub data Crash { at: Duration, position: Size, instructions: Size }
+
+// `takeover` is that of the machine that made the copy.
+pub data Spare { takeover: Takeover, words: Size, arrives_at: Duration }
+
 pub type Side = primary | standby
 
 // A crash with no successor ready takes the service down. If it had finished, that's no loss. Each
 // case names the machine that its story ends with.
 pub type Service = up | finished(Side) | lost(Side)
+
+pub data LogSize { bytes: Size = 0, instructions: Size = 0 }
 
 // The run outlasted the 2^56 microseconds that a clock reading holds.
 pub data OutOfTime {}
@@ -41,10 +50,12 @@ pub type Simulation {
   stop_at: Duration?,
   pub readonly crashes: List<Crash> = [],  // One for each machine that has crashed.
   has_crashed: Bool = false,               // Whether `primary` is one of those.
+  pub readonly spares: List<Spare> = [],   // Its size is also the number of `primary`.
   pub readonly service: Service = :up,
   pub readonly deliveries: List<Delivery> = [],  // One for each output that was accepted.
   pub readonly repeats: Size = 0,
   pub readonly most_instructions_behind: Int = 0,
+  earlier_log: LogSize = LogSize {},  // That of the pairs before this one.
 }
 
 // Runs until the service has shut down or is lost, and the receiver has all that it will get.
@@ -111,7 +122,23 @@ fn Simulation.ends_on_primary(self) -> Bool { @service is :finished(:primary) | 
 
 // How the next machine took charge after this one crashed, if it did.
 pub fn Simulation.takeover_from(self, machine: Machine) -> Takeover? {
-  if machine == 0 and @standby.role is :in_charge(takeover) { takeover } else { none }
+  if @spares.get(machine) is some(spare) { return spare.takeover }
+  if machine == @spares.size and @standby.role is :in_charge(takeover) { takeover } else { none }
+}
+
+// The spare that made up for this machine's crash, if its copy arrived before the next.
+pub fn Simulation.spare_for(self, machine: Machine) -> Spare? {
+  spare = try @spares.get(machine)
+  if @crashes.get(machine + 1) is some(next) and not spare.is_ready(next.at) { none } else { spare }
+}
+
+fn Spare.is_ready(self, now: Duration) -> Bool { now > @arrives_at }
+
+pub fn Simulation.log_size(self) -> LogSize {
+  LogSize {
+    bytes: @earlier_log.bytes + @primary.log_bytes,
+    instructions: @earlier_log.instructions + @primary.instructions_run(),
+  }
 }
 
 fn Simulation.finish(edit self, inputs: [Input]) fails Violation | OutOfTime {
@@ -158,6 +185,7 @@ fn Simulation.next_busy_time(self, inputs: [Input]) -> Duration {
     keep_earlier(edit earliest, @network.log.next_arrival())
     keep_earlier(edit earliest, @network.standby.receipts.next_arrival())
     keep_earlier(edit earliest, @next_crash_at())
+    keep_earlier(edit earliest, @next_copy_at())
   }
 
   if not @has_crashed {
@@ -170,6 +198,12 @@ fn Simulation.next_busy_time(self, inputs: [Input]) -> Duration {
 }
 
 fn Simulation.next_crash_at(self) -> Duration? { @crash_times.get(@crashes.size) }
+
+fn Simulation.next_copy_at(self) -> Duration? {
+  :in_charge(takeover) = @standby.role else return none
+  if @standby.kernel.mode is :off { return none }
+  takeover.resumed_at + try @standby.settings.spare_after
+}
 
 fn Simulation.tick(edit self, inputs: [Input]) fails Violation {
   proved require @is_sound() and @follows(inputs) and @is_on_time()
@@ -204,10 +238,10 @@ fn Simulation.tick(edit self, inputs: [Input]) fails Violation {
   }
 
   if @service is :up and @next_crash_at() == @now { @crash() }
+  if @service is :up and @next_copy_at() == @now { @bring_in_spare() }
   if not @has_crashed { @run_primary(inputs) }
   if @service is :up { @run_standby(inputs) }
-  @deliver(0)
-  @deliver(1)
+  for sender in 0..@spares.size + 2 { @deliver(sender) }
   proof accepted_in_order(@receiver, @standby.log())
 }
 
@@ -227,7 +261,8 @@ fn Simulation.crash(edit self) {
     :standby => _ = @network.standby.outputs.cut(edit rng)
   }
 
-  if victim is :standby { @service = @service_without(victim) }
+  has_successor = victim is :primary and (@spares.last()?.is_ready(@now) else true)
+  if not has_successor { @service = @service_without(victim) }
 }
 
 // What becomes of the service if this machine crashes with no successor ready.
@@ -236,6 +271,23 @@ fn Simulation.service_without(self, victim: Side) -> Service {
   kernel = if in_charge is :primary { @primary.kernel } else { @standby.kernel }
   has_finished = kernel.mode is :off and kernel.outputs == @receiver.accepted.size
   if has_finished { :finished(in_charge) } else { :lost(victim) }
+}
+
+fn Simulation.bring_in_spare(edit self) fails Violation {
+  :in_charge(takeover) = @standby.role else panic("only a machine in charge makes a copy")
+
+  // The spares' streams count down from those that `new` gives out, as the crashes' count up.
+  stream = -2 * (@spares.size + 1)
+  words = @standby.kernel.memory.nonzero_words()
+  @network.add_spare(@standby.settings, random.stream(@seed, stream))
+  arrives_at = @network.send_copy(@now, words, @standby.confirmed)
+
+  @earlier_log = @log_size()
+  @primary = Primary.promoted(@standby, @now)
+  @standby = @standby.spare(arrives_at, random.stream(@seed, stream + 1))
+  @has_crashed = false
+  @spares.push(Spare { takeover, words, arrives_at })
+  @audit.copied(@primary.kernel, @standby.kernel)
 }
 
 fn Simulation.run_primary(edit self, inputs: [Input]) fails Violation {
@@ -293,7 +345,14 @@ fn Simulation.deliver(edit self, sender: Machine) fails Violation {
   // Neither machine ever sends the receiver a gap, or a second version of an output.
   claim succeeds
 
-  edit connection = if sender == 0 { @network.primary } else { @network.standby }
+  edit connection = if sender < @network.retired.size {
+    @network.retired[sender]
+  } else if sender == @network.retired.size {
+    @network.primary
+  } else {
+    @network.standby
+  }
+
   while connection.outputs.receive(@now) is some(output) {
     invariant @is_sound()
 

@@ -28,10 +28,10 @@ pub type Standby {
   pub readonly settings: Settings,
   pub readonly driver: Driver,  // Unused until a takeover.
   pending: Deque<Record> = Deque(),  // Received, and not yet replayed.
-  last_event_at: Size = 0,  // The instruction count of the latest record that was replayed.
+  last_event_at: Size = 0,  // The instruction count of the copy, or the last record replayed.
   heard_at: Duration = 0s,
   last_ack: Ack = Ack {},
-  confirmed: Size = 0,
+  pub readonly confirmed: Size = 0,
   unconfirmed: Deque<Output> = Deque(),  // Outputs that the receiver may not have.
   pub readonly history: ProofOnly<History>,
 }
@@ -46,6 +46,22 @@ pub fn Standby.new(program: Program, settings: Settings, rng: random.Rng) -> Sta
     kernel,
     settings,
     driver: Driver(rng, settings.quantum, settings.stop_at),
+  }
+}
+
+// A fresh standby with a copy of this one's state, including the outputs that are unconfirmed. It
+// has nothing to do until the copy arrives, and times a silence only from then.
+pub fn Standby.spare(self, arrives_at: Duration, rng: random.Rng) -> Standby {
+  Standby {
+    history: proof_only(@history.copied(@kernel)),
+    kernel: copy @kernel,
+    settings: @settings,
+    driver: Driver(rng, @settings.quantum, @driver.stop_at),
+    last_event_at: @kernel.instructions,
+    heard_at: arrives_at,
+    last_ack: Ack { records: @kernel.position, instructions: @kernel.instructions },
+    confirmed: @confirmed,
+    unconfirmed: copy @unconfirmed,
   }
 }
 
