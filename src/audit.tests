@@ -30,6 +30,15 @@ test "any difference between the machines is caught" {
   expect audit.replayed(1us, standby) fails :diverged(3)
 }
 
+test "a copy that differs from its original is caught" {
+  var original = Kernel(assembler.assemble(".task 0\nset r1, 5\nstore r1, 9"))
+  _ = original.apply(:dispatch(0))
+  var audit = Audit(), spare = copy original
+  expect audit.copied(original, spare) succeeds
+  _ = spare.run(2)
+  expect audit.copied(original, spare) fails :diverged(1)
+}
+
 test "an output that leaves early is caught" {
   var audit = Audit()
   audit.logged(0s, sample())

@@ -687,3 +687,70 @@ test "a microsecond later it is, and it sends an output from before its copy" wi
       == CommandResult { stdout: expected }
   })
 }
+
+test "no copy is made of a service that has shut down" with scenarios {
+  with_tool(() => {
+    // The standby takes charge at 700us, and without a spare would shut down at 2,010us.
+    command = "run {sum} --crash-at 480us"
+    expect run_command("{command} --spare-after {each("1311us", "876000h")}")
+      == run_command(command)
+
+    // The copy comes at the start of its microsecond, so the last output waits for it.
+    report = run_command("{command} --spare-after 1310us").stdout
+    expect report.contains(
+      "spare-1 had its copy of 1 word at 2,061us, after 1,581us with no standby"
+    )
+    expect report.contains("4      2,161us  standby     0  27\n")
+  })
+}
+
+test "the logs are listed in turn, with the records that no standby replayed" with scenarios {
+  expected = """
+    Records
+      position       logged  instruction  event
+             1          0us            0  dispatch task 0
+             2        100us            1  input 5
+             3        100us            1  dispatch task 0
+             4        100us            6  output
+             5        200us            8  progress
+             6        750us            8  input 6 (lost in the crash)
+             7        750us            8  dispatch task 0 (lost in the crash)
+             8        750us           13  output (lost in the crash)
+
+    Output
+    """
+
+  with_tool(() => {
+    // The copy leaves at 740us, and arrives at 791us.
+    command = "run {sum} --show-log --spare-after 40us --crash-at 480us"
+    result = run_command("{command} --crash-at 791us")
+    expect result.exit_code == 3 and result.stdout.starts_with(expected)
+    expect result.stdout.contains("at 791us, after 15 instructions, with 2 of 4 inputs delivered\n")
+
+    var losses = 0
+    for seed in 1..=10 {
+      report = run_command("{command} --crash-at 792us --crash-at 1200us --seed {seed}").stdout
+      lost = report.count("(lost in the crash)")
+      expect report.contains("  {lost.with_noun("record")} lost,")
+      losses += lost
+    }
+
+    expect losses > 0
+  })
+}
+
+test "a busy machine's heartbeats, records and lag count from its copy" with scenarios {
+  with_tool(() => {
+    // The standby takes charge at 250us, and has run 3,465 instructions when it makes its copy.
+    write_file("busy.asm", ".task 0\njump 0")
+    command =
+      "run busy.asm --jitter 0s --crash-at 0s --spare-after 100us --stop-at 451us --show-log"
+    report = run_command(command).stdout
+    expect report.contains("2        450us        7,000  progress\n")
+    expect report.contains("5 bytes in 2 records, for 3,535 instructions\n")
+
+    limited = run_command("{command} --max-lag 100").stdout
+    expect limited.contains("2        351us        3,535  progress\n")
+    expect limited.contains("the standby was at most 100 instructions behind\n")
+  })
+}

@@ -2,7 +2,7 @@ import ./assembler
 import ./inputs
 import ./kernel { Output, Task }
 import ./link
-import ./network { Ack }
+import ./network { Ack, Frame }
 import ./report
 
 const race: Str = embed "../examples/race.asm"
@@ -29,7 +29,21 @@ test "whenever the primary crashes, the bank's replies are those of one plain le
   requests = inputs.parse(bank_requests)
   step = each(0..40)
   world = run(assembler.assemble(bank), requests, Settings { seed: step }, [step * 37us])
+  expect world.has_crashed
+  check_ledger(world, requests)
+}
 
+test "and so they are after nine crashes, with a spare for each" {
+  requests = inputs.parse(bank_requests)
+  step = each(0..20)
+  settings = Settings { latency: 9us, heartbeat: 10us, max_lag: 500, spare_after: 1us, seed: step }
+  crash_times = List.filled_by(9, index => step * 5us + index * 130us)
+  world = run(assembler.assemble(bank), requests, settings, crash_times)
+  expect world.crashes.size == 9 and not world.is_lost()
+  check_ledger(world, requests)
+}
+
+fn check_ledger(world: Simulation, requests: [Input]) {
   var balances = [1000; 10], answered = List<Int>()
   for reply in world.values() {
     request = if reply == 10_000 { 0 } else { reply.abs() }
@@ -42,7 +56,6 @@ test "whenever the primary crashes, the bank's replies are those of one plain le
     }
   }
 
-  expect world.has_crashed
   expect answered.sorted() == requests.map(request => request.value).sorted()
   expect world.standby.kernel.memory.words[10..20] == balances[..]
 }
@@ -243,7 +256,12 @@ fn Trial.start(self, stop_at: Duration = 60us) -> (Simulation, List<Input>) {
   @start_with(@lines.map(line => line.text).join("\n"), stop_at)
 }
 
-fn Trial.start_with(self, body: Str, stop_at: Duration?) -> (Simulation, List<Input>) {
+fn Trial.start_with(
+  self,
+  body: Str,
+  stop_at: Duration?,
+  spare_after: Duration? = none,
+) -> (Simulation, List<Input>) {
   program = assembler.assemble("{".task 0\n".repeat(@tasks)}{body}\njump 0")
   settings = Settings {
     primary_speed: @speeds.0,
@@ -254,6 +272,7 @@ fn Trial.start_with(self, body: Str, stop_at: Duration?) -> (Simulation, List<In
     jitter: @jitter * 1us,
     heartbeat: @heartbeat * 1us,
     stop_at,
+    spare_after,
     seed: @seed,
   }
 
@@ -382,4 +401,155 @@ test "a long queue is answered, even at one instruction for each round trip" {
     crash_at: none,
     seed: 1,
   })
+}
+
+// A trial that's long enough for many crashes. Each of `waits` is the time from when a machine's
+// successor is ready until that machine crashes.
+data Relay { trial: Trial, spare_after: Soon, waits: Waits }
+type Waits = List<Soon> where it.size <= 9
+
+fn Relay.start(self, body: Str, stop_at: Duration?) -> (Simulation, List<Input>) {
+  trial = Trial { ..@trial, crash_at: none }
+  var (world, requests) = trial.start_with(body, stop_at, (@spare_after + 1) * 1us)
+  for index, edit request in requests { request = Input { at: request.at * 15, value: index } }
+  (world, requests)
+}
+
+// Ticks through every microsecond, and settles each crash only when it's next.
+fn Relay.play<E>(self, edit world: Simulation, requests: [Input], watch: fn(Simulation) fails E) {
+  loop {
+    if world.crash_times.size == world.spares.size and @waits.get(world.spares.size) is some(wait) {
+      ready_at = world.spares.last().map(spare => spare.arrives_at + 1us) else 0s
+      world.crash_times.push(ready_at + wait * 1us)
+    }
+
+    world.tick(requests)
+    watch(world)
+    if world.is_over() { break }
+    world.now += 1us
+  }
+}
+
+test "once a spare is ready, no crash loses an input, or turns back the clock" (relay: Relay) {
+  var (world, requests) =
+    relay.start("recv r1\nyield\nsend r1\nclock r1\nxor r1, r1, -1\nsend r1", none)
+  deadline = (8 * requests.size + 100) * 160us
+  relay.play(edit world, requests, seen => { expect seen.now < deadline })
+
+  expect not world.is_lost()
+  expect world.values().filter(value => value >= 0).sorted()
+    == List.filled_by(requests.size, index => index)
+  for task in 0..relay.trial.tasks {
+    readings = world.receiver.accepted.filter(output => output.task == task and output.value < 0)
+    expect readings.map(output => -output.value).is_sorted()
+  }
+}
+
+fn Relay.start_any(self) -> (Simulation, List<Input>) {
+  @start(@trial.lines.map(line => line.text).join("\n"), 1100us)
+}
+
+// This compares whole states, and so doesn't rely on the audit or its lists of writes.
+test "on any program, each later pair agrees, and keeps within the lag" (relay: Relay) {
+  var (world, requests) = relay.start_any()
+  var states = Map<(Int, Int, Int), (List<Task>, List<Int>)>()
+  relay.play(edit world, requests, seen => {
+    expect seen.now < 20ms
+    (pair, first, second) = (seen.spares.size, seen.primary.kernel, seen.standby.kernel)
+    states[(pair, first.position, first.instructions)] = (first.tasks, copy first.memory.words[..2])
+    if seen.standby.role is not :in_charge(_) {
+      expect 0 <= first.instructions - second.instructions <= relay.trial.max_lag + 1
+      if states.get((pair, second.position, second.instructions)) is some((tasks, words)) {
+        expect second.tasks == tasks and second.memory.words[..2] == words[..]
+      }
+    }
+  })
+
+  expect not world.is_lost() and world.receiver.accepted.size == world.standby.kernel.outputs
+}
+
+test "with spares too, a run is the same if it skips quiet time, and knows its crashes from boot" (
+  relay: Relay,
+  one_more: Soon?,
+) {
+  var (plain, requests) = relay.start_any()
+  var fast = copy plain, rehearsal = copy plain
+  if one_more is some(micros) {
+    // This crash may come before its machine has a successor.
+    relay.play(edit rehearsal, requests, _ => {})
+    last = rehearsal.crash_times.last() else 0s
+    plain.crash_times = rehearsal.crash_times + [last + (3 * micros + 1) * 1us]
+  }
+
+  relay.play(edit plain, requests, _ => {})
+  fast.crash_times = plain.crash_times
+  fast.finish(requests)
+  plain.audit_ending(requests)
+  expect report.describe_run(fast, requests.size) == report.describe_run(plain, requests.size)
+}
+
+test "a machine that makes a copy keeps its speed and its timer" {
+  // The time slices decide what the race sends, and nothing waits for the spare.
+  settings = Settings { standby_speed: 20, max_lag: 1_000_000, seed: each(1..=3) }
+  alone = run(assembler.assemble(race), [], settings, [0s])
+  paired = run(assembler.assemble(race), [], Settings { ..settings, spare_after: 33us }, [0s])
+  expect paired.spares.size == 1 and paired.values() == alone.values()
+  expect paired.audit.last_event_at == alone.audit.last_event_at
+}
+
+test "a copy takes a message's delay, and 1us for each 100 nonzero words" {
+  (words, micros) = each((0, 0), (1, 1), (100, 1), (101, 2), (65_536, 656))
+  fill = "set r1, {words}\nbeq r1, r0, 6\nsub r1, r1, 1\nset r2, -1\nstore r2, r1\njump 1\nrecv r1"
+  var delays = Set<Int>()
+  for seed in 1..=12 {
+    settings = Settings { standby_speed: 1_000_000, jitter: 1us, spare_after: 9us, seed }
+    world = run(assembler.assemble(".task 0\n{fill}"), inputs.parse("300 1"), settings, [0s])
+    [spare] = world.spares else panic("there's one takeover")
+    expect spare.words == words
+    delays.add((spare.arrives_at - spare.takeover.resumed_at - 9us).micros())
+  }
+
+  expect delays.keys().sorted() == [50 + micros, 51 + micros]
+}
+
+test "an output of a primary that's long gone still arrives, after the copy" {
+  settings = Settings { spare_after: 1us }
+  var world = Simulation(assembler.assemble(echo_each), settings, [0s])
+  requests = inputs.parse("0 7\n900 8")
+  while not world.has_crashed { world.tick(requests) }
+
+  value = each(7, 9)
+  world.network.primary.outputs.send(5ms, Output { number: 1, task: 0, value })
+  world.now += 1us
+  if value == 7 {
+    world.finish(requests)
+    expect world.spares.size == 1 and world.repeats == 1 and world.now > 5ms
+  } else {
+    expect world.finish(requests) fails Violation.contradicted(1)
+  }
+}
+
+test "the audit watches a later pair as it does the first" {
+  program = assembler.assemble(echo_each)
+  requests = inputs.parse("0 7\n900 8")
+  var world = Simulation(program, Settings { spare_after: 100us }, [0s])
+  while world.spares.is_empty() {
+    world.tick(requests)
+    world.now += 1us
+  }
+
+  match each(0..3) {
+    0 => {
+      world.network.acks.send(0s, Ack { records: 99, instructions: 4 })
+      expect world.finish(requests) fails Violation.released_early(2)
+    }
+    1 => {
+      world.network.log.send(world.now, Frame { records: [0x20, 0, 9] })
+      expect world.finish(requests) fails Violation.diverged(4)
+    }
+    else => {
+      world.network.log = link.new(random.new(1), 1s, 0s)
+      expect world.finish(requests) fails Violation.deposed
+    }
+  }
 }
