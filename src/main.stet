@@ -9,7 +9,7 @@ import ./inputs { Input, Time }
 import ./report
 import ./settings { Settings }
 import ./simulation { OutOfTime }
-import ./sweep { BrokenByCrash }
+import ./sweep { BrokenByCrash, NothingToTry }
 import ./workload { TooMuchWork }
 
 // Keeps a simulated standby kernel in step with a primary, and lets it take over after a crash.
@@ -29,7 +29,8 @@ data Run {
 data Sweep {
   input: cli.File?,      // lines of a time in microseconds and a value
   step: Interval = 1us,  // how much later each crash is than the last
-}
+  crash_at: CrashTimes,  // a crash that every run has, before the one that the sweep adds
+} where crash_at.size <= 8, "--crash-at may be given at most 8 times"
 
 Command is cli.Cli
 Run is cli.Cli { input as "--input FILE" }
@@ -69,7 +70,8 @@ fn execute(command: Command) -> Outcome {
     }
     :sweep(file, options, settings) => {
       program = read_program(file)
-      summary = sweep.run(program, read_inputs(options.input), settings, options.step)
+      summary =
+        sweep.run(program, read_inputs(options.input), settings, options.step, options.crash_at)
       Outcome { report: report.describe_sweep(summary) }
     }
   }
@@ -91,6 +93,7 @@ fn main() -> u8 {
         complain(1, "a crash at {crash.at.micros()}us broke a rule: {crash.violation.message()}")
       OutOfTime(_) => complain(2, "the simulated clock ran out, after more than 2,000 years")
       TooMuchWork(excess) => complain(2, excess.message())
+      NothingToTry(reason) => complain(2, reason.message)
       BadFile(bad) => complain(2, bad.message)
     }
   }

@@ -754,3 +754,99 @@ test "a busy machine's heartbeats, records and lag count from its copy" with sce
     expect limited.contains("the standby was at most 100 instructions behind\n")
   })
 }
+
+test "a sweep adds one more crash to those that are given" with scenarios {
+  expected = """
+    Sweep
+      7 runs, with a crash from 600us to 1,800us
+      5 takeovers, at most 241us after the crash
+      the service was lost in 2 runs
+      log records were lost in 0 runs
+      the receiver dropped repeats in 0 runs
+      every run kept the rules
+
+    """
+
+  with_tool(() => {
+    write_file("sum.in", "100 5\n1130 7\n1730 9\n")
+    expect run_command("sweep {sum} --step 200us --spare-after 240us --crash-at 480us")
+      == CommandResult { stdout: expected }
+  })
+}
+
+test "a sweep with spares and no given crash counts as it does without them" with scenarios {
+  with_tool(() => {
+    command = "sweep {sum} --step 70us"
+    expect run_command("{command} --spare-after 1us") == run_command(command)
+  })
+}
+
+test "a sweep refuses crashes that are too many, lose the service or leave no time" with scenarios {
+  with_tool(() => {
+    // With a crash at 480us, the run ends at 2,110us.
+    for options in [
+      "--crash-at 480us --crash-at 600us",
+      "--crash-at 480us --crash-at 480us",
+      "--crash-at 1s",
+      "--crash-at 480us --step 2111us",
+      "--crash-at 480us --crash-at 2061us",
+    ] {
+      check_refused("sweep {sum} {options}", "--crash-at")
+    }
+
+    expect run_command("sweep {sum} --crash-at 480us --step 2110us").stdout
+      .contains("1 run, with a crash from 2,110us to 2,110us\n")
+    expect run_command("sweep {sum} --crash-at 480us --step 480us").stdout
+      .contains("3 runs, with a crash from 960us to 1,920us\n")
+
+    write_file("sum.in", "10000000 1")
+    command = "sweep {sum} --heartbeat 100ms --spare-after 1us --step 1500ms"
+    expect run_command("{command} {crashes_at_each_second(8)}").stdout
+      .contains("1 run, with a crash from 9,000,000us to 9,000,000us\n  1 takeover,")
+    check_refused("{command} {crashes_at_each_second(9)}", "--crash-at may be given at most 8")
+  })
+}
+
+test "a sweep's limit counts only the times after the given crashes" with scenarios {
+  with_tool(() => {
+    // The run ends at 3,000,100us.
+    write_file("sum.in", "3000000 1")
+    expect run_command("sweep {sum} --crash-at 1500ms")
+      == refusal("1,500,100 crash times are more than a sweep's 1,000,000: use at least --step 2us")
+  })
+}
+
+test "run repeats each run of a sweep with a given crash, which it doesn't count" with scenarios {
+  with_tool(() => {
+    write_file("sum.in", "0 1\n20 2\n33 3\n50 4\n")
+    delays = "--latency 4us --jitter 0s --heartbeat 3us --spare-after 9us --seed {each(1..=3)}"
+    options = "sum.asm --input sum.in {delays} --crash-at 13us"
+
+    // The given crash costs a repeat, so counting it would show in every run.
+    baseline = run_command("run {options}").stdout
+    expect baseline.contains("and 1 repeat dropped")
+    repeats_before = baseline.cut_text("no gaps, and ").1
+
+    var runs = 0, lost = 0, takeovers = 0, losses = 0, repeats = 0
+    loop {
+      result = run_command("run {options} --crash-at {14 + runs}us")
+      (_, some(added)) = result.stdout.cut_text("the standby crashed") else break
+      runs += 1
+      if result.exit_code == 3 { lost += 1 }
+      if added.contains("it took charge") {
+        takeovers += 1
+        if not added.contains("  0 records lost") { losses += 1 }
+        if added.cut_text("no gaps, and ").1 != repeats_before { repeats += 1 }
+      }
+    }
+
+    expect lost > 0 and 0 < losses < takeovers and 0 < repeats < takeovers
+    summary = run_command("sweep {options}").stdout
+    expect summary.contains(
+      "  {runs} runs, with a crash from 14us to {13 + runs}us\n  {takeovers} takeovers,"
+    )
+    expect summary.contains("the service was lost in {lost} runs\n")
+    expect summary.contains("records were lost in {losses.with_noun("run")}\n")
+    expect summary.contains("dropped repeats in {repeats.with_noun("run")}\n")
+  })
+}

@@ -20,13 +20,21 @@ pub fn describe_run(world: Simulation, input_count: Size) -> Text {
 }
 
 pub fn describe_sweep(summary: Summary) -> Text {
-  section("Sweep", [
-    "{summary.runs.with_noun("run")}, with a crash from 0us to {micros(summary.last_crash_at)}",
+  var lines: List<Text> = [
+    "{summary.runs.with_noun("run")}, with a crash from {micros(summary.first_crash_at)} to {micros(summary.last_crash_at)}",
     "{summary.takeovers.with_noun("takeover")}, at most {micros(summary.longest_outage)} after the crash",
+  ]
+  if summary.follows_crashes {
+    lines.push("the service was lost in {summary.runs_with_lost_service.with_noun("run")}")
+  }
+
+  lines.append([
     "log records were lost in {summary.runs_with_lost_records.with_noun("run")}",
     "the receiver dropped repeats in {summary.runs_with_repeats.with_noun("run")}",
     "every run kept the rules",
   ])
+
+  section("Sweep", lines)
 }
 
 fn micros(time: Duration) -> Text { "{time.micros().with_commas()}us" }

@@ -54,6 +54,7 @@ pub type Simulation {
   pub readonly service: Service = :up,
   pub readonly deliveries: List<Delivery> = [],  // One for each output that was accepted.
   pub readonly repeats: Size = 0,
+  pub readonly repeaters: Set<Machine> = Set(),  // Of each repeat's two senders, the later machine.
   pub readonly most_instructions_behind: Int = 0,
   earlier_log: LogSize = LogSize {},  // That of the pairs before this one.
 }
@@ -358,7 +359,10 @@ fn Simulation.deliver(edit self, sender: Machine) fails Violation {
 
     match @receiver.offer(output) {
       :accepted => @deliveries.push(Delivery { at: @now, sender })
-      :repeat => @repeats += 1
+      :repeat => {
+        @repeats += 1
+        @repeaters.add(max(sender, @deliveries[output.number - 1].sender))
+      }
       :contradiction => fail :contradicted(output.number)
       :gap => fail :skipped(@receiver.accepted.size + 1)
     }

@@ -1,48 +1,70 @@
 // Tries the promise that the standby can continue at any moment, with one run for each crash time.
+// Each run has the crashes that were given, and then the one that the sweep adds.
 import ./audit { Violation }
 import ./bytecode { Program }
 import ./driver { Interval }
 import ./inputs { Input }
 import ./settings { Settings }
-import ./simulation { Simulation }
+import ./simulation { Machine, Simulation }
 import ./workload
 
+// These counts describe only the added crash.
 pub data Summary {
+  follows_crashes: Bool,
   runs: Size = 0,
+  first_crash_at: Duration,
   last_crash_at: Duration = 0s,
   takeovers: Size = 0,
   longest_outage: Duration = 0s,
+  runs_with_lost_service: Size = 0,
   runs_with_lost_records: Size = 0,
   runs_with_repeats: Size = 0,
 }
 
 pub data BrokenByCrash { at: Duration, violation: Violation }
 
-pub fn run(program: Program, inputs: [Input], settings: Settings, step: Interval) -> Summary {
-  // It makes one run with no crash, and at most a million with one.
+pub table NothingToTry | message: Str {
+  service_lost         | "the crashes given by --crash-at already lose the service"
+  no_time_left         | "no multiple of --step comes after the last --crash-at, and by the end of the run"
+}
+
+pub fn run(
+  program: Program,
+  inputs: [Input],
+  settings: Settings,
+  step: Interval,
+  given: [Duration],
+) -> Summary {
+  // It makes one run with just the given crashes, and at most a million with one more.
   claim simulation.run.calls.size <= 1 + 1_000_000
 
-  end = simulation.run(program, inputs, settings, []).now
-  var summary = Summary {}
-  for index in 0..workload.count_crash_times(end, step) {
-    at = index * step
-    world = simulation.run(program, inputs, settings, [at]) catch Violation(violation) {
+  baseline = simulation.run(program, inputs, settings, given)
+  if baseline.is_lost() { fail NothingToTry.service_lost }
+  start = if given.last() is some(last) { last + 1us } else { 0s }
+  first = start.micros().ceil_div(step.micros()) * step
+  if first > baseline.now { fail NothingToTry.no_time_left }
+
+  var summary = Summary { follows_crashes: not given.is_empty(), first_crash_at: first }
+  for index in 0..workload.count_crash_times(baseline.now, step, start) {
+    at = first + index * step
+    world = simulation.run(program, inputs, settings, given + [at]) catch Violation(violation) {
       fail BrokenByCrash { at, violation }
     }
 
-    summary.add(at, world)
+    summary.add(at, given.size, world)
   }
 
   summary
 }
 
-fn Summary.add(edit self, crash_at: Duration, world: Simulation) {
+fn Summary.add(edit self, crash_at: Duration, victim: Machine, world: Simulation) {
   @runs += 1
   @last_crash_at = crash_at
-  if world.repeats > 0 { @runs_with_repeats += 1 }
-  if world.standby.role is :in_charge(takeover) {
+  if world.is_lost() { @runs_with_lost_service += 1 }
+  if world.repeaters.has(victim + 1) { @runs_with_repeats += 1 }
+  if world.takeover_from(victim) is some(takeover) {
     @takeovers += 1
     @longest_outage = max(@longest_outage, takeover.resumed_at - crash_at)
-    if takeover.position < world.primary.kernel.position { @runs_with_lost_records += 1 }
+    if takeover.position < world.crashes[victim].position { @runs_with_lost_records += 1 }
   }
 }

@@ -37,24 +37,46 @@ pub fn check_run(inputs: [Input], settings: Settings) fails TooMuchWork {
   if longest_delay > max_heartbeats_in_flight * settings.heartbeat { fail :long_delay }
 }
 
-// How many multiples of `step` there are from 0 to `end`, including both.
-pub fn count_crash_times(end: Duration, step: Interval) -> Int fails TooMuchWork {
-  require end >= 0s
+// How many multiples of `step` there are from `start` to `end`, including both.
+pub fn count_crash_times(end: Duration, step: Interval, start: Duration = 0s) -> Int
+    fails TooMuchWork {
+  require 0s <= start <= end
 
   // The last crash is within a step of the end.
   claim if succeeds {
-    (result - 1) * step.micros() <= end.micros() < result * step.micros()
+    nth_crash(result, start, step.micros())
+      <= end.micros()
+      < nth_crash(result + 1, start, step.micros())
   }
 
   // It refuses just when the 1,000,001st crash would come in time.
-  claim fails == (1_000_000 * step.micros() <= end.micros())
+  claim fails == (nth_crash(1_000_001, start, step.micros()) <= end.micros())
 
-  // The step that it advises would be allowed, and one that's a microsecond less wouldn't.
+  // The step that it advises would be allowed, and none that's less would.
   claim if fails :many_crashes(_, least) {
-    1_000_000 * (least.micros() - 1) <= end.micros() < 1_000_000 * least.micros()
+    end.micros() < nth_crash(1_000_001, start, least.micros())
+      and every less in 1..least.micros() { nth_crash(1_000_001, start, less) <= end.micros() }
   }
 
-  count = end / step + 1
-  if count > max_crash_times { fail :many_crashes(count, end / max_crash_times + 1us) }
+  count = multiples(start.micros(), end.micros(), step.micros())
+  if count > max_crash_times {
+    fail :many_crashes(count, least_step(start.micros(), end.micros()) * 1us)
+  }
+
   count
+}
+
+fn multiples(start: Int, end: Int, step: Int) -> Int { end / step - start.ceil_div(step) + 1 }
+
+// Where the multiples fall can make a difference of one, so the steps near the answer are each
+// tried.
+fn least_step(start: Int, end: Int) -> Int {
+  var step = (end - start) / (max_crash_times + 1) + 1
+  while multiples(start, end, step) > max_crash_times { step += 1 }
+  step
+}
+
+// The time of a sweep's nth crash, counting from 1, in microseconds.
+spec fn nth_crash(n: Int, start: Duration, step: Int) -> Int {
+  (start.micros().ceil_div(step) + n - 1) * step
 }
