@@ -32,7 +32,8 @@ pub type Network {
 
 pub fn Network.new(settings: Settings, seeds: random.Rng) -> Network {
   claim result.log.messages().is_empty() and result.acks.messages().is_empty()
-  claim result.primary.is_quiet() and result.standby.is_quiet()
+  claim result.primary.is_quiet() and result.standby.is_quiet() and result.retired.is_empty()
+  claim result.log.longest_delay() == settings.latency.micros() + settings.jitter.micros()
 
   var rng = seeds
   Network {
@@ -55,12 +56,18 @@ fn connect<T>(settings: Settings, edit rng: random.Rng) -> Link<T> {
 
 // The standby becomes the primary and keeps its connection, and its spare gets new links.
 pub fn Network.add_spare(edit self, settings: Settings, seeds: random.Rng) {
+  // No output that's on its way is lost.
+  claim identical(@primary, old @standby) and identical(@retired, old @retired + [old @primary])
+  claim @log.messages().is_empty() and @acks.messages().is_empty() and @standby.is_quiet()
+  claim @log.longest_delay() == settings.latency.micros() + settings.jitter.micros()
+
   self = Network { ..Network(settings, seeds), primary: @standby, retired: @retired + [@primary] }
 }
 
 // Returns when the copy arrives. An empty frame stands for it, so that the log queues behind it.
 pub fn Network.send_copy(edit self, now: Duration, words: Size, confirmed: Size) -> Duration {
   require @log.next_arrival() is none
+  claim @log.arrivals() == [result] and result >= now
 
   @log.send(now, Frame { records: [], confirmed }, words.ceil_div(copied_words_per_micro) * 1us)
   @log.next_arrival() else panic("the copy is on its way")

@@ -43,6 +43,9 @@ pub fn Primary.new(program: Program, settings: Settings, rng: random.Rng) -> Pri
 // A standby that took charge, just as it copies its state to a spare. It keeps its speed and its
 // timer, and everything else counts from the copy.
 pub fn Primary.promoted(survivor: Standby, now: Duration) -> Primary {
+  proved require survivor.history.explains(survivor.kernel)
+  claim result.is_sound() and identical(result.history, survivor.history.copied(survivor.kernel))
+
   kernel = survivor.kernel
   settings = survivor.settings
   Primary {

@@ -10,7 +10,7 @@ import ./driver { Driver }
 import ./history { History }
 import ./inputs { Input }
 import ./kernel { ImpossibleEvent, Kernel, Output }
-import ./network { Network, keep_earlier }
+import ./network { Connection, Network, keep_earlier }
 import ./primary { Primary }
 import ./receiver { Receiver }
 import ./settings { Settings }
@@ -56,6 +56,7 @@ pub type Simulation {
   pub readonly repeats: Size = 0,
   pub readonly repeaters: Set<Machine> = Set(),  // Of each repeat's two senders, the later machine.
   pub readonly most_instructions_behind: Int = 0,
+  first_kernel: ProofOnly<Kernel>,
   earlier_log: LogSize = LogSize {},  // That of the pairs before this one.
 }
 
@@ -75,8 +76,18 @@ pub fn run(
       and result.last_history().follows(inputs)
   }
 
-  // That kernel booted with this program.
+  // It goes back, copy by copy, to one that booted with this program.
   claim if succeeds { result.last_history().began_with(Kernel(program)) }
+
+  // The service is lost only to a crash that was asked for, and that found no successor ready.
+  claim if succeeds and result.is_lost() {
+    result.crashed_as_asked(crash_times) and result.was_exposed()
+  }
+
+  // Even then, the receiver has only outputs that the last standby's records cause, and in order.
+  claim if succeeds {
+    result.receiver.accepted.is_prefix_of(result.standby.log().outputs())
+  }
 
   // Each machine is told to stop just when the user asked.
   claim before Driver.advance(driver, _, _, _, _) { driver.stop_at == settings.stop_at }
@@ -101,11 +112,13 @@ pub fn run(
 
 fn Simulation.new(program: Program, settings: Settings, crash_times: [Duration]) -> Simulation {
   claim result.is_sound() and result.is_on_time()
+  claim identical(result.first_kernel, Kernel(program))
 
   Simulation {
     primary: Primary(program, settings, random.stream(settings.seed, 0)),
     standby: Standby(program, settings, random.stream(settings.seed, 1)),
     network: Network(settings, random.stream(settings.seed, 2)),
+    first_kernel: proof_only(Kernel(program)),
     seed: settings.seed,
     crash_times,
     stop_at: settings.stop_at,
@@ -147,6 +160,8 @@ fn Simulation.finish(edit self, inputs: [Input]) fails Violation | OutOfTime {
   claim if succeeds {
     @is_sound()
       and @follows(inputs)
+      and @counts_crashes()
+      and @receiver.accepted.is_prefix_of(@standby.log().outputs())
       and (@is_lost() or @receiver.accepted == @last_history().outputs())
   }
 
@@ -216,11 +231,19 @@ fn Simulation.tick(edit self, inputs: [Input]) fails Violation {
   claim if succeeds {
     @primary.history.explains(@primary.kernel)
       and @standby.history.explains(@standby.kernel)
-      and (old @standby.role is :in_charge(_) or @standby.history.is_start_of(@primary.history))
+      and ((old @standby.role is :in_charge(_) and @spares.size == old @spares.size)
+        or @standby.history.is_start_of(@primary.history))
   }
 
-  // The standby never drops or rewrites a record that it holds.
-  claim if succeeds { (old @standby).log().is_start_of(@standby.log()) }
+  // The standby never drops or rewrites a record that it holds, and a spare starts from them all.
+  claim if succeeds {
+    held = (old @standby).log()
+    if @spares.size == old @spares.size {
+      held.is_start_of(@standby.log())
+    } else {
+      held.copied(old @standby.kernel).is_start_of(@standby.log())
+    }
+  }
 
   // The standby forgets no output that the receiver lacks, and contradicts none that it has.
   claim if succeeds {
@@ -228,7 +251,9 @@ fn Simulation.tick(edit self, inputs: [Input]) fails Violation {
       and @receiver.accepted.is_prefix_of(@standby.log().outputs())
   }
 
-  claim if succeeds and @standby.is_done() { @receiver.accepted == @standby.history.outputs() }
+  claim if succeeds and (@service is :finished(_) or (@service is :up and @standby.is_done())) {
+    @receiver.accepted == @last_history().outputs()
+  }
 
   // The inputs are delivered once each and in order, before a takeover and after it.
   claim if succeeds { @standby.history.follows(inputs) }
@@ -239,16 +264,27 @@ fn Simulation.tick(edit self, inputs: [Input]) fails Violation {
   }
 
   if @service is :up and @next_crash_at() == @now { @crash() }
+  prove @is_sound() and @follows(inputs) and @is_on_time()
   if @service is :up and @next_copy_at() == @now { @bring_in_spare() }
+  prove @is_sound() and @follows(inputs) and @is_on_time()
   if not @has_crashed { @run_primary(inputs) }
   if @service is :up { @run_standby(inputs) }
-  for sender in 0..@spares.size + 2 { @deliver(sender) }
+  for sender in 0..@spares.size + 2 {
+    invariant @is_sound() and @is_on_time()
+
+    @deliver(sender)
+  }
+
   proof accepted_in_order(@receiver, @standby.log())
+  proof nothing_is_owed(self)
 }
 
 fn Simulation.crash(edit self) {
-  proved require @is_sound()
-  claim @is_sound()
+  proved require @is_sound() and @counts_crashes() and @service is :up and @next_crash_at() == @now
+  claim @is_sound() and @counts_crashes()
+
+  // The service goes on just if a successor is ready.
+  claim (@service is :up) == not @was_exposed()
 
   victim: Side = if @has_crashed { :standby } else { :primary }
   kernel = if victim is :primary { @primary.kernel } else { @standby.kernel }
@@ -275,6 +311,20 @@ fn Simulation.service_without(self, victim: Side) -> Service {
 }
 
 fn Simulation.bring_in_spare(edit self) fails Violation {
+  proved require @is_sound()
+    and @is_on_time()
+    and @service is :up
+    and @standby.role is :in_charge(_)
+  claim @is_sound() and @is_on_time()
+  claim @spares.size == old @spares.size + 1 and not @has_crashed and @standby.role is :following
+
+  // Both go on from just the state and the story that the survivor had.
+  claim identical(@primary.kernel, old @standby.kernel)
+    and identical(@standby.kernel, @primary.kernel)
+  claim identical(@primary.history, (old @standby.history).copied(old @standby.kernel))
+  claim identical(@standby.history, @primary.history)
+    and identical(@standby.log(), @standby.history)
+
   :in_charge(takeover) = @standby.role else panic("only a machine in charge makes a copy")
 
   // The spares' streams count down from those that `new` gives out, as the crashes' count up.
@@ -312,7 +362,7 @@ fn Simulation.run_primary(edit self, inputs: [Input]) fails Violation {
 }
 
 fn Simulation.run_standby(edit self, inputs: [Input]) fails Violation {
-  proved require @is_sound() and @follows(inputs) and @is_on_time()
+  proved require @is_sound() and @follows(inputs) and @is_on_time() and @service is :up
   claim if succeeds { @is_sound() and @follows(inputs) and @is_on_time() }
   claim if succeeds and @standby.is_done() { @standby.log().records == @standby.history.records }
   claim if succeeds { (old @standby).log().is_start_of(@standby.log()) }
@@ -343,7 +393,7 @@ fn Simulation.deliver(edit self, sender: Machine) fails Violation {
   proved require @is_sound()
   claim @is_sound()
 
-  // Neither machine ever sends the receiver a gap, or a second version of an output.
+  // No machine ever sends the receiver a gap, or a second version of an output.
   claim succeeds
 
   edit connection = if sender < @network.retired.size {
@@ -375,6 +425,17 @@ fn Simulation.deliver(edit self, sender: Machine) fails Violation {
 
 spec fn Simulation.last_history(self) -> History {
   if @ends_on_primary() { @primary.history } else { @standby.history }
+}
+
+spec fn Simulation.crashed_as_asked(self, times: [Duration]) -> Bool {
+  @crashes.size <= times.size and every index, crash in @crashes { crash.at == times[index] }
+}
+
+// Whether the latest crash hit a machine whose spare had no copy yet. The primary needs no spare.
+spec fn Simulation.was_exposed(self) -> Bool {
+  if @crashes.size < 2 { return false }
+  spare = @spares.get(@crashes.size - 2) else return true
+  @crashes[@crashes.size - 1].at <= spare.arrives_at
 }
 
 spec fn is_within_reach(inputs: [Input], settings: Settings) -> Bool {

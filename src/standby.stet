@@ -52,6 +52,12 @@ pub fn Standby.new(program: Program, settings: Settings, rng: random.Rng) -> Sta
 // A fresh standby with a copy of this one's state, including the outputs that are unconfirmed. It
 // has nothing to do until the copy arrives, and times a silence only from then.
 pub fn Standby.spare(self, arrives_at: Duration, rng: random.Rng) -> Standby {
+  proved require @is_sound()
+  claim result.is_sound() and identical(result.history, @history.copied(@kernel))
+
+  // It has the same kernel, and keeps each output that the receiver may lack.
+  claim identical(result.kernel, @kernel) and result.forgotten() == @forgotten()
+
   Standby {
     history: proof_only(@history.copied(@kernel)),
     kernel: copy @kernel,

@@ -53,3 +53,17 @@ pub proof fn past_is_fixed(history: History, longer: History) {
     past_is_fixed(history, History { ..longer, records: longer.records[..longer.records.size - 1] })
   }
 }
+
+// A copy changes nothing that has happened.
+pub proof fn copy_goes_on(history: History, kernel: Kernel) {
+  about history.copied(kernel)
+
+  require history.explains(kernel)
+
+  claim history.copied(kernel).explains(kernel)
+  claim history.copied(kernel).outputs() == history.outputs()
+  claim history.copied(kernel).inputs() == history.inputs()
+  claim every first: Kernel {
+    if history.began_with(first) { history.copied(kernel).began_with(first) }
+  }
+}

@@ -4,17 +4,55 @@ part of simulation
 spec fn Simulation.is_sound(self) -> Bool {
   @primary.is_sound()
     and @standby.is_sound()
-    and (@has_crashed or @standby.role is :following)
+    and @primary.history.began_with(@first_kernel)
+    and @standby.history.began_with(@first_kernel)
+    and (@has_crashed or (@standby.role is :following and @service is :up))
     and @loses_no_record()
     and @primary.acks_at_most(@network, @standby.log().position())
     and @standby_has_causes(@network.primary.outputs.messages())
     and @standby_has_causes(@receiver.accepted)
     and @primary.confirms_at_most(@network, @receiver.accepted.size)
     and @network.primary.leads_to(@last_from_primary(), @receiver.accepted.size)
-    and @standby.accounts_for_outputs(@network, @receiver.accepted.size)
+    and (every connection in @network.retired { @can_trust(connection) })
+    and if @service is :up {
+      @standby.accounts_for_outputs(@network, @receiver.accepted.size)
+    } else {
+      @is_down_cleanly()
+    }
 }
 
-// Records are only lost in the crash, and then only from the end.
+// Whether what a crashed machine left on its way is neither a gap nor a second version.
+spec fn Simulation.can_trust(self, connection: Connection) -> Bool {
+  @standby_has_causes(connection.outputs.messages())
+    and connection.leads_to(
+      connection.outputs.messages().last()?.number else 0,
+      @receiver.accepted.size,
+    )
+}
+
+spec fn Simulation.is_down_cleanly(self) -> Bool {
+  @can_trust(@network.standby)
+    and @standby.forgotten() <= @receiver.accepted.size
+    and match @service {
+      :finished(:primary) =>
+        @standby.role is not :in_charge(_) and @primary.kernel.outputs <= @receiver.accepted.size
+      :finished(:standby) =>
+        @standby.role is :in_charge(_) and @standby.kernel.outputs <= @receiver.accepted.size
+      :up | :lost(_) => true
+    }
+}
+
+// Each crash came when it was due and hit the next machine, and only an exposed one was the last.
+spec fn Simulation.counts_crashes(self) -> Bool {
+  @crashed_as_asked(@crash_times)
+    and if @service is :up {
+      @crashes.size == @spares.size + if @has_crashed { 1 } else { 0 }
+    } else {
+      @was_exposed()
+    }
+}
+
+// Records are only lost in a crash, and then only from the end.
 spec fn Simulation.loses_no_record(self) -> Bool {
   if @standby.role is :in_charge(_) { return true }
   to_come = @standby.log_to_come(@network)
@@ -39,6 +77,7 @@ spec fn Simulation.standby_has_causes(self, outputs: [Output]) -> Bool {
 // the standby will hear that in time.
 spec fn Simulation.is_on_time(self) -> Bool {
   0 <= @now.micros() <= 1 << 56
+    and @counts_crashes()
     and @primary.driver.stop_at == @stop_at
     and @standby.driver.stop_at == @stop_at
     and @primary.settings.heartbeat == @standby.settings.heartbeat
@@ -55,4 +94,23 @@ proof fn accepted_in_order(receiver: Receiver, log: History) {
   require every output in receiver.accepted { log.causes(output) }
 
   claim receiver.accepted.is_prefix_of(log.outputs())
+}
+
+// The receiver has as many outputs as the last kernel made, and they can only be that kernel's.
+proof fn nothing_is_owed(world: Simulation) {
+  require world.is_sound()
+
+  claim if world.service is :finished(_) {
+    world.receiver.accepted == world.last_history().outputs()
+  }
+
+  accepted_in_order(world.receiver, world.standby.log())
+  if world.service is :finished(:primary) {
+    prove world.standby.log().is_start_of(world.primary.history)
+    prove world.receiver.accepted.is_prefix_of(world.primary.history.outputs())
+  }
+
+  if world.service is :finished(:standby) {
+    prove identical(world.standby.log(), world.standby.history)
+  }
 }
