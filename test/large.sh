@@ -30,10 +30,29 @@ grep -q standby outputs
 awk '{ print $1 }' outputs | cmp - expected
 awk '{ print $5 }' outputs | sort -n | cmp - expected
 
+# The same holds across nine crashes, by the last of which a copy has all of memory.
+crashes=$(seq -f '--crash-at %gms' 80 80 720)
+"$PROGRAM" run echo.asm --input echo.in --spare-after 1ms $crashes > report
+grep -q "spare-9 had its copy of 65,536 words" report
+awk '$2 ~ /us$/ && $3 ~ /^(primary|standby|spare-[1-8])$/' report > outputs
+test "$(awk '{ print $3 }' outputs | sort -u | wc -l)" -eq 10
+awk '{ print $1 }' outputs | cmp - expected
+awk '{ print $5 }' outputs | sort -n | cmp - expected
+
 # A crash at every microsecond, with a slower standby and a faster one, has to meet the hard cases.
 head -n 40 echo.in > short.in
 for speed in 7 500; do
   "$PROGRAM" sweep echo.asm --input short.in --quantum 2us --standby-speed $speed > summary
+  grep -q "records were lost in [1-9]" summary
+  grep -q "dropped repeats in [1-9]" summary
+done
+
+# So does a second crash, even where the jitter lets a dead primary's output outlast the copy.
+head -n 400 echo.in > longer.in
+for jitter in 20us 300us; do
+  "$PROGRAM" sweep echo.asm --input longer.in --quantum 2us --heartbeat 5us --jitter $jitter \
+    --spare-after 1us --crash-at 700us > summary
+  grep -q "service was lost in [1-9]" summary
   grep -q "records were lost in [1-9]" summary
   grep -q "dropped repeats in [1-9]" summary
 done
@@ -43,6 +62,9 @@ most=72057594037927936
 "$PROGRAM" run echo.asm --input short.in --crash-at 100us \
   --primary-speed $most --standby-speed $most --max-lag $most > report
 grep -q "40 outputs accepted" report
+"$PROGRAM" run echo.asm --input longer.in --spare-after 1us --crash-at 100us --crash-at 900us \
+  --primary-speed $most --standby-speed $most --max-lag $most > report
+grep -q "400 outputs accepted" report
 
 # A message may take exactly a million heartbeats.
 printf '.task 0\nsend 5\nhalt\n' > once.asm
