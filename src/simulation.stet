@@ -84,7 +84,10 @@ pub fn run(
     result.crashed_as_asked(crash_times) and result.was_exposed()
   }
 
-  // Even then, the receiver has only outputs that the last standby's records cause, and in order.
+  // Any other run ends with a kernel that has shut down.
+  claim if succeeds { result.is_lost() or result.last_kernel().mode is :off }
+
+  // Lost or not, the receiver has only outputs that the last standby's records cause, and in order.
   claim if succeeds {
     result.receiver.accepted.is_prefix_of(result.standby.log().outputs())
   }
@@ -162,7 +165,8 @@ fn Simulation.finish(edit self, inputs: [Input]) fails Violation | OutOfTime {
       and @follows(inputs)
       and @counts_crashes()
       and @receiver.accepted.is_prefix_of(@standby.log().outputs())
-      and (@is_lost() or @receiver.accepted == @last_history().outputs())
+      and (@is_lost()
+        or (@receiver.accepted == @last_history().outputs() and @last_kernel().mode is :off))
   }
 
   loop {
@@ -374,6 +378,9 @@ fn Simulation.run_standby(edit self, inputs: [Input]) fails Violation {
   claim never fails :deposed
 
   now = @now
+
+  // This is why it never gives up on a live primary.
+  prove @has_crashed or @standby.hears_primary(@network, @primary.heartbeat_at)
   @standby.run(now, inputs, edit @network, (checkpoint, source) => {
     match source {
       :log => @audit.replayed(now, checkpoint)
@@ -385,6 +392,7 @@ fn Simulation.run_standby(edit self, inputs: [Input]) fails Violation {
     fail Violation.diverged(@standby.kernel.position + 1)
   }
 
+  prove @has_crashed or @standby.hears_primary(@network, @primary.heartbeat_at)
   prove (old @standby).role is :in_charge(_) or @standby.history.is_start_of(@primary.history)
   if not @has_crashed and @standby.role is not :following { fail :deposed }
 }

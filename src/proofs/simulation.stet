@@ -33,12 +33,10 @@ spec fn Simulation.can_trust(self, connection: Connection) -> Bool {
 spec fn Simulation.is_down_cleanly(self) -> Bool {
   @can_trust(@network.standby)
     and @standby.forgotten() <= @receiver.accepted.size
-    and match @service {
-      :finished(:primary) =>
-        @standby.role is not :in_charge(_) and @primary.kernel.outputs <= @receiver.accepted.size
-      :finished(:standby) =>
-        @standby.role is :in_charge(_) and @standby.kernel.outputs <= @receiver.accepted.size
-      :up | :lost(_) => true
+    and if @service is :finished(side) {
+      (side is :standby) == (@standby.role is :in_charge(_))
+        and @last_kernel().mode is :off
+        and @last_kernel().outputs <= @receiver.accepted.size
     }
 }
 
