@@ -2,7 +2,8 @@
 
 `shadow` runs byte-coded tasks on two simulated kernels of different speeds. The primary logs each
 preemption, task switch, input and clock reading at its exact instruction count, and the standby
-replays them at the same counts. Crash the primary at any moment, and the standby takes over.
+replays them at the same counts. Crash the primary at any moment, and the standby takes over. It
+can then bring in a spare, so that the service survives the next crash too.
 
     stet build -o tmp/shadow
     tmp/shadow run examples/bank.asm --input examples/bank.in --crash-at 883us
@@ -54,11 +55,44 @@ at which the primary could crash, and the third lists the speeds and delays that
     tmp/shadow run --help
 
 The same `--seed` gives the same run. A program that never ends needs `--stop-at`. The exit code is
-0 if the rules held, 1 if one broke, 2 for a bad file or option or for work that's over a limit, and
-101 if the report couldn't be written.
+0 if the rules held, 1 if one broke, 2 for a bad file or option or for work that's over a limit, 3 if
+a run's crash lost the service, and 101 if the report couldn't be written.
 
 The seed and the crash time together decide what a crash loses, so each of a sweep's crashes draws
 its own loss. To repeat one of its runs, give `run` the same settings and seed, and that `--crash-at`.
+
+## Spares and more crashes
+    tmp/shadow run examples/bank.asm --input examples/bank.in --spare-after 50us \
+      --crash-at 300us --crash-at 883us
+
+```
+Takeover
+  the primary crashed at 300us, at log position 16 and instruction 3,720
+  the standby noticed at 597us
+  it took charge at 597us, at log position 16 and instruction 3,720
+  0 records lost, 3 unconfirmed outputs sent from the log
+  spare-1 had its copy of 11 words at 717us, after 417us with no standby
+  the standby crashed at 883us, at log position 34 and instruction 8,670
+  spare-1 noticed at 1,100us
+  it took charge at 1,100us, at log position 33 and instruction 8,664
+  1 record lost, 4 unconfirmed outputs sent from the log
+  spare-2 had its copy of 14 words at 1,206us, after 323us with no standby
+```
+
+`--spare-after` says how long after each takeover the machine in charge copies its state to a fresh
+standby, unless the service has shut down. Until then its output leaves at once. From then on it
+acts as the primary did, though still at `--standby-speed`, and all that this page says of the
+primary and the standby goes for the new pair. The copy takes a message's delay, and 1us for each
+100 nonzero words of memory, rounded up. Log, Lag and Checks cover all the pairs together.
+
+`run` takes up to nine `--crash-at`, each later than the last. They hit the primary, the standby,
+spare-1 and so on. A spare is ready from the microsecond after its copy arrives. A crash with no
+successor ready loses the service, unless it has shut down and all its output has been accepted.
+End then describes the machine that crashed.
+
+`sweep` takes up to eight, and adds one more crash at each multiple of `--step` after the last. Its
+counts describe only that crash, and include the runs that lost the service, which break no rule.
+It refuses given crashes that lose the service, or that leave no time to try.
 
 ## Limits
 Every heartbeat is simulated, and a sweep makes a whole run for each crash time. So work is refused
@@ -66,8 +100,8 @@ if it's over one of these limits, which are tried in order. Exactly at a limit i
 1. The last input's time, or `--stop-at` if that's earlier, is at most 1,000,000,000 times
    `--heartbeat`. Times count from boot, so subtract the start from a trace that counts from 1970.
 2. `--latency` plus `--jitter` is at most 1,000,000 times `--heartbeat`.
-3. A sweep has at most 1,000,000 crash times. It counts them by one run with no crash, and if there
-   are too many, it gives the least `--step` that's allowed.
+3. A sweep has at most 1,000,000 crash times. It counts them by one run with just the given crashes,
+   and if there are too many, it gives the least `--step` that's allowed.
 
 Work that's near a limit can still take minutes or more, so raise `--heartbeat` for long delays or
 quiet spells.
@@ -76,9 +110,10 @@ quiet spells.
 - **The log** takes about three bytes a record. src/event_log.stet has the format.
 - **Each output has a record too,** and the primary holds it until the standby acknowledges that.
 - **The primary waits** when it's `--max-lag` instructions ahead, so a takeover is never long.
-- **A crash** loses a random part of what the primary was sending, even half a record.
+- **A crash** loses a random part of what its machine was sending, even half a record.
 - **The standby takes over** after a silence. It finishes the log, sends the outputs that the
   receiver may lack, and goes on with its own timer. The receiver drops the repeats by their numbers.
+- **A copy** has the kernel and the outputs that are still unconfirmed. The log queues behind it.
 
 A million bank requests, which is 1.2 billion instructions on each kernel, took about 8 seconds
 and 140 MB. The audit keeps up to 2.5 KB for each record that's yet to be replayed, which
@@ -110,17 +145,21 @@ a name or a signed 32-bit decimal number. `#` starts a comment.
 Each line of an input file has a time in microseconds since boot and a word, in order of time.
 
 ## What's proved, checked and tested
-**Proved,** for every program, input file, setting and crash time, of the code that runs
+**Proved,** for every program, input file, setting and list of crashes, of the code that runs
 - **The machines agree.** The same events at the same instruction counts give the same memory and
   registers, however the instructions are split among microseconds. Until it takes over, the standby
-  applies just the primary's events, in order and at their counts, even if the crash cuts a record.
+  applies just the primary's events, in order and at their counts, even if a crash cuts a record.
+  A spare starts with just the kernel of the machine that made its copy.
 - **Output is held.** An output leaves the primary only when the standby really holds records whose
   replay sends that very output, and the standby never drops or rewrites a record that it holds.
   The outbox gives up its oldest output as soon as it's shown an ack that covers it.
 - **Each output is accepted once, with no gaps.** The standby keeps each until the receiver has it.
-  Neither machine sends a gap, or a second version of an output. When a run ends, the receiver has
-  exactly the outputs that the standby's kernel made, including the last.
-- **No input is skipped or delivered twice,** across a takeover too. They join the kernel's queue in
+  No machine sends a gap, or a second version of an output, even if the service is lost. Any other
+  run ends with the service shut down, and the receiver has exactly the outputs that were made on
+  the way from boot to its last kernel, including the last.
+- **Only a crash with no successor ready loses the service.** That's never the first crash, nor one
+  that comes after its machine's copy has arrived. When a copy leaves and arrives is only tested.
+- **No input is skipped or delivered twice,** across takeovers too. They join the kernel's queue in
   the file's order, and each leaves it, oldest first, for the register of one `recv`. Short of
   `--stop-at`, a machine chooses to shut down only when no task is ready or has an input to wait for.
 - **The standby never gives up on a live primary.**
@@ -129,8 +168,8 @@ Each line of an input file has a time in microseconds since boot and a word, in 
   the task of its `send`.
 - A crash doesn't change when the primary's surviving messages are due.
 - A run is refused for its size just when it's over one of the first two limits, and before any of
-  it is simulated. A sweep never tries more than 1,000,000 crashes. Given when the run with no
-  crash ends, the step that it works out for a refusal is the least that's allowed.
+  it is simulated. A sweep never tries more than 1,000,000 crashes. Given when its crashes may
+  start and end, the step that it works out for a refusal is the least that's allowed.
 - A run that fails one of the checks below exits with 1, even in a sweep.
 - No byte code can crash the interpreter, make it overrun its count of instructions, or change a
   word of memory without listing it for the comparison below.
@@ -142,27 +181,30 @@ The claims on a whole run are in src/simulation.stet, and src/history.stet defin
   or refused a good record would satisfy them, so that's left to the checks and the tests.
 - They show that both machines do the same with an instruction, and not that it's the right thing.
 - They're about the simulated links, which keep their order, never exceed the latency and the jitter,
-  and lose only what the primary was sending when it crashed.
+  and lose only what a machine was sending when it crashed.
 - That `step`, `Kernel.handle` and `Kernel.apply` return is assumed, where a claim replays them.
 - They start from the assembled program and the parsed inputs, and end at the receiver's list.
 
 **Checked in every run,** by an audit that doesn't rely on the proofs. A failure exits with 1, and
 these checks are what `sweep` means by "every run kept the rules".
+- A spare's kernel is the same as the one that it was copied from.
 - The standby can apply each record, and at every log position, both machines have identical task
   memory and registers. Memory is compared by the words written since the position before, and not
   by a hash.
 - No output leaves the primary before the standby has its record, and all those before it.
-- Neither machine sends the receiver a gap, or a second version of an output, and a run ends with
-  every output accepted.
-- The standby delivers the inputs once each and in the file's order, across a takeover too.
+- No machine sends the receiver a gap, or a second version of an output, and a run ends with every
+  output accepted, unless the service is lost.
+- The standby delivers the inputs once each and in the file's order, across takeovers too.
 - Before `--stop-at`, the service shuts down only when no task has work left.
 - The standby never gives up on a live primary.
 
 **Only tested**
-- That a takeover finishes, and that the service then answers every input.
+- That each takeover finishes, and that the service then answers every input.
+- When a copy is made and how long it takes, and that a service which had finished isn't called lost.
 - What each instruction does, against a plain interpreter, and the bank, against a plain ledger.
 - The order and length of turns, each machine's speed, the limit on lag, and the links' delays.
 - That a crash does lose records and outputs, and that the audit catches each kind of broken rule.
 - That crashes a microsecond apart draw their losses independently, and that `run --crash-at`
   repeats a sweep's run.
-- The assembler, reading the input file, the report, and the refusals' order, words and exit code.
+- The assembler, reading the input file, the report, a sweep's times and counts, the exit code of a
+  lost service, and the refusals' order, words and exit code.
