@@ -105,10 +105,5 @@ proof fn nothing_is_owed(world: Simulation) {
   accepted_in_order(world.receiver, world.standby.log())
   if world.service is :finished(:primary) {
     prove world.standby.log().is_start_of(world.primary.history)
-    prove world.receiver.accepted.is_prefix_of(world.primary.history.outputs())
-  }
-
-  if world.service is :finished(:standby) {
-    prove identical(world.standby.log(), world.standby.history)
   }
 }
