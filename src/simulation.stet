@@ -394,7 +394,6 @@ fn Simulation.run_standby(edit self, inputs: [Input]) fails Violation {
 
   prove @has_crashed or @standby.hears_primary(@network, @primary.heartbeat_at)
   prove (old @standby).role is :in_charge(_) or @standby.history.is_start_of(@primary.history)
-  prove @has_crashed or @standby.role is :following
   if not @has_crashed and @standby.role is not :following { fail :deposed }
 }
 
