@@ -1,10 +1,10 @@
 # Notes
 
 ## Open questions
-- Has the service "shut down" if the primary did, and the standby then crashes before it has replayed
-  that? For now it has, so with all output accepted nothing is lost, and End describes the primary.
-- Should a sweep print its line on lost services when it has `--spare-after` but no `--crash-at`? For
-  now it doesn't, since a first crash can't lose the service.
+- What should a task read after a takeover, if the new machine's clock is behind the last reading?
+  That machine's own time would break rule 6. For now the last reading is repeated until its clock
+  catches up. So payments can share a stamp, and a task that waits for time to pass waits that much
+  longer, which can be 100 years.
 
 ## Rules that must always hold
 From a copy on, "the primary" is the machine that made it, and "the standby" is its spare.
@@ -22,8 +22,10 @@ From a copy on, "the primary" is the machine that made it, and "the standby" is 
 9. `run`, with a sweep's settings, seed and crashes, and one more `--crash-at` of up to 100 years,
    repeats exactly that sweep's run for that time.
 10. Even if the service is lost, the accepted outputs have no gap or repeat.
-11. Without `--spare-after`, a run with at most one `--crash-at`, or a sweep with none, prints just what
-    it did before there were spares.
+11. With both clocks at 0s and no `--spare-after`, a run with at most one `--crash-at`, or a sweep with
+    none, prints just what it did before there were spares.
+12. With both clocks at 0s, every run and sweep prints just what it did before they could be set.
+13. A program that never reads the clock gets the same report however the clocks are set.
 
 ## Other rules
 - From a takeover until the copy there's no standby, so the survivor sends its output at once.
@@ -33,6 +35,8 @@ From a copy on, "the primary" is the machine that made it, and "the standby" is 
   counts its instructions from the copy, and so does the lag, even while the copy is on its way.
 - A crash comes first in its microsecond. Whether it loses the service is settled then, so an output
   that's still on its way counts as not accepted, even if it survives.
+- A service whose primary shut down, with all its output accepted, isn't lost when the standby
+  crashes, even before replaying that. End then describes the primary.
 - After a crash with no successor ready, only outputs arrive. A copy doesn't, and a later crash hits
   nothing, so the report leaves out one that's due before the run ends.
 - The report says when a machine noticed a crash only if it went on to take charge.
@@ -40,6 +44,7 @@ From a copy on, "the primary" is the machine that made it, and "the standby" is 
   last that was, so one can be listed twice.
 - A sweep counts lost records only where the added crash led to a takeover, and repeats only of an
   output that the machine which then took charge sent.
+- A sweep without `--crash-at` prints no line on lost services.
 - Clients send again an input whose record died with the primary, so the standby goes on from the
   first input that its log lacks.
 - Every heartbeat is simulated, however quiet the run. README.md gives the three limits. They're
@@ -56,10 +61,11 @@ From a copy on, "the primary" is the machine that made it, and "the standby" is 
   standby delays it. The report names each task that it left ready, or with an input still to read.
 - What survives a crash, even part of a frame, arrives just when it would have.
 - At most one input is delivered each microsecond, in the file's order.
-- Both machines read the same simulated clock.
+- A reading is the clock of the machine in charge, or the reading before if that's later, which is
+  logged as `clock +0us`. One whose record a crash lost doesn't count, since no output revealed it.
 - The standby takes over after a silence of the latency, the jitter and two heartbeats.
 - The standby may order the work that no output has yet revealed differently than the primary did.
 - The log's size counts the records' bytes, including those lost in a crash, and not copies,
   heartbeats, acks or receipts. The report's "markers" are the progress and shutdown records.
 - A time in an option or an input file is at most 100 years. A run that lasts over 2^56 simulated
-  microseconds ends with exit code 2.
+  microseconds ends with exit code 2. That counts from boot, so a reading can be 100 years more.
