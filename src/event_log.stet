@@ -11,11 +11,15 @@ part proofs/event_log
 import leb128
 import ./bytecode { TaskId }
 
+// A clock reading, or the difference between two. A run can last 2^56 microseconds, and this leaves
+// room for what the clock showed at boot.
+pub type Micros = Int where 0 <= it <= 1 << 57
+
 pub type Event =
   | dispatch(TaskId)  // The idle processor was given to this task.
   | preempt(TaskId)   // A timer interrupt took the processor from its task, for this one.
   | input(Int)        // A device interrupt delivered this word.
-  | clock(Size)       // A task read the clock, this many microseconds after the last reading.
+  | clock(Micros)     // A task read the clock, this many microseconds after the last reading.
   | output            // A task sent a word. The standby works out which.
   | progress          // Nothing happened, so the standby may run this far.
   | shutdown
@@ -74,8 +78,9 @@ fn read_event(tag: u8, bytes: [u8]) -> (Event, [u8])? {
       (:input(value), bytes[end..])
     }
     event_log.clock_tag => {
-      (elapsed, rest) = try read_size(bytes)
-      (:clock(elapsed), rest)
+      var end = 0
+      elapsed = try leb128.read(bytes, edit end)
+      (:clock(try Micros.of(elapsed)), bytes[end..])
     }
     event_log.output_tag => (:output, bytes)
     event_log.progress_tag => (:progress, bytes)

@@ -21,3 +21,8 @@ test "a record that a crash cut short is never taken for a whole one" (record: R
 }
 
 expect read([0x21, 0, 0]) is none
+
+test "a clock record holds more than the longest run" {
+  event: Event = :clock((1 << 56) + 1)
+  expect read(encoded(1, event)) is some((found, [])) and found.event == event
+}

@@ -5,7 +5,7 @@ part proofs/kernel
 
 import ./bytecode { Program, Register, TaskId, max_tasks }
 import ./cpu { Context, Fault, Trap }
-import ./event_log { Event }
+import ./event_log { Event, Micros }
 import ./memory { Memory, Write }
 
 pub type Status = ready | awaiting_input | halted | faulted(Fault)
@@ -27,7 +27,7 @@ pub type Kernel {
   pub readonly current: TaskId,  // The task that has the processor, or had it last.
   pub readonly mode: Mode = :idle,
   pub readonly inbox: Deque<Int> = Deque(),
-  pub readonly clock: Size = 0,  // The latest reading, in microseconds.
+  pub readonly clock: Micros = 0,  // The latest reading.
   pub readonly instructions: Size = 0,
   pub readonly position: Size = 0,  // How many events have been applied.
   pub readonly inputs: Size = 0,

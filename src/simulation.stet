@@ -35,7 +35,7 @@ pub type Service = up | finished(Side) | lost(Side)
 
 pub data LogSize { bytes: Size = 0, instructions: Size = 0 }
 
-// The run outlasted the 2^56 microseconds that a clock reading holds.
+// The run lasted over 2^56 microseconds.
 pub data OutOfTime {}
 
 pub type Simulation {
