@@ -11,13 +11,19 @@ pub type Driver {
   rng: random.Rng,
   quantum: Interval,
   pub readonly stop_at: Time?,
+  pub readonly clock_at_boot: Time,
   timer_at: Duration = 0s,
   interrupt_at: Size? = none,  // Once the timer is due, the instruction count that it interrupts.
   device_free_at: Duration = 0s,
 }
 
-pub fn Driver.new(rng: random.Rng, quantum: Interval, stop_at: Time?) -> Driver {
-  Driver { rng, quantum, stop_at }
+pub fn Driver.new(
+  rng: random.Rng,
+  quantum: Interval,
+  stop_at: Time?,
+  clock_at_boot: Time,
+) -> Driver {
+  Driver { rng, quantum, stop_at, clock_at_boot }
 }
 
 // Runs the kernel up to its next event and applies that, spending instructions from `budget`.
@@ -37,10 +43,13 @@ pub fn Driver.advance(
     inputs.get(old kernel.inputs) is some(input) and input.value == value and input.at <= now
   }
 
-  // A task reads the true time, whichever machine took the reading before.
+  // A task reads this machine's clock, unless that's behind the reading before.
   claim if result is some(checkpoint) and checkpoint.event is :clock(_) {
-    kernel.clock == now.micros()
+    kernel.clock == max(@clock_at_boot.micros() + now.micros(), old kernel.clock)
   }
+
+  // Whichever machine took that reading, time never goes backward for the tasks.
+  claim kernel.clock >= old kernel.clock
 
   // Unless it's told to stop, it shuts down only when no task is ready or has an input to wait for.
   claim if result is some(checkpoint) and checkpoint.event is :shutdown {
@@ -79,7 +88,8 @@ fn Driver.due_event(
 ) -> Event? {
   // A trap is answered even with no budget left, since its instruction has been paid for.
   match kernel.mode {
-    :reading_clock(_) => return :clock(now.micros() - kernel.clock)
+    // A takeover can leave this clock behind the last reading, which stands until it catches up.
+    :reading_clock(_) => return :clock(max((@clock_at_boot + now).micros() - kernel.clock, 0))
     :sending(_) => return :output
     :off => return none
     :idle | :running => if budget == 0 { return none }

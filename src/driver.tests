@@ -10,7 +10,7 @@ fn events(
   quantum: Interval = 1us,
 ) -> List<(Int, Event)> {
   var kernel = Kernel(assembler.assemble(lines.replace(";", "\n")))
-  var driver = Driver(random.new(seed), quantum, stop_at), seen = List<(Int, Event)>()
+  var driver = Driver(random.new(seed), quantum, stop_at, 0s), seen = List<(Int, Event)>()
   for micros in 0..20 {
     var budget: Size = 2
     while driver.advance(edit kernel, inputs, micros * 1us, edit budget) is some(checkpoint) {

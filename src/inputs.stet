@@ -1,6 +1,6 @@
 // What the clients send. Each line has a time in microseconds, and then a word.
 
-// Simulated time since boot. The limit is well within what a clock reading holds.
+// A time in an input file or an option. The limit is well within what a clock reading holds.
 pub const longest_time = 100 * 365 * 24h
 pub type Time = Duration where 0s <= it <= longest_time, "must be from 0s to 100 years"
 

@@ -36,12 +36,12 @@ pub fn Primary.new(program: Program, settings: Settings, rng: random.Rng) -> Pri
     history: proof_only(History { boot: kernel }),
     kernel,
     settings,
-    driver: Driver(rng, settings.quantum, settings.stop_at),
+    driver: Driver(rng, settings.quantum, settings.stop_at, settings.primary_clock),
   }
 }
 
-// A standby that took charge, just as it copies its state to a spare. It keeps its speed and its
-// timer, and everything else counts from the copy.
+// A standby that took charge, just as it copies its state to a spare. It keeps its speed, its
+// clock and its timer, and everything else counts from the copy.
 pub fn Primary.promoted(survivor: Standby, now: Duration) -> Primary {
   proved require survivor.history.explains(survivor.kernel)
   claim result.is_sound() and identical(result.history, survivor.history.copied(survivor.kernel))

@@ -7,6 +7,8 @@ pub type Instructions = Int where 1 <= it <= 1 << 56, "must be from 1 to 2^56"
 pub data Settings {
   primary_speed: Instructions = 50,  // the primary's instructions per microsecond
   standby_speed: Instructions = 35,  // the standby's instructions per microsecond
+  primary_clock: Time = 0s,          // what the primary's clock shows at boot
+  standby_clock: Time = 0s,          // what the standby's clock, and each spare's, shows at boot
   max_lag: Instructions = 20_000,    // how many instructions the primary may get ahead
   quantum: Interval = 20us,          // the mean time between timer interrupts
   latency: Time = 50us,              // the least that a message takes

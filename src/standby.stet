@@ -45,7 +45,7 @@ pub fn Standby.new(program: Program, settings: Settings, rng: random.Rng) -> Sta
     history: proof_only(History { boot: kernel }),
     kernel,
     settings,
-    driver: Driver(rng, settings.quantum, settings.stop_at),
+    driver: Driver(rng, settings.quantum, settings.stop_at, settings.standby_clock),
   }
 }
 
@@ -62,7 +62,7 @@ pub fn Standby.spare(self, arrives_at: Duration, rng: random.Rng) -> Standby {
     history: proof_only(@history.copied(@kernel)),
     kernel: copy @kernel,
     settings: @settings,
-    driver: Driver(rng, @settings.quantum, @driver.stop_at),
+    driver: Driver(rng, @settings.quantum, @driver.stop_at, @driver.clock_at_boot),
     last_event_at: @kernel.instructions,
     heard_at: arrives_at,
     last_ack: Ack { records: @kernel.position, instructions: @kernel.instructions },
