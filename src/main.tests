@@ -1109,3 +1109,13 @@ test "both commands describe the clocks, and refuse a bad one" with scenarios {
     }
   })
 }
+
+test "the longest run counts from boot, so a reading can pass 2^56" with scenarios {
+  with_tool(() => {
+    // Each instruction waits 20 years for a round trip, so the clock is read after 2,220 years.
+    write_file("slow.asm", ".task 0\nset r2, 55\nsub r2, r2, 1\nbne r2, r0, 1\nclock r1\nhalt")
+    delays = "--max-lag 1 --latency 87600h --jitter 0s --heartbeat 87600h"
+    result = run_command("run slow.asm {delays} --primary-clock 876000h --show-log")
+    expect result.exit_code == 0 and result.stdout.contains("clock +73,163,520,000,000,000us\n")
+  })
+}

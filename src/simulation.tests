@@ -66,6 +66,7 @@ test "at every crash time, each input is answered once, and the clock goes forwa
   settings = Settings {
     primary_speed: 3,
     standby_speed: 1,
+    primary_clock: each(0s, 40us, 1h),
     latency: 2us,
     jitter: 4us,
     heartbeat: 5us,
@@ -90,6 +91,18 @@ test "after a takeover, the standby runs at its own speed, and with its own time
   // It takes charge at 270us, runs from 271us, and preempts task 0 a microsecond later.
   expect world.standby.kernel.instructions == 700
   expect world.values() == [272]
+}
+
+test "a reading holds a slower clock back only if its record survives the crash" {
+  program = assembler.assemble(".task 0\nclock r1\nrecv r2\nclock r2\nsend r1\nsend r2\nhalt")
+  var outcomes = Set<List<Int>>()
+  for seed in 1..=20 {
+    settings = Settings { primary_clock: 1s, jitter: 0s, seed }
+    outcomes.add(run(program, inputs.parse("500 7"), settings, [1us]).values())
+  }
+
+  // The takeover is 50us later if any of the frame gets through.
+  expect outcomes.keys().sorted() == [[251, 500], [301, 500], [1_000_000, 1_000_000]]
 }
 
 test "with any seed, one early crash loses a record and another loses none" {
@@ -243,6 +256,7 @@ data Trial {
   tasks: Small,
   arrivals: List<Soon>,
   speeds: (Small, Small),
+  clocks: (inputs.Time, inputs.Time),
   max_lag: Soon,
   quantum: Small,
   latency: Small,
@@ -266,6 +280,8 @@ fn Trial.start_with(
   settings = Settings {
     primary_speed: @speeds.0,
     standby_speed: @speeds.1,
+    primary_clock: @clocks.0,
+    standby_clock: @clocks.1,
     max_lag: @max_lag + 1,
     quantum: @quantum * 1us,
     latency: (@latency - 1) * 1us,
@@ -393,6 +409,7 @@ test "a long queue is answered, even at one instruction for each round trip" {
     tasks: 1,
     arrivals: List.filled(247, 0),
     speeds: (1, 1),
+    clocks: (0s, 0s),
     max_lag: 0,
     quantum: 1,
     latency: 4,
@@ -486,6 +503,20 @@ test "with spares too, a run is the same if it skips quiet time, and knows its c
   fast.finish(requests)
   plain.audit_ending(requests)
   expect report.describe_run(fast, requests.size) == report.describe_run(plain, requests.size)
+}
+
+test "the clocks change nothing for a program that never reads them" (relay: Relay) {
+  lines = relay.trial.lines.filter(line => line is not :clock)
+  var reports = List<Text>()
+  for clocks in [relay.trial.clocks, (0s, 0s)] {
+    clockless = Relay { ..relay, trial: Trial { ..relay.trial, lines, clocks } }
+    var (world, requests) = clockless.start_any()
+    world.audit = Audit(keeps_history: true)
+    clockless.play(edit world, requests, _ => {})
+    reports.push(report.describe_run(world, requests.size))
+  }
+
+  expect reports[0] == reports[1]
 }
 
 test "a machine that makes a copy keeps its speed and its timer" {
