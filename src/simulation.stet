@@ -57,6 +57,7 @@ pub type Simulation {
   pub readonly repeaters: Set<Machine> = Set(),  // Of each repeat's two senders, the later machine.
   pub readonly most_instructions_behind: Int = 0,
   first_kernel: ProofOnly<Kernel>,
+  given_settings: ProofOnly<Settings>,
   earlier_log: LogSize = LogSize {},  // That of the pairs before this one.
 }
 
@@ -95,6 +96,11 @@ pub fn run(
   // Each machine is told to stop just when the user asked.
   claim before Driver.advance(driver, _, _, _, _) { driver.stop_at == settings.stop_at }
 
+  // Tasks have the primary's clock until the first crash, and the standby's on every later machine.
+  claim before Driver.advance(driver, _, _, time, _) {
+    driver.clock_at_boot == clock_in_charge(settings, crash_times, time)
+  }
+
   // Every heartbeat is simulated, so no run starts that could wait over a billion of them for its
   // last input, or over a million for a message.
   claim before Simulation.finish(_, _) {
@@ -122,6 +128,7 @@ fn Simulation.new(program: Program, settings: Settings, crash_times: [Duration])
     standby: Standby(program, settings, random.stream(settings.seed, 1)),
     network: Network(settings, random.stream(settings.seed, 2)),
     first_kernel: proof_only(Kernel(program)),
+    given_settings: proof_only(settings),
     seed: settings.seed,
     crash_times,
     stop_at: settings.stop_at,
@@ -262,9 +269,15 @@ fn Simulation.tick(edit self, inputs: [Input]) fails Violation {
   // The inputs are delivered once each and in order, before a takeover and after it.
   claim if succeeds { @standby.history.follows(inputs) }
 
-  // Whichever machine is in charge goes by the true time, for its tasks, its inputs and its stop.
+  // Whichever machine is in charge goes by the true time, for its clock, its inputs and its stop.
   claim before Driver.advance(driver, _, _, time, _) {
     time == old @now and driver.stop_at == old @stop_at
+  }
+
+  // The first crash comes when it's due, and from then on the clock is the standby's.
+  claim if succeeds and @crashes.is_empty() { @crash_times.first() != @now }
+  claim before Driver.advance(driver, _, _, time, _) {
+    driver.clock_at_boot == clock_in_charge(old @given_settings, old @crash_times, time)
   }
 
   if @service is :up and @next_crash_at() == @now { @crash() }
@@ -285,7 +298,7 @@ fn Simulation.tick(edit self, inputs: [Input]) fails Violation {
 
 fn Simulation.crash(edit self) {
   proved require @is_sound() and @counts_crashes() and @service is :up and @next_crash_at() == @now
-  claim @is_sound() and @counts_crashes()
+  claim @is_sound() and @counts_crashes() and @crashes.size == old @crashes.size + 1
 
   // The service goes on just if a successor is ready.
   claim (@service is :up) == not @was_exposed()
@@ -444,6 +457,12 @@ spec fn Simulation.was_exposed(self) -> Bool {
   if @crashes.size < 2 { return false }
   spare = @spares.get(@crashes.size - 2) else return true
   @crashes[@crashes.size - 1].at <= spare.arrives_at
+}
+
+// What the clock of the machine that's in charge at this time showed at boot.
+spec fn clock_in_charge(settings: Settings, crash_times: [Duration], time: Duration) -> Duration {
+  has_crashed = crash_times.first() is some(first) and 0s <= first <= time
+  if has_crashed { settings.standby_clock } else { settings.primary_clock }
 }
 
 spec fn is_within_reach(inputs: [Input], settings: Settings) -> Bool {

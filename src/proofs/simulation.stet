@@ -71,17 +71,29 @@ spec fn Simulation.standby_has_causes(self, outputs: [Output]) -> Bool {
   every output in outputs { @standby.log().causes(output) }
 }
 
-// Both machines have the user's time to stop. A live primary is run in time for its heartbeat, and
-// the standby will hear that in time.
+// Both machines have the user's clocks and time to stop. A live primary is run in time for its
+// heartbeat, and the standby will hear that in time.
 spec fn Simulation.is_on_time(self) -> Bool {
   0 <= @now.micros() <= 1 << 56
     and @counts_crashes()
+    and @has_right_clocks()
     and @primary.driver.stop_at == @stop_at
     and @standby.driver.stop_at == @stop_at
     and @primary.settings.heartbeat == @standby.settings.heartbeat
     and (@has_crashed
       or (@now <= @primary.heartbeat_at
         and @standby.hears_primary(@network, @primary.heartbeat_at)))
+}
+
+// Only the first machine has the primary's clock, and it lives just until the first crash is due.
+spec fn Simulation.has_right_clocks(self) -> Bool {
+  settings = @given_settings
+  @standby.driver.clock_at_boot == settings.standby_clock
+    and @primary.driver.clock_at_boot
+      == (if @spares.is_empty() { settings.primary_clock } else { settings.standby_clock })
+    and if @crash_times.first() is some(first) {
+      if @crashes.is_empty() { not 0s <= first < @now } else { 0s <= first <= @now }
+    }
 }
 
 spec fn Simulation.follows(self, inputs: [Input]) -> Bool {
