@@ -274,6 +274,9 @@ fn Simulation.tick(edit self, inputs: [Input]) fails Violation {
     time == old @now and driver.stop_at == old @stop_at
   }
 
+  // No takeover or copy turns back the time that the surviving tasks have read.
+  claim if succeeds { @standby.kernel.clock >= old @standby.kernel.clock }
+
   // The first crash comes when it's due, and from then on the clock is the standby's.
   claim if succeeds and @crashes.is_empty() { @crash_times.first() != @now }
   claim before Driver.advance(driver, _, _, time, _) {
@@ -383,6 +386,7 @@ fn Simulation.run_standby(edit self, inputs: [Input]) fails Violation {
   claim if succeeds { @is_sound() and @follows(inputs) and @is_on_time() }
   claim if succeeds and @standby.is_done() { @standby.log().records == @standby.history.records }
   claim if succeeds { (old @standby).log().is_start_of(@standby.log()) }
+  claim if succeeds { @standby.kernel.clock >= old @standby.kernel.clock }
   claim if succeeds and old @standby.role is not :in_charge(_) {
     @standby.history.is_start_of(@primary.history)
   }

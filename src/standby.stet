@@ -107,6 +107,9 @@ pub fn Standby.run<E>(
     }
   }
 
+  // Its tasks' time never goes backward, whether a reading is from the log or from its own clock.
+  claim if succeeds { @kernel.clock >= old @kernel.clock }
+
   // No record comes after a shutdown.
   claim if succeeds and @kernel.mode is :off { @log().records == @history.records }
 
@@ -200,6 +203,7 @@ fn Standby.replay_next(edit self, edit budget: Size) -> Checkpoint? fails Imposs
     @forgotten() == (old self).forgotten() and (old @history).is_start_of(@history)
   }
 
+  claim @kernel.clock >= old @kernel.clock
   claim if succeeds and result is none { @pending.is_empty() or @kernel.mode is :running }
   claim if @role is :in_charge(_) { identical(self, old self) }
   claim if succeeds and result is some(checkpoint) {
