@@ -39,6 +39,15 @@ test "$(awk '{ print $3 }' outputs | sort -u | wc -l)" -eq 10
 awk '{ print $1 }' outputs | cmp - expected
 awk '{ print $5 }' outputs | sort -n | cmp - expected
 
+# Whichever clock is 100 years ahead, no stamp is earlier than the one before.
+printf '.task 0\nrecv r1\nclock r1\nsend r1\njump 0\n' > stamp.asm
+for clock in --primary-clock --standby-clock; do
+  "$PROGRAM" run stamp.asm --input echo.in --spare-after 1ms $crashes $clock 876000h > report
+  awk '$2 ~ /us$/ && $3 ~ /^(primary|standby|spare-[1-8])$/ { print $5 }' report > stamps
+  test "$(wc -l < stamps)" -eq $count
+  sort -c -n stamps
+done
+
 # A crash at every microsecond, with a slower standby and a faster one, has to meet the hard cases.
 head -n 40 echo.in > short.in
 for speed in 7 500; do
