@@ -48,7 +48,7 @@ Checks
 ```
 
 The first of these lists the log of a data race. The second runs the bank once for each microsecond
-at which the primary could crash, and the third lists the speeds and delays that you can set.
+at which the primary could crash, and the third lists the speeds, clocks and delays you can set.
 
     tmp/shadow run examples/race.asm --crash-at 500us --standby-speed 10 --show-log
     tmp/shadow sweep examples/bank.asm --input examples/bank.in
@@ -94,6 +94,18 @@ End then describes the machine that crashed.
 counts describe only that crash, and include the runs that lost the service, which break no rule.
 It refuses given crashes that lose the service, or that leave no time to try.
 
+## Clocks
+`--primary-clock` and `--standby-clock` say what each machine's clock shows at boot, from 0s, the
+default, to 100 years. `run` and `sweep` take either or both, and a spare's clock is the same as the
+standby's. The `clock` instruction reads the clock of the machine in charge. With
+`--primary-clock 1s`, a task reads 1000100 at 100us. A record holds the difference from the reading
+before, or from 0, so the log lists that as `clock +1,000,100us`. All other times, in the input
+file, the options, the limits and the report, count from boot.
+
+The tasks' time never goes backward. If a machine takes over with a clock that's behind the last
+reading, they get that reading again until its clock catches up. Until then their stamps are equal,
+and a task that waits for time to pass keeps waiting, so it may need `--stop-at`.
+
 ## Limits
 Every heartbeat is simulated, and a sweep makes a whole run for each crash time. So work is refused
 if it's over one of these limits, which are tried in order. Exactly at a limit is allowed.
@@ -137,7 +149,7 @@ a name or a signed 32-bit decimal number. `#` starts a comment.
 | `load a, x`, `store`, `swap` | Reads, writes or atomically exchanges the word at address x |
 | `jump x`, `call a, x` | Goes to x. `call` leaves the place to return to in a |
 | `beq a, b, x`, `bne`, `blt`, `bge` | Goes to x if a = b, a ≠ b, a < b or a ≥ b |
-| `clock a` | a = microseconds since boot |
+| `clock a` | a = the clock of the machine in charge, in microseconds, or the last reading if that's later |
 | `recv a` | Waits for the next input |
 | `send x` | Outputs x |
 | `yield`, `halt` | Gives up this turn, or ends the task |
@@ -163,7 +175,9 @@ Each line of an input file has a time in microseconds since boot and a word, in 
   the file's order, and each leaves it, oldest first, for the register of one `recv`. Short of
   `--stop-at`, a machine chooses to shut down only when no task is ready or has an input to wait for.
 - **The standby never gives up on a live primary.**
-- **A task reads the simulated time,** and a kernel's clock never goes backward.
+- **A task reads the clock of the machine in charge,** or the last reading if that's later. That's
+  the time since boot plus `--primary-clock` until the first crash, and plus `--standby-clock` from
+  then on. A kernel's clock never goes backward, even across a takeover or a copy.
 - Each task starts at its entry, with its registers and memory at 0, and an output has the word and
   the task of its `send`.
 - A crash doesn't change when the primary's surviving messages are due.
@@ -203,6 +217,7 @@ these checks are what `sweep` means by "every run kept the rules".
 - When a copy is made and how long it takes, and that a service which had finished isn't called lost.
 - What each instruction does, against a plain interpreter, and the bank, against a plain ledger.
 - The order and length of turns, each machine's speed, the limit on lag, and the links' delays.
+- That the clocks change nothing for a program that never reads them.
 - That a crash does lose records and outputs, and that the audit catches each kind of broken rule.
 - That crashes a microsecond apart draw their losses independently, and that `run --crash-at`
   repeats a sweep's run.
