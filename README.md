@@ -175,9 +175,9 @@ Each line of an input file has a time in microseconds since boot and a word, in 
   the file's order, and each leaves it, oldest first, for the register of one `recv`. Short of
   `--stop-at`, a machine chooses to shut down only when no task is ready or has an input to wait for.
 - **The standby never gives up on a live primary.**
-- **A task reads the clock of the machine in charge,** or the last reading if that's later. That's
-  the time since boot plus `--primary-clock` until the first crash, and plus `--standby-clock` from
-  then on. A kernel's clock never goes backward, even across a takeover or a copy.
+- **A task reads the clock of the machine in charge,** or the last reading if that's later. The
+  clock is the time since boot, plus `--primary-clock` until the first crash, or `--standby-clock`
+  from then on. The tasks' time never goes backward, even across a takeover or a copy.
 - Each task starts at its entry, with its registers and memory at 0, and an output has the word and
   the task of its `send`.
 - A crash doesn't change when the primary's surviving messages are due.
