@@ -162,28 +162,30 @@ Each line of an input file has a time in microseconds since boot and a word, in 
   registers, however the instructions are split among microseconds. Until it takes over, the standby
   applies just the primary's events, in order and at their counts, even if a crash cuts a record.
   A spare starts with just the kernel of the machine that made its copy.
-- **Output is held.** An output leaves the primary only when the standby really holds records whose
-  replay sends that very output, and the standby never drops or rewrites a record that it holds.
-  The outbox gives up its oldest output as soon as it's shown an ack that covers it.
+- **Output is held.** An output leaves the primary only once the standby has the records that cause
+  it, and the standby never drops or rewrites a record. Between a takeover and the next copy there's
+  no standby, so nothing is held.
 - **Each output is accepted once, with no gaps.** The standby keeps each until the receiver has it.
-  No machine sends a gap, or a second version of an output, even if the service is lost. Any other
-  run ends with the service shut down, and the receiver has exactly the outputs that were made on
-  the way from boot to its last kernel, including the last.
+  No machine sends a gap, or a second version of an output, even if the service is lost. If a run
+  ends and the service isn't lost, then it has shut down, and the receiver has all of its outputs
+  and no others.
 - **Only a crash with no successor ready loses the service.** That's never the first crash, nor one
-  that comes after its machine's copy has arrived. When a copy leaves and arrives is only tested.
-- **No input is skipped or delivered twice,** across takeovers too. They join the kernel's queue in
-  the file's order, and each leaves it, oldest first, for the register of one `recv`. Short of
-  `--stop-at`, a machine chooses to shut down only when no task is ready or has an input to wait for.
+  that comes after its machine's copy has arrived.
+- **Inputs are delivered in order, with none skipped or repeated,** across takeovers too. They wait
+  in a queue, and each `recv` takes the oldest. Before `--stop-at`, the scheduler shuts down only when
+  no task is ready or has an input to wait for. If every task halts or faults, the remaining inputs
+  are never read, even those that were delivered.
 - **The standby never gives up on a live primary.**
 - **A task reads the clock of the machine in charge,** or the last reading if that's later. The
   clock is the time since boot, plus `--primary-clock` until the first crash, or `--standby-clock`
-  from then on. The tasks' time never goes backward, even across a takeover or a copy.
-- Each task starts at its entry, with its registers and memory at 0, and an output has the word and
-  the task of its `send`.
+  from then on. The tasks' time never goes backward, even across a takeover or a copy. If a crash
+  loses a reading's record, it's as if that reading was never taken, and no output has shown it.
+- Each task starts at its entry, with its registers and memory at 0. An output has the word that the
+  kernel was given to send, and names the task that sent it.
 - A crash doesn't change when the primary's surviving messages are due.
 - A run is refused for its size just when it's over one of the first two limits, and before any of
-  it is simulated. A sweep never tries more than 1,000,000 crashes. Given when its crashes may
-  start and end, the step that it works out for a refusal is the least that's allowed.
+  it is simulated. A sweep never tries more than 1,000,000 crashes. When it refuses a span of time as
+  too long, the `--step` that it advises is the least that's allowed for that span.
 - A run that fails one of the checks below exits with 1, even in a sweep.
 - No byte code can crash the interpreter, make it overrun its count of instructions, or change a
   word of memory without listing it for the comparison below.
@@ -194,13 +196,17 @@ The claims on a whole run are in src/simulation.stet, and src/history.stet defin
 - They say that nothing wrong happens, and not that a run gets to its end. One that stalled, panicked
   or refused a good record would satisfy them, so that's left to the checks and the tests.
 - They show that both machines do the same with an instruction, and not that it's the right thing.
+  That leaves out which word a `send` gives the kernel, and which register a `recv` or `clock` fills.
 - They're about the simulated links, which keep their order, never exceed the latency and the jitter,
   and lose only what a machine was sending when it crashed.
-- That `step`, `Kernel.handle` and `Kernel.apply` return is assumed, where a claim replays them.
-- They start from the assembled program and the parsed inputs, and end at the receiver's list.
+- They take it that clients send an input again if a crash lost its record.
+- Where they replay a log, they assume that the code for each instruction and event returns. That's
+  `step`, `Kernel.handle` and `Kernel.apply`.
+- They start once the files and options have been read, and end before the report is written.
 
 **Checked in every run,** by an audit that doesn't rely on the proofs. A failure exits with 1, and
-these checks are what `sweep` means by "every run kept the rules".
+these checks are all that `sweep` means by "every run kept the rules". A run passes them even if its
+tasks fault and leave requests unanswered.
 - A spare's kernel is the same as the one that it was copied from.
 - The standby can apply each record, and at every log position, both machines have identical task
   memory and registers. Memory is compared by the words written since the position before, and not
@@ -214,7 +220,9 @@ these checks are what `sweep` means by "every run kept the rules".
 
 **Only tested**
 - That each takeover finishes, and that the service then answers every input.
-- When a copy is made and how long it takes, and that a service which had finished isn't called lost.
+- That a held output leaves as soon as the standby's ack arrives.
+- When a copy is made and how long it takes, and that no crash after the first is left out.
+- That a service which had finished isn't called lost. REVIEWS.md has a case where it is.
 - What each instruction does, against a plain interpreter, and the bank, against a plain ledger.
 - The order and length of turns, each machine's speed, the limit on lag, and the links' delays.
 - That the clocks change nothing for a program that never reads them.
