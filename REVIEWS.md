@@ -67,3 +67,69 @@ README.md or NOTES.md allows each of these, but they could hurt a user.
    crash it answers all three inputs.
 3. **Should End count the inputs that no task read?** If three arrive while the only task works on
    the first, and it then halts, the report says "3 of 3 inputs delivered" and nothing more.
+
+## 2027-01-08, a second review, of 625c99b
+No new bug. The code is the same as in the review above, so its bugs and questions still stand.
+
+**Tried**
+- 6,000 random programs, drawn from every instruction, in about 32,000 runs. A separate interpreter
+  replayed each program's `--show-log`, and got the same outputs, turns, faults and unfinished tasks.
+  It got the same outputs across takeovers too, in 4,203 runs with `--spare-after 1us`.
+- Crashes at a record, at `--stop-at`, at a takeover, at a copy, at its arrival and a microsecond
+  later. None changed an earlier record or output, or lost the service with a spare ready. With no
+  crash, each output arrived within three message delays and a microsecond.
+- The same runs, and 1,500 sweeps, against builds from before the clocks, the spares and the limits.
+  They print the same bytes wherever the tickets say that they must.
+- Sweeps with 403 seeds, which each lost records in some runs and not in others. A million heartbeats
+  in flight at a crash, delays of 100 years, and 17 million outputs.
+- Times with fractions and odd units, repeated options, names that look like registers or
+  instructions, Unicode spaces, and files in Latin-1 or UTF-16, or with a lone CR ending each line.
+
+### For the owner to decide
+No rule forbids these, but they could hurt a user. The worst are first.
+
+1. **Should a sweep say when a takeover leaves the tasks stuck?** These two tasks take two locks in
+   opposite orders, which is a mistake that a takeover can expose. Save this as locks.asm.
+
+       .task a
+       .task b
+       a: set r1, 1
+       jump go
+       b: set r2, 1
+       go: set r3, 1
+       first: swap r3, r1
+       bne r3, r0, first
+       set r4, 300
+       work: sub r4, r4, 1
+       bne r4, r0, work
+       set r3, 1
+       second: swap r3, r2
+       bne r3, r0, second
+       send r1
+       store r0, r2
+       store r0, r1
+       halt
+
+   `shadow run locks.asm` sends both outputs and ends at 388us, so it seems to need no `--stop-at`.
+   `shadow sweep locks.asm` printed nothing, and was stopped after a minute. With `--stop-at 10ms` it
+   says "every run kept the rules", though 27 of its 389 runs never send anything. A count of faults,
+   as in the first review's question 2, would miss these runs.
+2. **Should a lost service's report say how far the service really got?** Run the bank with
+   `--input examples/bank.in --standby-speed 1 --crash-at 1000us --crash-at 1001us`. Seven replies are
+   accepted, but End says "3 of 11 inputs delivered", since it describes the standby, as README.md
+   says. Someone who went on from the fourth request would send three paid transfers again.
+3. **Should requests ever be dropped without a warning?** A sweep doesn't say how many it read, so in
+   both of these cases it says "every run kept the rules" of a trace that it never tried.
+   - A file whose lines end in a lone CR, and which starts with a comment, is read as one comment.
+     `printf '# requests\r100 120600\r200 0\r'` makes one, and `run` says "0 of 0 inputs delivered".
+   - With `--input a.in --input b.in`, a.in is ignored, though a repeated `--crash-at` adds a crash.
+4. **Should Lag count the output that a crash found held?** Run one task of `send 5` and `halt` with
+   `--heartbeat 1s --crash-at 100us`. Its output is logged at 0us and accepted at 2,000,192us, and the
+   report says "output held for its ack: none to measure". So the longest waits can be left out.
+5. **Should outputs have a limit, or README.md give their cost in memory?** One task of `go: send 1`
+   and `jump go` takes 2 GB with `--stop-at 1s`. If `--stop-at` is forgotten, it doesn't just run on:
+   it had taken 1.6 GB when it was stopped after 10 s.
+6. **Should a long sweep say how long it will take?** README.md warns of work that's near a limit. A
+   tenth of a second of bank requests, one every 40us, has only a tenth of the crash times allowed.
+   Its sweep printed nothing, and was stopped after two minutes. With `--step 200us` it takes 8 s, so
+   the whole would take about 27 minutes.
