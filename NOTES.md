@@ -1,10 +1,7 @@
 # Notes
 
 ## Open questions
-- What should a task read after a takeover, if the new machine's clock is behind the last reading?
-  That machine's own time would break rule 6. For now the last reading is repeated until its clock
-  catches up. So payments can share a stamp, and a task that waits for time to pass waits that much
-  longer, which can be 100 years.
+None.
 
 ## Rules that must always hold
 From a copy on, "the primary" is the machine that made it, and "the standby" is its spare.
