@@ -1119,3 +1119,67 @@ test "the longest run counts from boot, so a reading can pass 2^56" with scenari
     expect result.exit_code == 0 and result.stdout.contains("clock +73,163,520,000,000,000us\n")
   })
 }
+
+test "a sweep counts the crashes that make a task fault" with scenarios {
+  expected = """
+    Sweep
+      3,352 runs, with a crash from 0us to 3,351us
+      3,326 takeovers, at most 338us after the crash
+      log records were lost in 143 runs
+      the receiver dropped repeats in 517 runs
+      a task faulted in 2,902 runs, first with a crash at 101us
+      every run kept the rules
+
+    """
+
+  with_tool(() => {
+    // It divides by the time since its last reading, which is 0 while a clock catches up.
+    write_file(
+      "rate.asm",
+      ".task go\ngo: recv r1\nclock r2\nsub r3, r2, r4\nset r4, r2\ndiv r5, r1, r3\nsend r5\njump go\n",
+    )
+    write_file("rate.in", "100 1000000\n1500 1000000\n3000 1000000\n")
+    expect run_command("sweep rate.asm --input rate.in --primary-clock 1s")
+      == CommandResult { stdout: expected }
+  })
+}
+
+// Two tasks take two locks in opposite orders, so some time slices deadlock them.
+const locks = """
+  .task a
+  .task b
+  a: set r1, 1
+  jump go
+  b: set r2, 1
+  go: set r3, 1
+  first: swap r3, r1
+  bne r3, r0, first
+  set r4, 300
+  work: sub r4, r4, 1
+  bne r4, r0, work
+  set r3, 1
+  second: swap r3, r2
+  bne r3, r0, second
+  send r1
+  store r0, r2
+  store r0, r1
+  halt
+  """
+
+test "a sweep counts the crashes that leave a task unfinished" with scenarios {
+  expected = """
+    Sweep
+      389 runs, with a crash from 0us to 388us
+      354 takeovers, at most 335us after the crash
+      log records were lost in 47 runs
+      the receiver dropped repeats in 196 runs
+      a task was left unfinished in 27 runs, first with a crash at 0us
+      every run kept the rules
+
+    """
+
+  with_tool(() => {
+    write_file("locks.asm", locks)
+    expect run_command("sweep locks.asm --stop-at 10ms") == CommandResult { stdout: expected }
+  })
+}
