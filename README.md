@@ -61,6 +61,16 @@ a run's crash lost the service, and 101 if the report couldn't be written.
 The seed and the crash time together decide what a crash loses, so each of a sweep's crashes draws
 its own loss. To repeat one of its runs, give `run` the same settings and seed, and that `--crash-at`.
 
+A crash can harm the tasks without breaking a rule, so a sweep also prints either of these lines if
+it has any runs to count:
+
+    a task faulted in 2,902 runs, first with a crash at 101us
+    a task was left unfinished in 1 run, first with a crash at 0us
+
+A run counts once for a line if its End says that of a task, and the run without the sweep's crash
+doesn't say it of the same task. Any two faults count as alike, and a run that loses the service
+doesn't count. The exit code is still 0.
+
 ## Spares and more crashes
     tmp/shadow run examples/bank.asm --input examples/bank.in --spare-after 50us \
       --crash-at 300us --crash-at 883us
@@ -206,7 +216,7 @@ The claims on a whole run are in src/simulation.stet, and src/history.stet defin
 
 **Checked in every run,** by an audit that doesn't rely on the proofs. A failure exits with 1, and
 these checks are all that `sweep` means by "every run kept the rules". A run passes them even if its
-tasks fault and leave requests unanswered.
+tasks fault and leave requests unanswered, which a sweep counts on lines of their own.
 - A spare's kernel is the same as the one that it was copied from.
 - The standby can apply each record, and at every log position, both machines have identical task
   memory and registers. Memory is compared by the words written since the position before, and not

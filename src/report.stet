@@ -2,7 +2,7 @@
 import ./audit { Delays, Logged }
 import ./event_log { Event }
 import ./simulation { Machine, Simulation }
-import ./sweep { Summary }
+import ./sweep { Harm, Summary }
 
 pub fn describe_run(world: Simulation, input_count: Size) -> Text {
   var sections = List<Text>()
@@ -31,10 +31,16 @@ pub fn describe_sweep(summary: Summary) -> Text {
   lines.append([
     "log records were lost in {summary.runs_with_lost_records.with_noun("run")}",
     "the receiver dropped repeats in {summary.runs_with_repeats.with_noun("run")}",
-    "every run kept the rules",
   ])
+  if summary.faults is some(harm) { lines.push("a task faulted {extent(harm)}") }
+  if summary.unfinished is some(harm) { lines.push("a task was left unfinished {extent(harm)}") }
 
+  lines.push("every run kept the rules")
   section("Sweep", lines)
+}
+
+fn extent(harm: Harm) -> Text {
+  "in {harm.runs.with_noun("run")}, first with a crash at {micros(harm.first_crash_at)}"
 }
 
 fn micros(time: Duration) -> Text { "{time.micros().with_commas()}us" }
@@ -173,14 +179,13 @@ fn ending(world: Simulation, input_count: Size) -> Text {
   var lines: List<Text> = [
     "at {micros(world.now)}, after {kernel.instructions.with_noun("instruction")}, with {delivered}",
   ]
+  unfinished = world.unfinished_tasks(input_count)
   for id, task in kernel.tasks {
     if task.status is :faulted(fault) {
       lines.push("task {id} {fault.message}, at pc {task.context.pc}")
     }
 
-    if world.audit.is_unfinished(task, kernel, input_count) {
-      lines.push("task {id} was stopped before it had finished")
-    }
+    if unfinished.has(id) { lines.push("task {id} was stopped before it had finished") }
   }
 
   section("End", lines)

@@ -9,7 +9,7 @@ import ./bytecode { Program }
 import ./driver { Driver }
 import ./history { History }
 import ./inputs { Input }
-import ./kernel { ImpossibleEvent, Kernel, Output }
+import ./kernel { ImpossibleEvent, Kernel, Output, Task }
 import ./network { Connection, Network, keep_earlier }
 import ./primary { Primary }
 import ./receiver { Receiver }
@@ -140,6 +140,24 @@ pub fn Simulation.is_lost(self) -> Bool { @service is :lost(_) }
 // The kernel that the service's story ends with.
 pub fn Simulation.last_kernel(self) -> read Kernel {
   if @ends_on_primary() { @primary.kernel } else { @standby.kernel }
+}
+
+pub fn Simulation.faulted_tasks(self) -> Set<Int> {
+  @tasks_where(task => task.status is :faulted(_))
+}
+
+// The tasks that were stopped before they had finished.
+pub fn Simulation.unfinished_tasks(self, input_count: Size) -> Set<Int> {
+  @tasks_where(task => @audit.is_unfinished(task, @last_kernel(), input_count))
+}
+
+fn Simulation.tasks_where(self, matches: fn(Task) -> Bool) -> Set<Int> {
+  var ids = Set<Int>()
+  for id, task in @last_kernel().tasks {
+    if matches(task) { ids.add(id) }
+  }
+
+  ids
 }
 
 fn Simulation.ends_on_primary(self) -> Bool { @service is :finished(:primary) | :lost(:primary) }

@@ -19,7 +19,12 @@ pub data Summary {
   runs_with_lost_service: Size = 0,
   runs_with_lost_records: Size = 0,
   runs_with_repeats: Size = 0,
+  faults: Harm? = none,
+  unfinished: Harm? = none,
 }
+
+// The runs in which a task met a fate that it doesn't meet with just the given crashes.
+pub data Harm { runs: Size, first_crash_at: Duration }
 
 pub data BrokenByCrash { at: Duration, violation: Violation }
 
@@ -52,6 +57,7 @@ pub fn run(
     }
 
     summary.add(at, given.size, world)
+    summary.add_harm(at, world, baseline, inputs.size)
   }
 
   summary
@@ -66,5 +72,27 @@ fn Summary.add(edit self, crash_at: Duration, victim: Machine, world: Simulation
     @takeovers += 1
     @longest_outage = max(@longest_outage, takeover.resumed_at - crash_at)
     if takeover.position < world.crashes[victim].position { @runs_with_lost_records += 1 }
+  }
+}
+
+fn Summary.add_harm(
+  edit self,
+  crash_at: Duration,
+  world: Simulation,
+  baseline: Simulation,
+  input_count: Size,
+) {
+  if world.is_lost() { return }
+  if not baseline.faulted_tasks().has_all(world.faulted_tasks()) { count(edit @faults, crash_at) }
+  if not baseline.unfinished_tasks(input_count).has_all(world.unfinished_tasks(input_count)) {
+    count(edit @unfinished, crash_at)
+  }
+}
+
+fn count(edit harm: Harm?, crash_at: Duration) {
+  if edit harm is some(seen) {
+    seen.runs += 1
+  } else {
+    harm = Harm { runs: 1, first_crash_at: crash_at }
   }
 }
