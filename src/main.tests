@@ -1183,3 +1183,54 @@ test "a sweep counts the crashes that leave a task unfinished" with scenarios {
     expect run_command("sweep locks.asm --stop-at 10ms") == CommandResult { stdout: expected }
   })
 }
+
+const bank: Str = embed "../examples/bank.asm"
+const bank_requests: Str = embed "../examples/bank.in"
+
+test "a lost service's End describes the machine that was last in charge" with scenarios {
+  expected = """
+    Output
+      number     accepted  from     task  value
+           1        302us  primary     1  120600
+           2        345us  primary     1  -130700
+           3        359us  primary     2  -140800
+           4        607us  primary     3  250300
+           5        674us  primary     1  10000
+           6        911us  primary     2  561200
+           7        932us  primary     2  670050
+
+    Log
+      123 bytes in 39 records, for 11,126 instructions
+      2 preemptions, 11 dispatches, 9 inputs, 5 clock readings, 9 outputs, 3 markers
+
+    Lag
+      the standby was at most 10,275 instructions behind
+      from logging to replay: mean 96us, longest 160us
+      output held for its ack: mean 125us, longest 130us
+
+    Takeover
+      the primary crashed at 1,000us, at log position 39 and instruction 11,126
+      the standby crashed at 1,001us, at log position 8 and instruction 878
+      the service was lost: no standby was ready
+
+    End
+      at 1,001us, after 11,126 instructions, with 9 of 11 inputs delivered
+      task 1 was stopped before it had finished
+      task 2 was stopped before it had finished
+      task 3 was stopped before it had finished
+
+    Checks
+      memory and registers were identical at 8 log positions
+      no output left the primary before the standby had its record
+      7 outputs accepted, each once and with no gaps, and 0 repeats dropped
+
+    """
+
+  with_tool(() => {
+    write_file("bank.asm", bank)
+    write_file("bank.in", bank_requests)
+    crashes = "--crash-at 1000us --crash-at 1001us"
+    expect run_command("run bank.asm --input bank.in --standby-speed 1 {crashes}")
+      == CommandResult { exit_code: 3, stdout: expected }
+  })
+}
