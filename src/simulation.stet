@@ -77,6 +77,9 @@ pub fn run(
       and result.last_history().follows(inputs)
   }
 
+  // Lost or not, that kernel had made every output that was accepted.
+  claim if succeeds { result.receiver.accepted.is_prefix_of(result.last_history().outputs()) }
+
   // It goes back, copy by copy, to one that booted with this program.
   claim if succeeds { result.last_history().began_with(Kernel(program)) }
 
