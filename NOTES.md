@@ -24,8 +24,10 @@ From a copy on, "the primary" is the machine that made it, and "the standby" is 
 12. With both clocks at 0s, every run and sweep prints just what it did before they could be set.
 13. A program that never reads the clock gets the same report however the clocks are set.
 14. A sweep's counts agree with its runs, made one by one.
+15. End never describes a machine that hadn't yet made every accepted output.
 
-Rules 11 and 12 give way to what README.md says of a sweep's counts of harm to tasks.
+Rules 11 and 12 give way to what README.md says of a sweep's counts of harm to tasks, and of a lost
+service's End.
 
 ## Other rules
 - From a takeover until the copy there's no standby, so the survivor sends its output at once.

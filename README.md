@@ -98,7 +98,7 @@ primary and the standby goes for the new pair. The copy takes a message's delay,
 `run` takes up to nine `--crash-at`, each later than the last. They hit the primary, the standby,
 spare-1 and so on. A spare is ready from the microsecond after its copy arrives. A crash with no
 successor ready loses the service, unless it has shut down and all its output has been accepted.
-End then describes the machine that crashed.
+End's instructions, inputs and tasks are then those of the machine that was last in charge.
 
 `sweep` takes up to eight, and adds one more crash at each multiple of `--step` after the last. Its
 counts describe only that crash, and include the runs that lost the service, which break no rule.
@@ -178,7 +178,7 @@ Each line of an input file has a time in microseconds since boot and a word, in 
 - **Each output is accepted once, with no gaps.** The standby keeps each until the receiver has it.
   No machine sends a gap, or a second version of an output, even if the service is lost. If a run
   ends and the service isn't lost, then it has shut down, and the receiver has all of its outputs
-  and no others.
+  and no others. Lost or not, the machine that End describes had made every accepted output.
 - **Only a crash with no successor ready loses the service.** That's never the first crash, nor one
   that comes after its machine's copy has arrived.
 - **Inputs are delivered in order, with none skipped or repeated,** across takeovers too. They wait

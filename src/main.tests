@@ -476,8 +476,7 @@ test "a service that finished on the primary isn't lost with a standby that's be
     for result in results {
       is_accepted = result.stdout.contains("1 output accepted")
       expect result.exit_code == if is_accepted { 0 } else { 3 }
-      expect is_accepted
-        == result.stdout.contains("after 1,003 instructions, with 0 of 0 inputs delivered\n\n")
+      expect result.stdout.contains("after 1,003 instructions, with 0 of 0 inputs delivered\n\n")
     }
   })
 }

@@ -30,7 +30,7 @@ pub data Spare { takeover: Takeover, words: Size, arrives_at: Duration }
 pub type Side = primary | standby
 
 // A crash with no successor ready takes the service down. If it had finished, that's no loss. Each
-// case names the machine that its story ends with.
+// case names the machine that was last in charge.
 pub type Service = up | finished(Side) | lost(Side)
 
 pub data LogSize { bytes: Size = 0, instructions: Size = 0 }
@@ -78,7 +78,9 @@ pub fn run(
   }
 
   // Lost or not, that kernel had made every output that was accepted.
-  claim if succeeds { result.receiver.accepted.is_prefix_of(result.last_history().outputs()) }
+  claim if succeeds {
+    result.receiver.accepted.is_prefix_of(result.last_history().outputs())
+  }
 
   // It goes back, copy by copy, to one that booted with this program.
   claim if succeeds { result.last_history().began_with(Kernel(program)) }
@@ -193,6 +195,7 @@ fn Simulation.finish(edit self, inputs: [Input]) fails Violation | OutOfTime {
       and @follows(inputs)
       and @counts_crashes()
       and @receiver.accepted.is_prefix_of(@standby.log().outputs())
+      and @receiver.accepted.is_prefix_of(@last_history().outputs())
       and (@is_lost()
         or (@receiver.accepted == @last_history().outputs() and @last_kernel().mode is :off))
   }
@@ -287,6 +290,8 @@ fn Simulation.tick(edit self, inputs: [Input]) fails Violation {
     @receiver.accepted == @last_history().outputs()
   }
 
+  claim if succeeds and @is_lost() { @receiver.accepted.is_prefix_of(@last_history().outputs()) }
+
   // The inputs are delivered once each and in order, before a takeover and after it.
   claim if succeeds { @standby.history.follows(inputs) }
 
@@ -340,15 +345,15 @@ fn Simulation.crash(edit self) {
   }
 
   has_successor = victim is :primary and (@spares.last()?.is_ready(@now) else true)
-  if not has_successor { @service = @service_without(victim) }
+  if not has_successor { @service = @service_without_successor() }
 }
 
-// What becomes of the service if this machine crashes with no successor ready.
-fn Simulation.service_without(self, victim: Side) -> Service {
+// What becomes of the service after a crash with no successor ready.
+fn Simulation.service_without_successor(self) -> Service {
   in_charge: Side = if @standby.role is :in_charge(_) { :standby } else { :primary }
   kernel = if in_charge is :primary { @primary.kernel } else { @standby.kernel }
   has_finished = kernel.mode is :off and kernel.outputs == @receiver.accepted.size
-  if has_finished { :finished(in_charge) } else { :lost(victim) }
+  if has_finished { :finished(in_charge) } else { :lost(in_charge) }
 }
 
 fn Simulation.bring_in_spare(edit self) fails Violation {

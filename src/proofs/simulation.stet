@@ -33,10 +33,9 @@ spec fn Simulation.can_trust(self, connection: Connection) -> Bool {
 spec fn Simulation.is_down_cleanly(self) -> Bool {
   @can_trust(@network.standby)
     and @standby.forgotten() <= @receiver.accepted.size
-    and if @service is :finished(side) {
-      (side is :standby) == (@standby.role is :in_charge(_))
-        and @last_kernel().mode is :off
-        and @last_kernel().outputs <= @receiver.accepted.size
+    and @ends_on_primary() == (@standby.role is not :in_charge(_))
+    and if @service is :finished(_) {
+      @last_kernel().mode is :off and @last_kernel().outputs <= @receiver.accepted.size
     }
 }
 
@@ -114,8 +113,10 @@ proof fn nothing_is_owed(world: Simulation) {
     world.receiver.accepted == world.last_history().outputs()
   }
 
-  accepted_in_order(world.receiver, world.standby.log())
-  if world.service is :finished(:primary) {
-    prove world.standby.log().is_start_of(world.primary.history)
+  claim if world.is_lost() {
+    world.receiver.accepted.is_prefix_of(world.last_history().outputs())
   }
+
+  accepted_in_order(world.receiver, world.standby.log())
+  if world.ends_on_primary() { prove world.standby.log().is_start_of(world.primary.history) }
 }
