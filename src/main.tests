@@ -1233,3 +1233,46 @@ test "a lost service's End describes the machine that was last in charge" with s
       == CommandResult { exit_code: 3, stdout: expected }
   })
 }
+
+test "a lone CR ends a line, in a program and in an input file" with scenarios {
+  expected = """
+    Output
+      number     accepted  from     task  value
+           1        250us  primary     0  7
+           2        550us  primary     0  8
+
+    Log
+      20 bytes in 9 records, for 9 instructions
+      0 preemptions, 3 dispatches, 2 inputs, 0 clock readings, 2 outputs, 2 markers
+
+    Lag
+      the standby was at most 5 instructions behind
+      from logging to replay: mean 50us, longest 50us
+      output held for its ack: mean 100us, longest 100us
+
+    Takeover
+      none: no crash was injected
+
+    End
+      at 650us, after 9 instructions, with 2 of 2 inputs delivered
+
+    Checks
+      memory and registers were identical at 9 log positions
+      no output left the primary before the standby had its record
+      2 outputs accepted, each once and with no gaps, and 0 repeats dropped
+
+    """
+
+  with_tool(() => {
+    write_file("echo.asm", "# echo\r.task go\rgo: recv r1\rsend r1\rjump go\r")
+    write_file("a.in", "# requests\r100 7 # first\r400 8\r")
+    expect run_command("run echo.asm --input a.in --jitter 0s")
+      == CommandResult { stdout: expected }
+
+    write_file("bad.asm", ".task 0\r\rfly r1\r")
+    expect run_command("run bad.asm") == refusal("bad.asm:3: 'fly' isn't an instruction")
+    write_file("a.in", "# requests\r2 7\r\r\n1 8\r")
+    expect run_command("run echo.asm --input a.in")
+      == refusal("a.in:4: the time is earlier than the one before")
+  })
+}
