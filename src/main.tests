@@ -1276,3 +1276,47 @@ test "a lone CR ends a line, in a program and in an input file" with scenarios {
       == refusal("a.in:4: the time is earlier than the one before")
   })
 }
+
+table ProgramLine | text: Str {
+  blank           | ""
+  comment         | "# a comment"
+  task            | ".task 0 # starts at the top"
+  echo            | "recv r1"
+  send            | "send r1"
+  mistake         | "fly r1"
+}
+
+table InputLine | text: Str {
+  blank         | ""
+  comment       | "# a comment"
+  early         | "1 7 # a request"
+  late          | "2 8"
+}
+
+table LineEnd | text: Str {
+  lf          | "\n"
+  cr_lf       | "\r\n"
+  cr          | "\r"
+}
+
+// The space stops a CR from pairing up with the LF that ends a blank line after it.
+fn with_ends(lines: [(Str, LineEnd)], end: LineEnd?) -> Text {
+  lines.map(((text, own)) => " {text}{(end else own).text}").join("")
+}
+
+test "files give the same report or error, however their lines end" (
+  program: List<(ProgramLine, LineEnd)>,
+  requests: List<(InputLine, LineEnd)>,
+) with scenarios {
+  with_tool(() => {
+    var results = List<CommandResult>()
+    for end in [some(LineEnd.lf), :cr_lf, :cr, none] {
+      write_file("any.asm", with_ends(program.map(((line, own)) => (line.text, own)), end))
+      write_file("any.in", with_ends(requests.map(((line, own)) => (line.text, own)), end))
+      results.push(run_command("run any.asm --input echo.in"))
+      results.push(run_command("run echo.asm --input any.in"))
+    }
+
+    for index, result in results { expect result == results[index % 2] }
+  })
+}
