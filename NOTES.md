@@ -25,9 +25,10 @@ From a copy on, "the primary" is the machine that made it, and "the standby" is 
 13. A program that never reads the clock gets the same report however the clocks are set.
 14. A sweep's counts agree with its runs, made one by one.
 15. End never describes a machine that hadn't yet made every accepted output.
+16. A file gives the same answer whether its lines end in LF, CR LF or CR.
 
-Rules 11 and 12 give way to what README.md says of a sweep's counts of harm to tasks, and of a lost
-service's End.
+Rules 11 and 12 give way to what README.md says of a sweep's counts of harm to tasks, of a lost
+service's End, and of line ends.
 
 ## Other rules
 - From a takeover until the copy there's no standby, so the survivor sends its output at once.

@@ -1,5 +1,6 @@
 // Turns assembly text into byte code. README.md describes the language.
 import ./bytecode { Instruction, Op, Program, Register, max_tasks }
+import ./lines
 
 pub data Mistake { line: Int, problem: Problem }
 
@@ -38,7 +39,7 @@ data Outline {
 
 pub fn assemble(source: Str) -> Program fails Mistake {
   var outline = Outline {}
-  for index, text in source.lines() {
+  for index, text in lines.split(source) {
     outline.add_line(index + 1, text) catch problem { fail Mistake { line: index + 1, problem } }
   }
 

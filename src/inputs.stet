@@ -1,4 +1,5 @@
 // What the clients send. Each line has a time in microseconds, and then a word.
+import ./lines
 
 // A time in an input file or an option. The limit is well within what a clock reading holds.
 pub const longest_time = 100 * 365 * 24h
@@ -21,7 +22,7 @@ pub fn parse(text: Str) -> List<Input> fails BadLine {
   }
 
   var parsed = List<Input>()
-  for index, line in text.lines() {
+  for index, line in lines.split(text) {
     content = line.cut('#').0
     if content.is_blank() { continue }
     input = parse_line(content) catch problem { fail BadLine { line: index + 1, problem } }
