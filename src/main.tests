@@ -1320,3 +1320,21 @@ test "files give the same report or error, however their lines end" (
     for index, result in results { expect result == results[index % 2] }
   })
 }
+
+test "a second --input is refused" with scenarios {
+  with_tool(() => {
+    command = "{each("run", "sweep")} echo.asm --input echo.in"
+    for second in ["--input sum.in", "--input=sum.in", "--input echo.in", "--input missing"] {
+      check_refused("{command} {second}", "--input")
+    }
+  })
+}
+
+test "any other option may be given again, and its last value counts" with scenarios {
+  with_tool(() => {
+    command = "{each("run", "sweep --step 50us")} {echo}"
+    expect run_command("{command} --latency 3us").stdout
+      == run_command(command.replace("10us", "3us")).stdout
+    expect run_command("{command} --seed 2 --seed 3").exit_code == 0
+  })
+}
