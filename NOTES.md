@@ -28,7 +28,7 @@ From a copy on, "the primary" is the machine that made it, and "the standby" is 
 16. A file gives the same answer whether its lines end in LF, CR LF or CR.
 
 Rules 11 and 12 give way to what README.md says of a sweep's counts of harm to tasks, of a lost
-service's End, and of line ends.
+service's End, of line ends and of a second `--input`.
 
 ## Other rules
 - From a takeover until the copy there's no standby, so the survivor sends its output at once.
@@ -53,6 +53,7 @@ service's End, and of line ends.
 - Every heartbeat is simulated, however quiet the run. README.md gives the three limits. They're
   separate, so work that's within each can still in effect never finish.
 - The audit keeps each record until it's replayed, and only `--max-lag` limits that memory.
+- If an option other than `--input` or `--crash-at` is repeated, its last value counts.
 - A bad option, program or input file is reported before any of the three limits is tried.
 - Tasks take turns in a fixed circle. A time slice is random, and at most twice `--quantum`, unless
   a wait for the standby stretches it.

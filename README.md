@@ -165,7 +165,7 @@ a name or a signed 32-bit decimal number. `#` starts a comment.
 | `yield`, `halt` | Gives up this turn, or ends the task |
 
 Each line of an input file has a time in microseconds since boot and a word, in order of time.
-In both kinds of file, a line ends in LF, CR LF or a lone CR.
+In both kinds of file, a line ends in LF, CR LF or a lone CR. A second `--input` is refused.
 
 ## What's proved, checked and tested
 **Proved,** for every program, input file, setting and list of crashes, of the code that runs

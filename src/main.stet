@@ -36,6 +36,20 @@ Command is cli.Cli
 Run is cli.Cli { input as "--input FILE" }
 Sweep is cli.Cli { input as "--input FILE" }
 
+// `cli.read` keeps the last value of a repeated option, which for --input would drop requests. It
+// can only refuse repeats of every option, and --help would say that a List "can be repeated".
+fn read_command() -> Command {
+  command = cli.read<Command>("shadow")
+  var input_count = 0
+  for word in Env.args() {
+    if word == "--" { break }
+    if word == "--input" or word.starts_with("--input=") { input_count += 1 }
+  }
+
+  if input_count > 1 { fail cli.invalid("shadow", "--input may be given only once") }
+  command
+}
+
 data BadFile { message: Text }
 
 fn read_text(file: cli.File) -> Text {
@@ -85,7 +99,7 @@ fn main() -> u8 {
   // A run that fails its checks is never passed over, even as one of a sweep's.
   claim result == 1 or not simulation.run failed Violation
 
-  command = cli.read<Command>("shadow") catch e { return cli.report(e) }
+  command = read_command() catch e { return cli.report(e) }
   outcome = execute(command) catch e {
     return match e {
       Violation(violation) => complain(1, "a rule was broken: {violation.message()}")

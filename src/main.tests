@@ -1330,6 +1330,15 @@ test "a second --input is refused" with scenarios {
   })
 }
 
+test "a file that's named --input isn't a second one" with scenarios {
+  with_tool(() => {
+    write_file("--input", "0 7\n")
+    expect run_command("run echo.asm --input=--input").stdout.contains("1 of 1 input delivered")
+    write_file("--input", ".task 0\nhalt\n")
+    expect run_command("run --input echo.in -- --input").exit_code == 0
+  })
+}
+
 test "any other option may be given again, and its last value counts" with scenarios {
   with_tool(() => {
     command = "{each("run", "sweep --step 50us")} {echo}"
