@@ -1347,3 +1347,65 @@ test "any other option may be given again, and its last value counts" with scena
     expect run_command("{command} --seed 2 --seed 3").exit_code == 0
   })
 }
+
+// The primary shuts down at 200us, and a crash at 210us loses the record of that.
+const done = ".task go\ngo: send 5\nset r1, 5000\nwork: sub r1, r1, 1\nbne r1, r0, work\nhalt\n"
+
+test "a service that finished on the primary isn't lost after a takeover" with scenarios {
+  expected = """
+    Output
+      number     accepted  from     task  value
+           1        171us  primary     0  5
+
+    Log
+      10 bytes in 4 records, for 10,003 instructions
+      0 preemptions, 1 dispatch, 0 inputs, 0 clock readings, 1 output, 2 markers
+
+    Lag
+      the standby was at most 8,704 instructions behind
+      from logging to replay: mean 112us, longest 206us
+      output held for its ack: mean 116us, longest 116us
+
+    Takeover
+      the primary crashed at 210us, at log position 4 and instruction 10,003
+      the standby noticed at 432us
+      it took charge at 432us, at log position 3 and instruction 5,050
+      1 record lost, 1 unconfirmed output sent from the log
+      the standby crashed at 433us, at log position 3 and instruction 5,050
+      none was needed: the service had done all its work
+
+    End
+      at 488us, after 10,003 instructions, with 0 of 0 inputs delivered
+
+    Checks
+      memory and registers were identical at 3 log positions
+      no output left the primary before the standby had its record
+      1 output accepted, each once and with no gaps, and 1 repeat dropped
+
+    """
+
+  with_tool(() => {
+    write_file("done.asm", done)
+    expect run_command("run done.asm --crash-at 210us --crash-at 433us")
+      == CommandResult { stdout: expected }
+  })
+}
+
+test "nor is it lost after a copy" with scenarios {
+  expected = """
+    Sweep
+      521 runs, with a crash from 211us to 731us
+      88 takeovers, at most 339us after the crash
+      the service was lost in 0 runs
+      log records were lost in 44 runs
+      the receiver dropped repeats in 40 runs
+      every run kept the rules
+
+    """
+
+  with_tool(() => {
+    write_file("done.asm", done)
+    expect run_command("sweep done.asm --spare-after 20us --crash-at 210us")
+      == CommandResult { stdout: expected }
+  })
+}
