@@ -16,7 +16,7 @@ pub type Primary {
   pub readonly kernel: Kernel,
   pub readonly settings: Settings,
   pub readonly driver: Driver,
-  outbox: Outbox = Outbox(),
+  pub readonly outbox: Outbox = Outbox(),
   pub readonly ack: Ack = Ack {},
   confirmed: Size = 0,
   frame: List<u8> = [],  // This microsecond's records, which are sent together.

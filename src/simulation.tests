@@ -584,3 +584,101 @@ test "the audit watches a later pair as it does the first" {
     }
   }
 }
+
+// A task made of these ends by itself. A successor that does them again may send the same outputs,
+// or others, or more or fewer.
+type Chore = work | send_constant | send_clock | halt_if_early | halt_if_late | halt_if_odd
+
+fn Chore.text(self, line: Int) -> Text {
+  unless = "next{line}\nhalt\nnext{line}:"
+  match self {
+    :work => "set r1, 5\nwork{line}: sub r1, r1, 1\nbne r1, r0, work{line}"
+    :send_constant => "send {line}"
+    :send_clock => "clock r1\nand r1, r1, 1\nsend r1"
+    :halt_if_early => "clock r1\nset r2, 1000000\nbge r1, r2, {unless}"
+    :halt_if_late => "clock r1\nset r2, 1000000\nblt r1, r2, {unless}"
+    :halt_if_odd => "clock r1\nand r1, r1, 1\nbeq r1, r0, {unless}"
+  }
+}
+
+// What one machine did, as seen from outside while it was in charge.
+data Career {
+  made: List<Output> = [],
+  outputs: Int = 0,
+  instructions: Int = 0,
+  is_off: Bool = false,
+}
+
+fn Career.watch(edit self, kernel: Kernel, waiting: [Output]) {
+  for output in waiting { @made.push_unique(output) }
+  (@outputs, @instructions, @is_off) = (kernel.outputs, kernel.instructions, kernel.mode is :off)
+}
+
+// The latest machine that shut down with exactly its outputs accepted, and with no successor that
+// made any other.
+fn finisher(careers: [Career], accepted: [Output]) -> Int? {
+  List.filled_by(careers.size, machine => machine).last_where(machine => {
+    careers[machine].is_off
+      and careers[machine].outputs == accepted.size
+      and careers[machine..].all(career => career.made.all(output => accepted.has(output)))
+  })
+}
+
+// Up to three machines crash in turn, each once its successor is ready and it has either shut down
+// or worked for `patience`. This checks one more crash at each moment when no successor is ready.
+fn check_exposed_crashes(chores: [Chore], settings: Settings, patience: Duration) {
+  var source = ".task 0\n"
+  for line, chore in chores { source.add("{chore.text(line)}\n") }
+  program = assembler.assemble("{source}halt")
+  var world = Simulation(program, settings, []), careers: List<Career> = [Career {}]
+  loop {
+    ready_at = world.spares.last().map(spare => spare.arrives_at + 1us) else 0s
+    if world.has_crashed or world.now < ready_at {
+      ended = run(program, [], settings, world.crash_times + [world.now])
+      machine = finisher(careers, world.receiver.accepted)
+      career = careers[machine else careers.size - 1]
+      expect ended.is_lost() == (machine is none)
+      expect ended.last_kernel().instructions == career.instructions
+      expect ended.last_kernel().outputs == career.outputs
+      expect ended.receiver.accepted.size <= career.outputs
+    } else if world.crashes.size < 3 {
+      is_due = world.primary.kernel.mode is :off or world.now >= ready_at + patience
+      if is_due { world.crash_times.push(world.now) }
+    }
+
+    world.tick([])
+    pair = world.spares.size
+    held = world.primary.outbox.held.map(item => item.output)
+    careers[pair].watch(world.primary.kernel, held)
+    if world.standby.role is :in_charge(_) {
+      careers.grow_to(pair + 2, Career {})
+      careers[pair + 1].watch(world.standby.kernel, world.standby.unconfirmed.map(output => output))
+    }
+
+    if world.is_over() { break }
+    world.now += 1us
+  }
+}
+
+type Chores = List<Chore> where it.size <= 8
+
+test "an exposed crash is no loss just if a machine had done all the work" (
+  chores: Chores,
+  speeds: (Small, Small),
+  spare_after: Small?,
+  patience: Small?,
+  seed: Int,
+) {
+  settings = Settings {
+    primary_speed: 4 * speeds.0,
+    standby_speed: speeds.1,
+    standby_clock: 1s,
+    latency: 3us,
+    jitter: 3us,
+    heartbeat: 2us,
+    spare_after: spare_after.map(micros => micros * 1us),
+    seed,
+  }
+
+  check_exposed_crashes(chores, settings, patience.map(micros => micros * 1us) else 1s)
+}

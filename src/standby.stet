@@ -32,7 +32,7 @@ pub type Standby {
   heard_at: Duration = 0s,
   last_ack: Ack = Ack {},
   pub readonly confirmed: Size = 0,
-  unconfirmed: Deque<Output> = Deque(),  // Outputs that the receiver may not have.
+  pub readonly unconfirmed: Deque<Output> = Deque(),  // Outputs that the receiver may not have.
   pub readonly history: ProofOnly<History>,
 }
 
