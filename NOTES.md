@@ -27,8 +27,8 @@ From a copy on, "the primary" is the machine that made it, and "the standby" is 
 15. End never describes a machine that hadn't yet made every accepted output.
 16. A file gives the same answer whether its lines end in LF, CR LF or CR.
 
-Rules 11 and 12 give way to what README.md says of a sweep's counts of harm to tasks, of a lost
-service's End, of line ends and of a second `--input`.
+Rules 11 and 12 give way to what README.md says of a sweep's counts of harm to tasks, of when a
+service is lost and what End then says, of line ends and of a second `--input`.
 
 ## Other rules
 - From a takeover until the copy there's no standby, so the survivor sends its output at once.
@@ -38,8 +38,9 @@ service's End, of line ends and of a second `--input`.
   counts its instructions from the copy, and so does the lag, even while the copy is on its way.
 - A crash comes first in its microsecond. Whether it loses the service is settled then, so an output
   that's still on its way counts as not accepted, even if it survives.
-- A service whose primary shut down, with all its output accepted, isn't lost when the standby
-  crashes, even before replaying that. End then describes the primary.
+- In deciding whether a service had finished, a successor's output is the same as an earlier machine's
+  if it has the same number, task and value. Any other counts against it, even one that never left.
+  A shutdown by `--stop-at` counts like any other.
 - After a crash with no successor ready, only outputs arrive. A copy doesn't, and a later crash hits
   nothing, so the report leaves out one that's due before the run ends.
 - The report says when a machine noticed a crash only if it went on to take charge.

@@ -97,8 +97,12 @@ primary and the standby goes for the new pair. The copy takes a message's delay,
 
 `run` takes up to nine `--crash-at`, each later than the last. They hit the primary, the standby,
 spare-1 and so on. A spare is ready from the microsecond after its copy arrives. A crash with no
-successor ready loses the service, unless it has shut down and all its output has been accepted.
-End's instructions, inputs and tasks are then those of the machine that was last in charge.
+successor ready loses the service. End's instructions, inputs and tasks are then those of the machine
+that was last in charge.
+
+Such a crash is no loss if some machine shut down while in charge, the receiver has by then accepted
+exactly that machine's outputs, and no successor has made any other. That holds after takeovers and
+copies too. The report then says "none was needed", and End describes the latest such machine.
 
 `sweep` takes up to eight, and adds one more crash at each multiple of `--step` after the last. Its
 counts describe only that crash, and include the runs that lost the service, which break no rule.
@@ -181,7 +185,8 @@ In both kinds of file, a line ends in LF, CR LF or a lone CR. A second `--input`
   ends and the service isn't lost, then it has shut down, and the receiver has all of its outputs
   and no others. Lost or not, the machine that End describes had made every accepted output.
 - **Only a crash with no successor ready loses the service.** That's never the first crash, nor one
-  that comes after its machine's copy has arrived.
+  that comes after its machine's copy has arrived. Such a crash is called a loss just if no machine
+  had done all the work, by the rule above. Otherwise End describes the latest that had.
 - **Inputs are delivered in order, with none skipped or repeated,** across takeovers too. They wait
   in a queue, and each `recv` takes the oldest. Before `--stop-at`, the scheduler shuts down only when
   no task is ready or has an input to wait for. If every task halts or faults, the remaining inputs
@@ -233,7 +238,6 @@ tasks fault and leave requests unanswered, which a sweep counts on lines of thei
 - That each takeover finishes, and that the service then answers every input.
 - That a held output leaves as soon as the standby's ack arrives.
 - When a copy is made and how long it takes, and that no crash after the first is left out.
-- That a service which had finished isn't called lost. REVIEWS.md has a case where it is.
 - What each instruction does, against a plain interpreter, and the bank, against a plain ledger.
 - The order and length of turns, each machine's speed, the limit on lag, and the links' delays.
 - That the clocks change nothing for a program that never reads them.

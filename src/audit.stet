@@ -61,6 +61,19 @@ pub data Logged {
 data Unmatched { logged_at: Duration, checkpoint: Checkpoint }
 data Unreleased { logged_at: Duration, position: Size, output: Output }
 
+// What one machine's events add up to. `last_event_at` is when the latest was first raised.
+pub data Story { inputs: Size = 0, outputs: Size = 0, last_event_at: Duration = 0s }
+
+fn Story.add(edit self, event: Event, inputs: [Input]) fails Violation {
+  claim never fails :deposed
+
+  if event is :output { @outputs += 1 }
+  if event is :input(value) {
+    if inputs.get(@inputs)?.value != value { fail :misdelivered(@inputs + 1) }
+    @inputs += 1
+  }
+}
+
 pub type Audit {
   unmatched: Deque<Unmatched> = Deque(),
   unreleased: Deque<Unreleased> = Deque(),
@@ -69,9 +82,8 @@ pub type Audit {
   pub readonly matched: Size = 0,
   pub readonly replay_lag: Delays = Delays {},
   pub readonly output_hold: Delays = Delays {},
-  standby_inputs: Size = 0,
-  standby_outputs: Size = 0,
-  pub readonly last_event_at: Duration = 0s,  // When the standby's latest event was first raised.
+  pub readonly story: Story = Story {},  // The service's.
+  superseded: List<Story> = [],          // That of each primary whose standby took charge.
 }
 
 pub fn Audit.new(keeps_history: Bool = false) -> Audit {
@@ -113,6 +125,8 @@ pub fn Audit.copied(edit self, primary: Kernel, spare: Kernel) fails Violation {
 
 // Both memories start the same, so equal writes at every position mean equal memories.
 pub fn Audit.replayed(edit self, now: Duration, checkpoint: Checkpoint) fails Violation {
+  claim never fails :deposed
+
   primary = @unmatched.pop_front() else fail :diverged(checkpoint.position)
   if primary.checkpoint != checkpoint { fail :diverged(checkpoint.position) }
   @matched += 1
@@ -121,33 +135,46 @@ pub fn Audit.replayed(edit self, now: Duration, checkpoint: Checkpoint) fails Vi
   }
 
   @replay_lag.add(now - primary.logged_at)
-  @last_event_at = primary.logged_at
+  @story.last_event_at = primary.logged_at
 }
 
-pub fn Audit.raised_on_standby(edit self, now: Duration) { @last_event_at = now }
+pub fn Audit.raised_on_standby(edit self, now: Duration) { @story.last_event_at = now }
 
 // A standby outlives its primary, and a spare goes on from its copy. So the events that each
 // replays, and then those that it raises itself, are the service's story.
 pub fn Audit.applied_on_standby(edit self, event: Event, inputs: [Input]) fails Violation {
-  if event is :output { @standby_outputs += 1 }
-  if event is :input(value) {
-    if inputs.get(@standby_inputs)?.value != value { fail :misdelivered(@standby_inputs + 1) }
-    @standby_inputs += 1
-  }
+  claim never fails :deposed
+
+  @story.add(event, inputs)
 }
 
-// If no standby will ever replay the rest of the log, then that is how the story ends.
-pub fn Audit.ended_on_primary(edit self, inputs: [Input]) fails Violation {
-  while @unmatched.pop_front() is some(primary) {
-    @applied_on_standby(primary.checkpoint.event, inputs)
-    @last_event_at = primary.logged_at
+// From here on the standby's story may part from the primary's.
+pub fn Audit.took_over(edit self, inputs: [Input]) fails Violation {
+  @superseded.push(@primary_story(inputs))
+}
+
+// The service's story ends as that of this pair's primary did. The first pair is 0.
+pub fn Audit.ended_on_primary(edit self, pair: Size, inputs: [Input]) fails Violation {
+  @story = @superseded.get(pair) else @primary_story(inputs)
+}
+
+// Until a takeover, that's the standby's, and then the records that it hasn't replayed.
+fn Audit.primary_story(self, inputs: [Input]) -> Story fails Violation {
+  claim never fails :deposed
+
+  var story = @story
+  for primary in @unmatched {
+    story.add(primary.checkpoint.event, inputs)
+    story.last_event_at = primary.logged_at
   }
+
+  story
 }
 
 // The receiver can't see a gap after its last output, so the end of a run is checked here.
 pub fn Audit.ended(self, accepted: Size) fails Violation {
-  if accepted < @standby_outputs { fail :skipped(accepted + 1) }
-  if accepted > @standby_outputs { fail :contradicted(@standby_outputs + 1) }
+  if accepted < @story.outputs { fail :skipped(accepted + 1) }
+  if accepted > @story.outputs { fail :contradicted(@story.outputs + 1) }
 }
 
 // For a service that shut down by itself.
@@ -159,7 +186,7 @@ pub fn Audit.ran_out_of_work(self, kernel: Kernel, inputs: [Input]) fails Violat
 pub fn Audit.is_unfinished(self, task: Task, kernel: Kernel, input_count: Size) -> Bool {
   match task.status {
     :ready => true
-    :awaiting_input => @standby_inputs < input_count or not kernel.inbox.is_empty()
+    :awaiting_input => @story.inputs < input_count or not kernel.inbox.is_empty()
     :halted | :faulted(_) => false
   }
 }

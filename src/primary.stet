@@ -221,6 +221,28 @@ spec fn Primary.holds_by_cause(self) -> Bool {
   }
 }
 
+// Each of its outputs has either left, or is held.
+pub proof fn holds_the_rest(primary: Primary) {
+  require primary.is_sound()
+
+  claim primary.released() >= 0
+  claim every index, item in primary.outbox.held.items() {
+    item.output.number == primary.released() + 1 + index
+      and item.output == primary.history.outputs()[primary.released() + index]
+  }
+
+  prove every item in primary.outbox.held.items() {
+    primary.history.up_to(item.position).is_start_of(primary.history)
+  }
+
+  prove every item in primary.outbox.held.items() { primary.history.causes(item.output) }
+
+  if primary.outbox.held.first() is some(oldest) { prove primary.history.causes(oldest.output) }
+}
+
+// The outputs that have left.
+pub spec fn Primary.released_outputs(self) -> [Output] { @history.outputs()[..max(@released(), 0)] }
+
 // How many outputs have left.
 pub spec fn Primary.released(self) -> Int { @history.outputs().size - @outbox.held.size }
 

@@ -10,6 +10,8 @@ pub type Receiver { pub readonly accepted: List<Output> }
 
 pub fn Receiver.new() -> Receiver { Receiver { accepted: [] } }
 
+pub fn Receiver.has(self, output: Output) -> Bool { @accepted.get(output.number - 1) == output }
+
 pub fn Receiver.offer(edit self, output: Output) -> Verdict {
   claim (result is :accepted) == (output.number == old @accepted.size + 1)
   claim @accepted == if result is :accepted { old @accepted + [output] } else { old @accepted }

@@ -27,13 +27,13 @@ pub data Crash { at: Duration, position: Size, instructions: Size }
 // `takeover` is that of the machine that made the copy.
 pub data Spare { takeover: Takeover, words: Size, arrives_at: Duration }
 
-pub type Side = primary | standby
+type Side = primary | standby
 
-// A crash with no successor ready takes the service down. If it had finished, that's no loss. Each
-// case names the machine that was last in charge.
-pub type Service = up | finished(Side) | lost(Side)
+// A crash with no successor ready takes the service down. If it had finished, that's no loss. The
+// cases name the machine that finished it, or that was last in charge.
+pub type Service = up | finished(Machine) | lost(Machine)
 
-pub data LogSize { bytes: Size = 0, instructions: Size = 0 }
+pub data LogSize { bytes: Size, instructions: Size }
 
 // The run lasted over 2^56 microseconds.
 pub data OutOfTime {}
@@ -41,6 +41,7 @@ pub data OutOfTime {}
 pub type Simulation {
   pub readonly primary: Primary,
   pub readonly standby: Standby,
+  retired: List<Primary> = [],  // The earlier primaries, as they were when they crashed.
   pub readonly receiver: Receiver = Receiver(),
   pub readonly audit: Audit = Audit(),
   network: Network,
@@ -58,7 +59,6 @@ pub type Simulation {
   pub readonly most_instructions_behind: Int = 0,
   first_kernel: ProofOnly<Kernel>,
   given_settings: ProofOnly<Settings>,
-  earlier_log: LogSize = LogSize {},  // That of the pairs before this one.
 }
 
 // Runs until the service has shut down or is lost, and the receiver has all that it will get.
@@ -143,8 +143,22 @@ fn Simulation.new(program: Program, settings: Settings, crash_times: [Duration])
 pub fn Simulation.is_lost(self) -> Bool { @service is :lost(_) }
 
 // The kernel that the service's story ends with.
-pub fn Simulation.last_kernel(self) -> read Kernel {
-  if @ends_on_primary() { @primary.kernel } else { @standby.kernel }
+pub fn Simulation.last_kernel(self) -> read Kernel { @kernel_of(@last_machine()) }
+
+fn Simulation.last_machine(self) -> Machine {
+  match @service {
+    :up => @retired.size + 1
+    :finished(machine) | :lost(machine) => machine
+  }
+}
+
+fn Simulation.kernel_of(self, machine: Machine) -> read Kernel {
+  if @as_primary(machine) is some(primary) { primary.kernel } else { @standby.kernel }
+}
+
+// Every machine but the standby is a primary, or was one.
+fn Simulation.as_primary(self, machine: Machine) -> read Primary? {
+  if machine == @retired.size { @primary } else { @retired.get(machine) }
 }
 
 pub fn Simulation.faulted_tasks(self) -> Set<Int> {
@@ -165,8 +179,6 @@ fn Simulation.tasks_where(self, matches: fn(Task) -> Bool) -> Set<Int> {
   ids
 }
 
-fn Simulation.ends_on_primary(self) -> Bool { @service is :finished(:primary) | :lost(:primary) }
-
 // How the next machine took charge after this one crashed, if it did.
 pub fn Simulation.takeover_from(self, machine: Machine) -> Takeover? {
   if @spares.get(machine) is some(spare) { return spare.takeover }
@@ -183,8 +195,8 @@ fn Spare.is_ready(self, now: Duration) -> Bool { now > @arrives_at }
 
 pub fn Simulation.log_size(self) -> LogSize {
   LogSize {
-    bytes: @earlier_log.bytes + @primary.log_bytes,
-    instructions: @earlier_log.instructions + @primary.instructions_run(),
+    bytes: @retired.sum(earlier => earlier.log_bytes) + @primary.log_bytes,
+    instructions: @retired.sum(earlier => earlier.instructions_run()) + @primary.instructions_run(),
   }
 }
 
@@ -212,12 +224,12 @@ fn Simulation.finish(edit self, inputs: [Input]) fails Violation | OutOfTime {
 }
 
 fn Simulation.audit_ending(edit self, inputs: [Input]) fails Violation {
-  if @ends_on_primary() { @audit.ended_on_primary(inputs) }
+  if @last_machine() <= @retired.size { @audit.ended_on_primary(@last_machine(), inputs) }
   if @is_lost() { return }
   @audit.ended(@receiver.accepted.size)
 
   // The last event is the shutdown, which may be long before the last message arrives.
-  was_stopped = @stop_at is some(deadline) and @audit.last_event_at >= deadline
+  was_stopped = @stop_at is some(deadline) and @audit.story.last_event_at >= deadline
   if not was_stopped { @audit.ran_out_of_work(@last_kernel(), inputs) }
 }
 
@@ -332,6 +344,7 @@ fn Simulation.crash(edit self) {
   // The service goes on just if a successor is ready.
   claim (@service is :up) == not @was_exposed()
 
+  proof log_covers_released(self)
   victim: Side = if @has_crashed { :standby } else { :primary }
   kernel = if victim is :primary { @primary.kernel } else { @standby.kernel }
   @crashes.push(Crash { at: @now, position: kernel.position, instructions: kernel.instructions })
@@ -345,15 +358,58 @@ fn Simulation.crash(edit self) {
   }
 
   has_successor = victim is :primary and (@spares.last()?.is_ready(@now) else true)
-  if not has_successor { @service = @service_without_successor() }
+  if not has_successor {
+    service = @service_without_successor()
+    prove @standby.log().outputs().is_prefix_of(@history_of(@last_in_charge()).outputs())
+    prove if service is :finished(_) { @standby.log().outputs() == @receiver.accepted }
+    @service = service
+  }
 }
 
 // What becomes of the service after a crash with no successor ready.
 fn Simulation.service_without_successor(self) -> Service {
-  in_charge: Side = if @standby.role is :in_charge(_) { :standby } else { :primary }
-  kernel = if in_charge is :primary { @primary.kernel } else { @standby.kernel }
-  has_finished = kernel.mode is :off and kernel.outputs == @receiver.accepted.size
-  if has_finished { :finished(in_charge) } else { :lost(in_charge) }
+  proved require @can_be_judged()
+
+  // It's no loss just if some machine had done all the work, and it names the latest that had.
+  claim match result {
+    :finished(machine) => @had_done_all(machine) and @none_had_done_all(machine + 1)
+    :lost(machine) => machine == @last_in_charge() and @none_had_done_all(0)
+    :up => false
+  }
+
+  claim if result is :finished(_) {
+    @history_of(@last_in_charge()).outputs().is_prefix_of(@receiver.accepted)
+  }
+
+  // A crash can lose the record of a shutdown, and the successors then do the last work again.
+  for machine in reverse 0..@last_in_charge() + 1 {
+    if not @has_all_accepted(machine) { break }
+    kernel = @kernel_of(machine)
+    if kernel.mode is :off and kernel.outputs == @receiver.accepted.size {
+      return :finished(machine)
+    }
+  }
+
+  :lost(@last_in_charge())
+}
+
+fn Simulation.last_in_charge(self) -> Machine {
+  if @standby.role is :in_charge(_) { @retired.size + 1 } else { @retired.size }
+}
+
+// Whether the receiver has each output that this machine made. Counting them isn't enough for those
+// that it still held, since a successor may have given their numbers to others.
+fn Simulation.has_all_accepted(self, machine: Machine) -> Bool {
+  proved require @can_be_judged() and machine <= @last_in_charge()
+  claim result == @history_of(machine).outputs().is_prefix_of(@receiver.accepted)
+  claim @kernel_of(machine).outputs == @history_of(machine).outputs().size
+
+  if @kernel_of(machine).outputs > @receiver.accepted.size { return false }
+  sender = @as_primary(machine) else return true
+  prove @is_survived(sender)
+  proof primary.holds_the_rest(sender)
+  proof held_decides(sender, @receiver, @standby.log().outputs())
+  sender.outbox.held.all(item => @receiver.has(item.output))
 }
 
 fn Simulation.bring_in_spare(edit self) fails Violation {
@@ -379,8 +435,7 @@ fn Simulation.bring_in_spare(edit self) fails Violation {
   @network.add_spare(@standby.settings, random.stream(@seed, stream))
   arrives_at = @network.send_copy(@now, words, @standby.confirmed)
 
-  @earlier_log = @log_size()
-  @primary = Primary.promoted(@standby, @now)
+  @retired.push(replace(edit @primary, Primary.promoted(@standby, @now)))
   @standby = @standby.spare(arrives_at, random.stream(@seed, stream + 1))
   @has_crashed = false
   @spares.push(Spare { takeover, words, arrives_at })
@@ -421,6 +476,7 @@ fn Simulation.run_standby(edit self, inputs: [Input]) fails Violation {
   claim never fails :deposed
 
   now = @now
+  was_in_charge = @standby.role is :in_charge(_)
 
   // This is why it never gives up on a live primary.
   prove @has_crashed or @standby.hears_primary(@network, @primary.heartbeat_at)
@@ -438,6 +494,7 @@ fn Simulation.run_standby(edit self, inputs: [Input]) fails Violation {
   prove @has_crashed or @standby.hears_primary(@network, @primary.heartbeat_at)
   prove (old @standby).role is :in_charge(_) or @standby.history.is_start_of(@primary.history)
   if not @has_crashed and @standby.role is not :following { fail :deposed }
+  if @standby.role is :in_charge(_) and not was_in_charge { @audit.took_over(inputs) }
 }
 
 fn Simulation.deliver(edit self, sender: Machine) fails Violation {
@@ -474,8 +531,25 @@ fn Simulation.deliver(edit self, sender: Machine) fails Violation {
 
 // The rest of this file defines the words that its claims use.
 
-spec fn Simulation.last_history(self) -> History {
-  if @ends_on_primary() { @primary.history } else { @standby.history }
+spec fn Simulation.last_history(self) -> History { @history_of(@last_machine()) }
+
+spec fn Simulation.history_of(self, machine: Machine) -> History {
+  if @as_primary(machine) is some(primary) { primary.history } else { @standby.history }
+}
+
+// Whether this machine shut down while in charge, the receiver has exactly its outputs, and no
+// successor has made any other.
+spec fn Simulation.had_done_all(self, machine: Machine) -> Bool {
+  machine <= @last_in_charge()
+    and @kernel_of(machine).mode is :off
+    and @history_of(machine).outputs() == @receiver.accepted
+    and every later in machine + 1..=@last_in_charge() {
+      @history_of(later).outputs().is_prefix_of(@receiver.accepted)
+    }
+}
+
+spec fn Simulation.none_had_done_all(self, first: Int) -> Bool {
+  every machine: Machine { machine < first or not @had_done_all(machine) }
 }
 
 spec fn Simulation.crashed_as_asked(self, times: [Duration]) -> Bool {

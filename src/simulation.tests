@@ -525,7 +525,7 @@ test "a machine that makes a copy keeps its speed and its timer" {
   alone = run(assembler.assemble(race), [], settings, [0s])
   paired = run(assembler.assemble(race), [], Settings { ..settings, spare_after: 33us }, [0s])
   expect paired.spares.size == 1 and paired.values() == alone.values()
-  expect paired.audit.last_event_at == alone.audit.last_event_at
+  expect paired.audit.story.last_event_at == alone.audit.story.last_event_at
 }
 
 test "a copy takes a message's delay, and 1us for each 100 nonzero words" {
@@ -660,6 +660,10 @@ fn check_exposed_crashes(chores: [Chore], settings: Settings, patience: Duration
   }
 }
 
+fn short_delays(seed: Int) -> Settings {
+  Settings { standby_clock: 1s, latency: 3us, jitter: 3us, heartbeat: 2us, seed }
+}
+
 type Chores = List<Chore> where it.size <= 8
 
 test "an exposed crash is no loss just if a machine had done all the work" (
@@ -670,15 +674,46 @@ test "an exposed crash is no loss just if a machine had done all the work" (
   seed: Int,
 ) {
   settings = Settings {
+    ..short_delays(seed),
     primary_speed: 4 * speeds.0,
     standby_speed: speeds.1,
-    standby_clock: 1s,
-    latency: 3us,
-    jitter: 3us,
-    heartbeat: 2us,
     spare_after: spare_after.map(micros => micros * 1us),
-    seed,
   }
 
   check_exposed_crashes(chores, settings, patience.map(micros => micros * 1us) else 1s)
+}
+
+// Generated trials seldom have a successor that's still busy when its output is accepted.
+test "that holds if a slow successor sends the same output, another, one more or one fewer" {
+  (first, second): (Chore, Chore) = each(
+    (:work, :send_constant),
+    (:work, :send_clock),
+    (:halt_if_early, :send_constant),
+    (:halt_if_odd, :send_constant),
+    (:halt_if_late, :send_constant),
+  )
+  settings = Settings {
+    ..short_delays(each(1..=6)),
+    primary_speed: 100,
+    standby_speed: 1,
+    spare_after: each(none, 1us),
+  }
+
+  check_exposed_crashes([first, second, :work, :work], settings, each(1us, 8us, 1s))
+}
+
+test "a primary that shut down with work left is caught, even after its successors have crashed" {
+  // The first crash loses the shutdown's record, and the second comes before or after a copy.
+  program = assembler.assemble(".task 0\njump 0")
+  settings = Settings { spare_after: each(none, 1us), stop_at: 1s, jitter: 0s }
+  var world = Simulation(program, settings, [6us, 290us])
+  world.primary = Primary(program, Settings { stop_at: 5us }, random.new(1))
+  while world.now < 6us {
+    world.tick([])
+    world.now += 1us
+  }
+
+  world.network.log = link.new(random.new(1), 50us, 0s)
+  expect world.finish([]) fails Violation.stopped_early
+  expect world.service == :finished(0) and world.takeover_from(0) is not none
 }

@@ -14,11 +14,28 @@ spec fn Simulation.is_sound(self) -> Bool {
     and @primary.confirms_at_most(@network, @receiver.accepted.size)
     and @network.primary.leads_to(@last_from_primary(), @receiver.accepted.size)
     and (every connection in @network.retired { @can_trust(connection) })
+    and (not @has_crashed or @is_survived(@primary))
+    and (every primary in @retired { @is_survived(primary) })
     and if @service is :up {
       @standby.accounts_for_outputs(@network, @receiver.accepted.size)
     } else {
       @is_down_cleanly()
     }
+}
+
+// Whether this primary was sound when it crashed, and the standby's log causes all that it let go.
+spec fn Simulation.is_survived(self, primary: Primary) -> Bool {
+  primary.is_sound()
+    and primary.history.began_with(@first_kernel)
+    and primary.released_outputs().is_prefix_of(@standby.log().outputs())
+}
+
+// The part of `is_sound` that's needed to tell whether the service had finished.
+spec fn Simulation.can_be_judged(self) -> Bool {
+  @standby.is_sound()
+    and @receiver.accepted.is_prefix_of(@standby.log().outputs())
+    and @is_survived(@primary)
+    and every primary in @retired { @is_survived(primary) }
 }
 
 // Whether what a crashed machine left on its way is neither a gap nor a second version.
@@ -33,9 +50,12 @@ spec fn Simulation.can_trust(self, connection: Connection) -> Bool {
 spec fn Simulation.is_down_cleanly(self) -> Bool {
   @can_trust(@network.standby)
     and @standby.forgotten() <= @receiver.accepted.size
-    and @ends_on_primary() == (@standby.role is not :in_charge(_))
     and if @service is :finished(_) {
-      @last_kernel().mode is :off and @last_kernel().outputs <= @receiver.accepted.size
+      @last_kernel().mode is :off
+        and @last_history().outputs() == @standby.log().outputs()
+        and @standby.log().outputs().size <= @receiver.accepted.size
+    } else {
+      @last_machine() == @last_in_charge()
     }
 }
 
@@ -96,7 +116,9 @@ spec fn Simulation.has_right_clocks(self) -> Bool {
 }
 
 spec fn Simulation.follows(self, inputs: [Input]) -> Bool {
-  @primary.history.follows(inputs) and @standby.history.follows(inputs)
+  @primary.history.follows(inputs)
+    and @standby.history.follows(inputs)
+    and every primary in @retired { primary.history.follows(inputs) }
 }
 
 proof fn accepted_in_order(receiver: Receiver, log: History) {
@@ -118,5 +140,43 @@ proof fn nothing_is_owed(world: Simulation) {
   }
 
   accepted_in_order(world.receiver, world.standby.log())
-  if world.ends_on_primary() { prove world.standby.log().is_start_of(world.primary.history) }
+  if world.is_lost() and world.standby.role is not :in_charge(_) {
+    prove world.standby.log().is_start_of(world.primary.history)
+  }
+}
+
+// The standby's log causes what the primary has let go, and nothing that it didn't make.
+proof fn log_covers_released(world: Simulation) {
+  require world.is_sound()
+
+  claim world.can_be_judged()
+  claim world.standby.log()
+    .outputs()
+    .is_prefix_of(world.history_of(world.last_in_charge()).outputs())
+
+  accepted_in_order(world.receiver, world.standby.log())
+  if world.standby.role is not :in_charge(_) {
+    prove world.standby.log().is_start_of(world.primary.history)
+  }
+
+  if not world.has_crashed {
+    prove world.primary.released() <= world.standby.log().outputs().size
+  }
+}
+
+// What a primary let go is in the surviving log, so only what it held can differ from that.
+proof fn held_decides(sender: Primary, receiver: Receiver, logged: [Output]) {
+  require sender.is_sound(), sender.history.outputs().size <= receiver.accepted.size
+  require sender.released_outputs().is_prefix_of(logged), receiver.accepted.is_prefix_of(logged)
+
+  claim sender.history.outputs().is_prefix_of(receiver.accepted)
+    == every item in sender.outbox.held.items() { receiver.has(item.output) }
+
+  primary.holds_the_rest(sender)
+  made = sender.history.outputs()
+  held = sender.outbox.held.items()
+  prove every i in 0..sender.released() { made[i] == receiver.accepted[i] }
+  prove every i in sender.released()..made.size {
+    (made[i] == receiver.accepted[i]) == receiver.has(held[i - sender.released()].output)
+  }
 }
