@@ -1409,3 +1409,15 @@ test "nor is it lost after a copy" with scenarios {
       == CommandResult { stdout: expected }
   })
 }
+
+fn runaway(crash_at: Str, limit: Str) -> CommandResult {
+  refusal("a crash at {crash_at} made a run go over {limit} instructions: use --stop-at")
+}
+
+test "a sweep gives up on a run that a crash has deadlocked" with scenarios {
+  with_tool(() => {
+    write_file("locks.asm", locks)
+    expect run_command("run locks.asm").stdout.contains("at 388us, after 1,225 instructions")
+    expect run_command("sweep locks.asm") == runaway("0us", "10,012,250")
+  })
+}
