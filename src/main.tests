@@ -1421,3 +1421,45 @@ test "a sweep gives up on a run that a crash has deadlocked" with scenarios {
     expect run_command("sweep locks.asm") == runaway("0us", "10,012,250")
   })
 }
+
+// It loops as often as its second input says, but only if a takeover came between its two inputs.
+const detour = """
+  .task go
+  go: recv r1
+  clock r2
+  recv r1
+  clock r3
+  sub r3, r3, r2
+  set r4, 1000000
+  blt r3, r4, end
+  work: sub r1, r1, 1
+  bne r1, r0, work
+  end: halt
+  """
+
+fn instructions_at_end(command: Str) -> Int {
+  (_, some(end)) = run_command(command).stdout.cut_text("\nEnd\n") else panic("there's a report")
+  end.words().get(3)?.replace(",", "").to_int() else panic("End has a count")
+}
+
+test "a sweep gives up on just the first run whose End would be over the limit" with scenarios {
+  with_tool(() => {
+    // Without a crash there are 10 instructions, so 5,000,045 loops are exactly at the limit.
+    write_file("detour.asm", detour)
+    write_file("detour.in", "100 0\n1000 {each(5_000_045, 5_000_046)}")
+    speed = each("--standby-speed 5000", "--standby-speed 72057594037927936")
+    spares = each("", " --spare-after 1us --max-lag 1000000")
+    options = "detour.asm --input detour.in --standby-clock 1s {speed}{spares}"
+    limit = 10 * instructions_at_end("run {options}") + 10_000_000
+    first =
+      [0, 700].first_where(at => instructions_at_end("run {options} --crash-at {at}us") > limit)
+
+    result = run_command("sweep {options} --step 700us")
+    if first is some(at) {
+      expect result == runaway("{at}us", limit.with_commas())
+      expect run_command("sweep {options} --step 700us --stop-at 1h").exit_code == 0
+    } else {
+      expect result.exit_code == 0 and result.stdout.contains("2 runs, with a crash")
+    }
+  })
+}
