@@ -27,8 +27,9 @@ From a copy on, "the primary" is the machine that made it, and "the standby" is 
 15. End never describes a machine that hadn't yet made every accepted output.
 16. A file gives the same answer whether its lines end in LF, CR LF or CR.
 
-Rules 11 and 12 give way to what README.md says of a sweep's counts of harm to tasks, of when a
-service is lost and what End then says, of line ends and of a second `--input`.
+Rules 11 and 12 give way to what README.md says of a sweep's counts of harm to tasks and its limit
+on instructions, of when a service is lost and what End then says, of line ends, and of a second
+`--input`.
 
 ## Other rules
 - From a takeover until the copy there's no standby, so the survivor sends its output at once.
@@ -51,11 +52,13 @@ service is lost and what End then says, of line ends and of a second `--input`.
 - A sweep without `--crash-at` prints no line on lost services.
 - Clients send again an input whose record died with the primary, so the standby goes on from the
   first input that its log lacks.
-- Every heartbeat is simulated, however quiet the run. README.md gives the three limits. They're
+- Every heartbeat is simulated, however quiet the run. README.md gives the limits. They're
   separate, so work that's within each can still in effect never finish.
 - The audit keeps each record until it's replayed, and only `--max-lag` limits that memory.
 - If an option other than `--input` or `--crash-at` is repeated, its last value counts.
-- A bad option, program or input file is reported before any of the three limits is tried.
+- A bad option, program or input file is reported before any of the limits is tried.
+- A sweep's limit on instructions leaves out those that a crash undid, as End does. It applies to a
+  run that loses the service too, and not to the run with just the given crashes.
 - Tasks take turns in a fixed circle. A time slice is random, and at most twice `--quantum`, unless
   a wait for the standby stretches it.
 - Every attempt at an instruction counts as one, including a fault and a `recv` that has to wait.

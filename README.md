@@ -129,6 +129,11 @@ if it's over one of these limits, which are tried in order. Exactly at a limit i
 3. A sweep has at most 1,000,000 crash times. It counts them by one run with just the given crashes,
    and if there are too many, it gives the least `--step` that's allowed.
 
+A crash can also make a program run forever. So without `--stop-at`, a sweep gives up on the first run
+whose instructions, counted as in End, go over ten times those of the run with just the given crashes,
+plus 10,000,000. It prints no report, names that crash's time, and exits with 2. `run` has no such
+limit.
+
 Work that's near a limit can still take minutes or more, so raise `--heartbeat` for long delays or
 quiet spells.
 

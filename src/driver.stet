@@ -15,6 +15,8 @@ pub type Driver {
   timer_at: Duration = 0s,
   interrupt_at: Size? = none,  // Once the timer is due, the instruction count that it interrupts.
   device_free_at: Duration = 0s,
+  // The kernel is run no further once it's over this, since one microsecond can take years.
+  pub max_instructions: Int? = none,
 }
 
 pub fn Driver.new(
@@ -68,7 +70,12 @@ pub fn Driver.advance(
     }
 
     if budget == 0 or kernel.mode is not :running { return none }
-    stretch = if @interrupt_at is some(count) { count - kernel.instructions } else { budget }
+    var stretch = if @interrupt_at is some(count) { count - kernel.instructions } else { budget }
+    if @max_instructions is some(limit) {
+      if kernel.instructions > limit { return none }
+      stretch = min(stretch, limit + 1 - kernel.instructions)
+    }
+
     spec start = kernel
     budget -= kernel.run(stretch)
     proof stretches_join(

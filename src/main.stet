@@ -10,7 +10,7 @@ import ./report
 import ./settings { Settings }
 import ./simulation { OutOfTime }
 import ./sweep { BrokenByCrash, NothingToTry }
-import ./workload { TooMuchWork }
+import ./workload { Runaway, TooMuchWork }
 
 // Keeps a simulated standby kernel in step with a primary, and lets it take over after a crash.
 type Command =
@@ -107,6 +107,7 @@ fn main() -> u8 {
         complain(1, "a crash at {crash.at.micros()}us broke a rule: {crash.violation.message()}")
       OutOfTime(_) => complain(2, "the simulated clock ran out, after more than 2,000 years")
       TooMuchWork(excess) => complain(2, excess.message())
+      Runaway(runaway) => complain(2, runaway.message())
       NothingToTry(reason) => complain(2, reason.message)
       BadFile(bad) => complain(2, bad.message)
     }

@@ -1422,6 +1422,19 @@ test "a sweep gives up on a run that a crash has deadlocked" with scenarios {
   })
 }
 
+test "it does so even within one microsecond, and before a spare hears of it" with scenarios {
+  with_tool(() => {
+    // This takes 6 instructions on the primary's clock, and spins forever on the standby's.
+    write_file("spin.asm", ".task 0\nrecv r1\nclock r1\nshr r1, r1, 50\nbne r1, r0, 3\nhalt")
+    write_file("spin.in", "36000000000 0")
+    most = 1 << 56
+    speed = "--standby-clock 876000h --standby-speed {most} --max-lag {most}"
+    delays = "--latency 1h --heartbeat 1h --step 1h{each("", " --spare-after 1us")}"
+    expect run_command("sweep spin.asm --input spin.in {speed} {delays}")
+      == runaway("0us", "10,000,060")
+  })
+}
+
 // It loops as often as its second input says, but only if a takeover came between its two inputs.
 const detour = """
   .task go

@@ -15,7 +15,7 @@ import ./primary { Primary }
 import ./receiver { Receiver }
 import ./settings { Settings }
 import ./standby { Standby, Takeover }
-import ./workload { TooMuchWork }
+import ./workload { Runaway, TooMuchWork }
 
 // Machines are numbered in the order that crashes hit them: the primary is 0, the standby 1,
 // spare-1 is 2.
@@ -49,6 +49,7 @@ pub type Simulation {
   pub readonly now: Duration = 0s,
   pub readonly crash_times: List<Duration>,
   stop_at: Duration?,
+  max_instructions: Int? = none,
   pub readonly crashes: List<Crash> = [],  // One for each machine that has crashed.
   has_crashed: Bool = false,               // Whether `primary` is one of those.
   pub readonly spares: List<Spare> = [],   // Its size is also the number of `primary`.
@@ -61,14 +62,18 @@ pub type Simulation {
   given_settings: ProofOnly<Settings>,
 }
 
-// Runs until the service has shut down or is lost, and the receiver has all that it will get.
+// Runs until the service has shut down or is lost, and the receiver has all that it will get. It
+// gives up once its last kernel is sure to have run more than `max_instructions`.
 pub fn run(
   program: Program,
   inputs: [Input],
   settings: Settings,
   crash_times: [Duration],
   keeps_history: Bool = false,
-) -> Simulation fails Violation | OutOfTime | TooMuchWork {
+  max_instructions: Int? = none,
+) -> Simulation fails Violation | OutOfTime | TooMuchWork | Runaway {
+  require max_instructions is none or not crash_times.is_empty()
+
   // Unless the service is lost, the receiver ends up with just the outputs that the last kernel
   // made, the last included. That kernel was given the inputs once each and in order.
   claim if succeeds {
@@ -117,9 +122,17 @@ pub fn run(
     not (is_within_reach(inputs, settings) and has_short_delays(settings))
   }
 
+  // No run ends over its limit on instructions, and none without one is given up.
+  claim if succeeds and max_instructions is some(limit) {
+    result.last_kernel().instructions <= limit
+  }
+
+  claim if fails Runaway(_) { max_instructions is not none }
+
   workload.check_run(inputs, settings)
   var world = Simulation(program, settings, crash_times)
   world.audit = Audit(keeps_history)
+  world.max_instructions = max_instructions
   world.finish(inputs)
   world
 }
@@ -200,7 +213,7 @@ pub fn Simulation.log_size(self) -> LogSize {
   }
 }
 
-fn Simulation.finish(edit self, inputs: [Input]) fails Violation | OutOfTime {
+fn Simulation.finish(edit self, inputs: [Input]) fails Violation | OutOfTime | Runaway {
   proved require @is_sound() and @follows(inputs) and @is_on_time()
   claim if succeeds {
     @is_sound()
@@ -212,14 +225,35 @@ fn Simulation.finish(edit self, inputs: [Input]) fails Violation | OutOfTime {
         or (@receiver.accepted == @last_history().outputs() and @last_kernel().mode is :off))
   }
 
+  claim if succeeds and old @max_instructions is some(limit) {
+    @last_kernel().instructions <= limit
+  }
+
+  claim if fails Runaway(_) { old @max_instructions is not none }
+
   loop {
     // Skipping quiet time never skips a heartbeat.
     invariant @is_sound() and @follows(inputs) and @is_on_time()
 
     @tick(inputs)
-    if @is_over() { return @audit_ending(inputs) }
+    if @is_over() { break }
+
+    // A crash can undo instructions, so they're sure to count only once the last has come.
+    if @next_crash_at() is none {
+      @check_limit(if @has_crashed { @last_kernel() } else { @primary.kernel })
+    }
+
     @now = @next_busy_time(inputs)
     if Size.of(@now.micros()) is none { fail OutOfTime {} }
+  }
+
+  @audit_ending(inputs)
+  @check_limit(@last_kernel())
+}
+
+fn Simulation.check_limit(self, kernel: Kernel) fails Runaway {
+  if @max_instructions is some(limit) and kernel.instructions > limit {
+    fail Runaway { crash_at: @crash_times.last() else panic("`run` requires a crash"), limit }
   }
 }
 
@@ -349,6 +383,7 @@ fn Simulation.crash(edit self) {
   kernel = if victim is :primary { @primary.kernel } else { @standby.kernel }
   @crashes.push(Crash { at: @now, position: kernel.position, instructions: kernel.instructions })
   @has_crashed = true
+  if @next_crash_at() is none { @standby.limit_to(@max_instructions) }
 
   // Each crash time has a stream of its own, after the three that `new` gives out.
   var rng = random.stream(@seed, 3 + @now.micros())

@@ -505,6 +505,35 @@ test "with spares too, a run is the same if it skips quiet time, and knows its c
   expect report.describe_run(fast, requests.size) == report.describe_run(plain, requests.size)
 }
 
+test "a limit on instructions stops just the runs whose End is over it, and changes no other" (
+  relay: Relay,
+  last_gap: Soon,
+) {
+  var (plain, requests) = relay.start_any()
+  var rehearsal = copy plain
+  relay.play(edit rehearsal, requests, _ => {})
+  last = rehearsal.crash_times.last() else 0s
+  plain.crash_times = rehearsal.crash_times + [last + (3 * last_gap + 1) * 1us]
+  var enough = copy plain, too_few = copy plain
+  plain.finish(requests)
+
+  enough.max_instructions = plain.last_kernel().instructions
+  enough.finish(requests)
+  expect report.describe_run(enough, requests.size) == report.describe_run(plain, requests.size)
+  too_few.max_instructions = plain.last_kernel().instructions - 1
+  expect too_few.finish(requests) fails Runaway { .. }
+}
+
+test "instructions that a crash undoes don't count toward that limit" {
+  // The primary spins until its timer is due, and logs none of it. The standby's is due much
+  // sooner, in instructions.
+  program =
+    assembler.assemble(".task 0\n.task 3\nload r1, 0\nbeq r1, r0, 0\nhalt\nset r1, 1\nstore r1, 0")
+  settings = Settings { primary_speed: 100_000, standby_speed: 1, max_lag: 1_000_000 }
+  world = run(program, [], settings, [1us], max_instructions: 100)
+  expect world.crashes[0].instructions == 100_000
+}
+
 test "the clocks change nothing for a program that never reads them" (relay: Relay) {
   lines = relay.trial.lines.filter(line => line is not :clock)
   var reports = List<Text>()

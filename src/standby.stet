@@ -142,6 +142,11 @@ pub fn Standby.run<E>(
   }
 }
 
+// Once in charge, it runs no further than it takes to go over this.
+pub fn Standby.limit_to(edit self, max_instructions: Int?) {
+  @driver.max_instructions = max_instructions
+}
+
 // How many records this machine has, whether or not it has replayed them yet.
 pub fn Standby.records(self) -> Size { @kernel.position + @pending.size }
 

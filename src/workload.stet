@@ -27,6 +27,19 @@ pub fn TooMuchWork.message(self) -> Text {
   }
 }
 
+// A sweep's run went over `max_instructions`.
+pub data Runaway { crash_at: Duration, limit: Int }
+
+pub fn Runaway.message(self) -> Text {
+  crash = "a crash at {@crash_at.micros()}us"
+  "{crash} made a run go over {@limit.with_commas()} instructions: use --stop-at"
+}
+
+// The limit on each of a sweep's runs, given the count of the run with just the given crashes.
+pub fn max_instructions(baseline: Size, settings: Settings) -> Int? {
+  if settings.stop_at is none { 10 * baseline + 10_000_000 } else { none }
+}
+
 pub fn check_run(inputs: [Input], settings: Settings) fails TooMuchWork {
   if inputs.last() is some(last) {
     waits_until = min(last.at, settings.stop_at else last.at)
