@@ -30,7 +30,12 @@ grep -q standby outputs
 awk '{ print $1 }' outputs | cmp - expected
 awk '{ print $5 }' outputs | sort -n | cmp - expected
 
-# The same holds across nine crashes, by the last of which a copy has all of memory.
+# Lone CRs at the ends of the lines change nothing.
+tr '\n' '\r' < echo.asm > cr.asm
+(echo "# requests"; cat echo.in) | tr '\n' '\r' > cr.in
+"$PROGRAM" run cr.asm --input cr.in --crash-at 500ms | cmp - report
+
+# The replies are as right across nine crashes, by the last of which a copy has all of memory.
 crashes=$(seq -f '--crash-at %gms' 80 80 720)
 "$PROGRAM" run echo.asm --input echo.in --spare-after 1ms $crashes > report
 grep -q "spare-9 had its copy of 65,536 words" report
@@ -65,6 +70,14 @@ for jitter in 20us 300us; do
   grep -q "records were lost in [1-9]" summary
   grep -q "dropped repeats in [1-9]" summary
 done
+
+# A sweep gives up on a task that sends forever once it reads the standby's clock.
+printf '.task 0\nclock r1\nshr r1, r1, 50\nbeq r1, r0, 5\nsend 1\njump 3\nhalt\n' > flood.asm
+code=0
+"$PROGRAM" sweep flood.asm --standby-clock 876000h > summary 2> complaint || code=$?
+test $code -eq 2
+test ! -s summary
+grep -q "a crash at 0us made a run go over 10,000,040 instructions: use --stop-at" complaint
 
 # The largest speeds and lag don't overflow.
 most=72057594037927936
