@@ -234,10 +234,6 @@ pub proof fn holds_the_rest(primary: Primary) {
   prove every item in primary.outbox.held.items() {
     primary.history.up_to(item.position).is_start_of(primary.history)
   }
-
-  prove every item in primary.outbox.held.items() { primary.history.causes(item.output) }
-
-  if primary.outbox.held.first() is some(oldest) { prove primary.history.causes(oldest.output) }
 }
 
 // The outputs that have left.

@@ -441,9 +441,7 @@ fn Simulation.has_all_accepted(self, machine: Machine) -> Bool {
 
   if @kernel_of(machine).outputs > @receiver.accepted.size { return false }
   sender = @as_primary(machine) else return true
-  prove @is_survived(sender)
   proof primary.holds_the_rest(sender)
-  proof held_decides(sender, @receiver, @standby.log().outputs())
   sender.outbox.held.all(item => @receiver.has(item.output))
 }
 

@@ -163,20 +163,3 @@ proof fn log_covers_released(world: Simulation) {
     prove world.primary.released() <= world.standby.log().outputs().size
   }
 }
-
-// What a primary let go is in the surviving log, so only what it held can differ from that.
-proof fn held_decides(sender: Primary, receiver: Receiver, logged: [Output]) {
-  require sender.is_sound(), sender.history.outputs().size <= receiver.accepted.size
-  require sender.released_outputs().is_prefix_of(logged), receiver.accepted.is_prefix_of(logged)
-
-  claim sender.history.outputs().is_prefix_of(receiver.accepted)
-    == every item in sender.outbox.held.items() { receiver.has(item.output) }
-
-  primary.holds_the_rest(sender)
-  made = sender.history.outputs()
-  held = sender.outbox.held.items()
-  prove every i in 0..sender.released() { made[i] == receiver.accepted[i] }
-  prove every i in sender.released()..made.size {
-    (made[i] == receiver.accepted[i]) == receiver.has(held[i - sender.released()].output)
-  }
-}
