@@ -378,6 +378,9 @@ fn Simulation.crash(edit self) {
   // The service goes on just if a successor is ready.
   claim (@service is :up) == not @was_exposed()
 
+  // Otherwise it's lost just if no machine had done all the work.
+  claim @service is :up or @is_fair_verdict(@service)
+
   proof log_covers_released(self)
   victim: Side = if @has_crashed { :standby } else { :primary }
   kernel = if victim is :primary { @primary.kernel } else { @standby.kernel }
@@ -404,14 +407,7 @@ fn Simulation.crash(edit self) {
 // What becomes of the service after a crash with no successor ready.
 fn Simulation.service_without_successor(self) -> Service {
   proved require @can_be_judged()
-
-  // It's no loss just if some machine had done all the work, and it names the latest that had.
-  claim match result {
-    :finished(machine) => @had_done_all(machine) and @none_had_done_all(machine + 1)
-    :lost(machine) => machine == @last_in_charge() and @none_had_done_all(0)
-    :up => false
-  }
-
+  claim @is_fair_verdict(result)
   claim if result is :finished(_) {
     @history_of(@last_in_charge()).outputs().is_prefix_of(@receiver.accepted)
   }
@@ -452,6 +448,9 @@ fn Simulation.bring_in_spare(edit self) fails Violation {
     and @standby.role is :in_charge(_)
   claim @is_sound() and @is_on_time()
   claim @spares.size == old @spares.size + 1 and not @has_crashed and @standby.role is :following
+
+  // No machine that was in charge is forgotten, since it may have finished the work.
+  claim identical(@retired, old @retired + [old @primary])
 
   // Both go on from just the state and the story that the survivor had.
   claim identical(@primary.kernel, old @standby.kernel)
@@ -568,6 +567,16 @@ spec fn Simulation.last_history(self) -> History { @history_of(@last_machine()) 
 
 spec fn Simulation.history_of(self, machine: Machine) -> History {
   if @as_primary(machine) is some(primary) { primary.history } else { @standby.history }
+}
+
+// Whether it names the latest machine that had done all the work, or if none had, the last in
+// charge.
+spec fn Simulation.is_fair_verdict(self, service: Service) -> Bool {
+  match service {
+    :finished(machine) => @had_done_all(machine) and @none_had_done_all(machine + 1)
+    :lost(machine) => machine == @last_in_charge() and @none_had_done_all(0)
+    :up => false
+  }
 }
 
 // Whether this machine shut down while in charge, the receiver has exactly its outputs, and no
