@@ -39,9 +39,9 @@ on instructions, of when a service is lost and what End then says, of line ends,
   counts its instructions from the copy, and so does the lag, even while the copy is on its way.
 - A crash comes first in its microsecond. Whether it loses the service is settled then, so an output
   that's still on its way counts as not accepted, even if it survives.
-- In deciding whether a service had finished, a successor's output is the same as an earlier machine's
-  if it has the same number, task and value. Any other counts against it, even one that never left.
-  A shutdown by `--stop-at` counts like any other.
+- In deciding whether a service had finished, a successor's output is the same as an earlier
+  machine's if it has the same number, task and value. Any other counts against it, even one that
+  never left. A shutdown by `--stop-at` counts like any other.
 - After a crash with no successor ready, only outputs arrive. A copy doesn't, and a later crash hits
   nothing, so the report leaves out one that's due before the run ends.
 - The report says when a machine noticed a crash only if it went on to take charge.

@@ -97,8 +97,8 @@ primary and the standby goes for the new pair. The copy takes a message's delay,
 
 `run` takes up to nine `--crash-at`, each later than the last. They hit the primary, the standby,
 spare-1 and so on. A spare is ready from the microsecond after its copy arrives. A crash with no
-successor ready loses the service. End's instructions, inputs and tasks are then those of the machine
-that was last in charge.
+successor ready loses the service. End's instructions, inputs and tasks are then those of the
+machine that was last in charge.
 
 Such a crash is no loss if some machine shut down while in charge, the receiver has by then accepted
 exactly that machine's outputs, and no successor has made any other. That holds after takeovers and
@@ -129,10 +129,10 @@ if it's over one of these limits, which are tried in order. Exactly at a limit i
 3. A sweep has at most 1,000,000 crash times. It counts them by one run with just the given crashes,
    and if there are too many, it gives the least `--step` that's allowed.
 
-A crash can also make a program run forever. So without `--stop-at`, a sweep gives up on the first run
-whose instructions, counted as in End, go over ten times those of the run with just the given crashes,
-plus 10,000,000. It prints no report, names that crash's time, and exits with 2. `run` has no such
-limit.
+A crash can also make a program run forever. So without `--stop-at`, a sweep gives up on the first
+run whose instructions, counted as in End, go over ten times those of the run with just the given
+crashes, plus 10,000,000. It prints no report, names that crash's time, and exits with 2. `run` has
+no such limit.
 
 Work that's near a limit can still take minutes or more, so raise `--heartbeat` for long delays or
 quiet spells.
@@ -147,8 +147,8 @@ quiet spells.
 - **A copy** has the kernel and the outputs that are still unconfirmed. The log queues behind it.
 
 A million bank requests, which is 1.2 billion instructions on each kernel, took about 8 seconds
-and 140 MB. The audit keeps up to 2.5 KB for each record that's yet to be replayed, which
-`--max-lag` limits.
+and 140 MB. For each record that's yet to be replayed, the audit keeps up to 2.5 KB, and 16 bytes
+for each word that was written since the record before. `--max-lag` limits that.
 
 ## Writing tasks
 Up to 16 tasks share 65,536 words of memory. Each has the registers r0 to r15, and r0 is always 0.
@@ -207,6 +207,7 @@ In both kinds of file, a line ends in LF, CR LF or a lone CR. A second `--input`
 - A run is refused for its size just when it's over one of the first two limits, and before any of
   it is simulated. A sweep never tries more than 1,000,000 crashes. When it refuses a span of time as
   too long, the `--step` that it advises is the least that's allowed for that span.
+- A run that's given a limit on instructions never ends over it, and one with none is never given up.
 - A run that fails one of the checks below exits with 1, even in a sweep.
 - No byte code can crash the interpreter, make it overrun its count of instructions, or change a
   word of memory without listing it for the comparison below.
@@ -249,5 +250,8 @@ tasks fault and leave requests unanswered, which a sweep counts on lines of thei
 - That a crash does lose records and outputs, and that the audit catches each kind of broken rule.
 - That crashes a microsecond apart draw their losses independently, and that `run --crash-at`
   repeats a sweep's run.
+- That a sweep sets its limit on instructions as above, stops a run that would never end, and gives
+  up on none that's within the limit.
+- That a sweep's counts of harm to tasks agree with its runs, and that line ends change no answer.
 - The assembler, reading the input file, the report, a sweep's times and counts, the exit code of a
   lost service, and the refusals' order, words and exit code.
