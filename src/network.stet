@@ -26,13 +26,11 @@ pub type Network {
   pub acks: Link<Ack>,
   pub primary: Connection,
   pub standby: Connection,
-  // Those of earlier primaries, whose last outputs may be slow.
-  pub retired: List<Connection> = [],
 }
 
 pub fn Network.new(settings: Settings, seeds: random.Rng) -> Network {
   claim result.log.messages().is_empty() and result.acks.messages().is_empty()
-  claim result.primary.is_quiet() and result.standby.is_quiet() and result.retired.is_empty()
+  claim result.primary.is_quiet() and result.standby.is_quiet()
   claim result.log.longest_delay() == settings.latency.micros() + settings.jitter.micros()
 
   var rng = seeds
@@ -54,14 +52,17 @@ fn connect<T>(settings: Settings, edit rng: random.Rng) -> Link<T> {
   link.new(random.new(rng.next()), settings.latency, settings.jitter)
 }
 
-// The standby becomes the primary and keeps its connection, and its spare gets new links.
-pub fn Network.add_spare(edit self, settings: Settings, seeds: random.Rng) {
+// The standby becomes the primary and keeps its connection, and its spare gets new links. Returns
+// the old primary's connection.
+pub fn Network.add_spare(edit self, settings: Settings, seeds: random.Rng) -> Connection {
   // No output that's on its way is lost.
-  claim identical(@primary, old @standby) and identical(@retired, old @retired + [old @primary])
+  claim identical(@primary, old @standby) and identical(result, old @primary)
   claim @log.messages().is_empty() and @acks.messages().is_empty() and @standby.is_quiet()
   claim @log.longest_delay() == settings.latency.micros() + settings.jitter.micros()
 
-  self = Network { ..Network(settings, seeds), primary: @standby, retired: @retired + [@primary] }
+  earlier = replace(edit self, Network(settings, seeds))
+  @primary = take earlier.standby
+  take earlier.primary
 }
 
 // Returns when the copy arrives. An empty frame stands for it, so that the log queues behind it.
@@ -71,17 +72,6 @@ pub fn Network.send_copy(edit self, now: Duration, words: Size, confirmed: Size)
 
   @log.send(now, Frame { records: [], confirmed }, words.ceil_div(copied_words_per_micro) * 1us)
   @log.next_arrival() else panic("the copy is on its way")
-}
-
-// When the receiver next gets an output, from any machine.
-pub fn Network.next_output_arrival(self) -> Duration? {
-  var earliest = @primary.outputs.next_arrival()
-  keep_earlier(edit earliest, @standby.outputs.next_arrival())
-  for connection in @retired {
-    keep_earlier(edit earliest, connection.outputs.next_arrival())
-  }
-
-  earliest
 }
 
 pub fn keep_earlier(edit earliest: Duration?, other: Duration?) {

@@ -1,7 +1,7 @@
 // Words the result of a run or a sweep.
 import ./audit { Delays, Logged }
 import ./event_log { Event }
-import ./simulation { Machine, Simulation }
+import ./simulation { Machine, Simulation, successor }
 import ./sweep { Harm, Summary }
 
 pub fn describe_run(world: Simulation, input_count: Size) -> Text {
@@ -139,7 +139,7 @@ fn takeover(world: Simulation) -> Text {
     if world.takeover_from(machine) is some(resumed) {
       lost = crash.position - resumed.position
       lines.append([
-        "{subject(machine + 1)} noticed at {micros(resumed.detected_at)}",
+        "{subject(successor(machine))} noticed at {micros(resumed.detected_at)}",
         "it took charge at {micros(resumed.resumed_at)}, {place(resumed.position, resumed.instructions)}",
         "{lost.with_noun("record")} lost, {resumed.resent.with_noun("unconfirmed output")} sent from the log",
       ])
@@ -154,7 +154,7 @@ fn takeover(world: Simulation) -> Text {
     }
 
     if world.spare_for(machine) is some(spare) {
-      copied = "{subject(machine + 2)} had its copy of {spare.words.with_noun("word")}"
+      copied = "{subject(spare.machine)} had its copy of {spare.words.with_noun("word")}"
       exposed = micros(spare.arrives_at - crash.at)
       lines.push("{copied} at {micros(spare.arrives_at)}, after {exposed} with no standby")
     }

@@ -21,11 +21,22 @@ import ./workload { Runaway, TooMuchWork }
 // spare-1 is 2.
 pub type Machine = Size
 
+// The machine that stands by for this one, and takes over if it crashes.
+pub fn successor(machine: Machine) -> Machine { machine + 1 }
+
 pub data Delivery { at: Duration, sender: Machine }
 pub data Crash { at: Duration, position: Size, instructions: Size }
 
-// `takeover` is that of the machine that made the copy.
-pub data Spare { takeover: Takeover, words: Size, arrives_at: Duration }
+// A fresh standby, and the copy that it starts from.
+pub data Spare { machine: Machine, words: Size, arrives_at: Duration }
+
+// The primary of an earlier pair, and what followed its crash.
+data Retired {
+  primary: Primary,        // As it was when it crashed.
+  connection: Connection,  // Its last outputs may still be on their way.
+  takeover: Takeover,      // How its successor took charge.
+  spare: Spare,            // The machine that its successor then brought in.
+}
 
 type Side = primary | standby
 
@@ -41,7 +52,7 @@ pub data OutOfTime {}
 pub type Simulation {
   pub readonly primary: Primary,
   pub readonly standby: Standby,
-  retired: List<Primary> = [],  // The earlier primaries, as they were when they crashed.
+  retired: List<Retired> = [],  // Every machine before `primary`, by its number.
   pub readonly receiver: Receiver = Receiver(),
   pub readonly audit: Audit = Audit(),
   network: Network,
@@ -52,7 +63,6 @@ pub type Simulation {
   max_instructions: Int? = none,
   pub readonly crashes: List<Crash> = [],  // One for each machine that has crashed.
   has_crashed: Bool = false,               // Whether `primary` is one of those.
-  pub readonly spares: List<Spare> = [],   // Its size is also the number of `primary`.
   pub readonly service: Service = :up,
   pub readonly deliveries: List<Delivery> = [],  // One for each output that was accepted.
   pub readonly repeats: Size = 0,
@@ -153,6 +163,9 @@ fn Simulation.new(program: Program, settings: Settings, crash_times: [Duration])
   }
 }
 
+fn Simulation.primary_number(self) -> Machine { @retired.size }
+fn Simulation.standby_number(self) -> Machine { successor(@primary_number()) }
+
 pub fn Simulation.is_lost(self) -> Bool { @service is :lost(_) }
 
 // The kernel that the service's story ends with.
@@ -160,7 +173,7 @@ pub fn Simulation.last_kernel(self) -> read Kernel { @kernel_of(@last_machine())
 
 fn Simulation.last_machine(self) -> Machine {
   match @service {
-    :up => @retired.size + 1
+    :up => @standby_number()
     :finished(machine) | :lost(machine) => machine
   }
 }
@@ -171,7 +184,7 @@ fn Simulation.kernel_of(self, machine: Machine) -> read Kernel {
 
 // Every machine but the standby is a primary, or was one.
 fn Simulation.as_primary(self, machine: Machine) -> read Primary? {
-  if machine == @retired.size { @primary } else { @retired.get(machine) }
+  if machine == @primary_number() { @primary } else { @retired.get(machine)?.primary }
 }
 
 pub fn Simulation.faulted_tasks(self) -> Set<Int> {
@@ -194,22 +207,27 @@ fn Simulation.tasks_where(self, matches: fn(Task) -> Bool) -> Set<Int> {
 
 // How the next machine took charge after this one crashed, if it did.
 pub fn Simulation.takeover_from(self, machine: Machine) -> Takeover? {
-  if @spares.get(machine) is some(spare) { return spare.takeover }
-  if machine == @spares.size and @standby.role is :in_charge(takeover) { takeover } else { none }
+  if machine != @primary_number() { return @retired.get(machine)?.takeover }
+  if @standby.role is :in_charge(takeover) { takeover } else { none }
 }
 
 // The spare that made up for this machine's crash, if its copy arrived before the next.
 pub fn Simulation.spare_for(self, machine: Machine) -> Spare? {
-  spare = try @spares.get(machine)
-  if @crashes.get(machine + 1) is some(next) and not spare.is_ready(next.at) { none } else { spare }
+  spare = try @retired.get(machine)?.spare
+  next_crash = @crashes.get(successor(machine)) else return spare
+  if spare.is_ready(next_crash.at) { spare } else { none }
 }
+
+// How `standby` was brought in, unless it has been there since boot.
+fn Simulation.latest_spare(self) -> Spare? { @retired.last()?.spare }
 
 fn Spare.is_ready(self, now: Duration) -> Bool { now > @arrives_at }
 
 pub fn Simulation.log_size(self) -> LogSize {
   LogSize {
-    bytes: @retired.sum(earlier => earlier.log_bytes) + @primary.log_bytes,
-    instructions: @retired.sum(earlier => earlier.instructions_run()) + @primary.instructions_run(),
+    bytes: @retired.sum(earlier => earlier.primary.log_bytes) + @primary.log_bytes,
+    instructions: @retired.sum(earlier => earlier.primary.instructions_run())
+      + @primary.instructions_run(),
   }
 }
 
@@ -258,7 +276,7 @@ fn Simulation.check_limit(self, kernel: Kernel) fails Runaway {
 }
 
 fn Simulation.audit_ending(edit self, inputs: [Input]) fails Violation {
-  if @last_machine() <= @retired.size { @audit.ended_on_primary(@last_machine(), inputs) }
+  if @last_machine() != @standby_number() { @audit.ended_on_primary(@last_machine(), inputs) }
   if @is_lost() { return }
   @audit.ended(@receiver.accepted.size)
 
@@ -271,12 +289,12 @@ fn Simulation.audit_ending(edit self, inputs: [Input]) fails Violation {
 fn Simulation.is_over(self) -> Bool {
   (@service is not :up or @standby.is_done())
     and (@has_crashed or not @primary.is_holding_output())
-    and @network.next_output_arrival() is none
+    and @next_output_arrival() is none
 }
 
 // Skips the microseconds in which a tick would change nothing.
 fn Simulation.next_busy_time(self, inputs: [Input]) -> Duration {
-  var earliest = @network.next_output_arrival()
+  var earliest = @next_output_arrival()
   if @service is :up {
     keep_earlier(edit earliest, @standby.wakes_at(inputs))
     keep_earlier(edit earliest, @network.log.next_arrival())
@@ -292,6 +310,17 @@ fn Simulation.next_busy_time(self, inputs: [Input]) -> Duration {
   }
 
   max(@now + 1us, earliest else panic("a run that isn't over has something to wait for"))
+}
+
+// When the receiver next gets an output, from any machine.
+fn Simulation.next_output_arrival(self) -> Duration? {
+  var earliest = @network.primary.outputs.next_arrival()
+  keep_earlier(edit earliest, @network.standby.outputs.next_arrival())
+  for earlier in @retired {
+    keep_earlier(edit earliest, earlier.connection.outputs.next_arrival())
+  }
+
+  earliest
 }
 
 fn Simulation.next_crash_at(self) -> Duration? { @crash_times.get(@crashes.size) }
@@ -312,14 +341,14 @@ fn Simulation.tick(edit self, inputs: [Input]) fails Violation {
   claim if succeeds {
     @primary.history.explains(@primary.kernel)
       and @standby.history.explains(@standby.kernel)
-      and ((old @standby.role is :in_charge(_) and @spares.size == old @spares.size)
+      and ((old @standby.role is :in_charge(_) and @primary_number() == (old self).primary_number())
         or @standby.history.is_start_of(@primary.history))
   }
 
   // The standby never drops or rewrites a record that it holds, and a spare starts from them all.
   claim if succeeds {
     held = (old @standby).log()
-    if @spares.size == old @spares.size {
+    if @primary_number() == (old self).primary_number() {
       held.is_start_of(@standby.log())
     } else {
       held.copied(old @standby.kernel).is_start_of(@standby.log())
@@ -361,7 +390,7 @@ fn Simulation.tick(edit self, inputs: [Input]) fails Violation {
   prove @is_sound() and @follows(inputs) and @is_on_time()
   if not @has_crashed { @run_primary(inputs) }
   if @service is :up { @run_standby(inputs) }
-  for sender in 0..@spares.size + 2 {
+  for sender in 0..=@standby_number() {
     invariant @is_sound() and @is_on_time()
 
     @deliver(sender)
@@ -395,7 +424,7 @@ fn Simulation.crash(edit self) {
     :standby => _ = @network.standby.outputs.cut(edit rng)
   }
 
-  has_successor = victim is :primary and (@spares.last()?.is_ready(@now) else true)
+  has_successor = victim is :primary and (@latest_spare()?.is_ready(@now) else true)
   if not has_successor {
     service = @service_without_successor()
     prove @standby.log().outputs().is_prefix_of(@history_of(@last_in_charge()).outputs())
@@ -447,10 +476,16 @@ fn Simulation.bring_in_spare(edit self) fails Violation {
     and @service is :up
     and @standby.role is :in_charge(_)
   claim @is_sound() and @is_on_time()
-  claim @spares.size == old @spares.size + 1 and not @has_crashed and @standby.role is :following
+  claim @primary_number() == (old self).standby_number()
+    and not @has_crashed
+    and @standby.role is :following
 
-  // No machine that was in charge is forgotten, since it may have finished the work.
-  claim identical(@retired, old @retired + [old @primary])
+  // No machine that was in charge is forgotten, since it may have finished the work, and no output
+  // that's on its way is lost.
+  claim @retired.last() is some(latest)
+    and identical(@retired, old @retired + [latest])
+    and identical(latest.primary, old @primary)
+    and identical(latest.connection, old @network.primary)
 
   // Both go on from just the state and the story that the survivor had.
   claim identical(@primary.kernel, old @standby.kernel)
@@ -462,15 +497,16 @@ fn Simulation.bring_in_spare(edit self) fails Violation {
   :in_charge(takeover) = @standby.role else panic("only a machine in charge makes a copy")
 
   // The spares' streams count down from those that `new` gives out, as the crashes' count up.
-  stream = -2 * (@spares.size + 1)
+  stream = -2 * @standby_number()
   words = @standby.kernel.memory.nonzero_words()
-  @network.add_spare(@standby.settings, random.stream(@seed, stream))
+  connection = @network.add_spare(@standby.settings, random.stream(@seed, stream))
   arrives_at = @network.send_copy(@now, words, @standby.confirmed)
+  spare = Spare { machine: successor(@standby_number()), words, arrives_at }
 
-  @retired.push(replace(edit @primary, Primary.promoted(@standby, @now)))
+  crashed = replace(edit @primary, Primary.promoted(@standby, @now))
+  @retired.push(Retired { primary: crashed, connection, takeover, spare })
   @standby = @standby.spare(arrives_at, random.stream(@seed, stream + 1))
   @has_crashed = false
-  @spares.push(Spare { takeover, words, arrives_at })
   @audit.copied(@primary.kernel, @standby.kernel)
 }
 
@@ -536,9 +572,9 @@ fn Simulation.deliver(edit self, sender: Machine) fails Violation {
   // No machine ever sends the receiver a gap, or a second version of an output.
   claim succeeds
 
-  edit connection = if sender < @network.retired.size {
-    @network.retired[sender]
-  } else if sender == @network.retired.size {
+  edit connection = if sender < @primary_number() {
+    @retired[sender].connection
+  } else if sender == @primary_number() {
     @network.primary
   } else {
     @network.standby
@@ -598,11 +634,12 @@ spec fn Simulation.crashed_as_asked(self, times: [Duration]) -> Bool {
   @crashes.size <= times.size and every index, crash in @crashes { crash.at == times[index] }
 }
 
-// Whether the latest crash hit a machine whose spare had no copy yet. The primary needs no spare.
+// Whether the latest crash hit a machine whose spare had no copy yet. The first needs no spare.
 spec fn Simulation.was_exposed(self) -> Bool {
-  if @crashes.size < 2 { return false }
-  spare = @spares.get(@crashes.size - 2) else return true
-  @crashes[@crashes.size - 1].at <= spare.arrives_at
+  victim = @crashes.size - 1
+  if victim <= 0 { return false }
+  predecessor = @retired.get(victim - 1) else return true
+  @crashes[victim].at <= predecessor.spare.arrives_at
 }
 
 // What the clock of the machine that's in charge at this time showed at boot.

@@ -435,8 +435,9 @@ fn Relay.start(self, body: Str, stop_at: Duration?) -> (Simulation, List<Input>)
 // Ticks through every microsecond, and settles each crash only when it's next.
 fn Relay.play<E>(self, edit world: Simulation, requests: [Input], watch: fn(Simulation) fails E) {
   loop {
-    if world.crash_times.size == world.spares.size and @waits.get(world.spares.size) is some(wait) {
-      ready_at = world.spares.last().map(spare => spare.arrives_at + 1us) else 0s
+    if world.crash_times.size == world.primary_number()
+        and @waits.get(world.primary_number()) is some(wait) {
+      ready_at = world.latest_spare().map(spare => spare.arrives_at + 1us) else 0s
       world.crash_times.push(ready_at + wait * 1us)
     }
 
@@ -472,7 +473,7 @@ test "on any program, each later pair agrees, and keeps within the lag" (relay: 
   var states = Map<(Int, Int, Int), (List<Task>, List<Int>)>()
   relay.play(edit world, requests, seen => {
     expect seen.now < 20ms
-    (pair, first, second) = (seen.spares.size, seen.primary.kernel, seen.standby.kernel)
+    (pair, first, second) = (seen.primary_number(), seen.primary.kernel, seen.standby.kernel)
     states[(pair, first.position, first.instructions)] = (first.tasks, copy first.memory.words[..2])
     if seen.standby.role is not :in_charge(_) {
       expect 0 <= first.instructions - second.instructions <= relay.trial.max_lag + 1
@@ -553,7 +554,7 @@ test "a machine that makes a copy keeps its speed and its timer" {
   settings = Settings { standby_speed: 20, max_lag: 1_000_000, seed: each(1..=3) }
   alone = run(assembler.assemble(race), [], settings, [0s])
   paired = run(assembler.assemble(race), [], Settings { ..settings, spare_after: 33us }, [0s])
-  expect paired.spares.size == 1 and paired.values() == alone.values()
+  expect paired.primary_number() == 1 and paired.values() == alone.values()
   expect paired.audit.story.last_event_at == alone.audit.story.last_event_at
 }
 
@@ -564,9 +565,9 @@ test "a copy takes a message's delay, and 1us for each 100 nonzero words" {
   for seed in 1..=12 {
     settings = Settings { standby_speed: 1_000_000, jitter: 1us, spare_after: 9us, seed }
     world = run(assembler.assemble(".task 0\n{fill}"), inputs.parse("300 1"), settings, [0s])
-    [spare] = world.spares else panic("there's one takeover")
+    [Retired { takeover, spare, .. }] = world.retired else panic("there's one takeover")
     expect spare.words == words
-    delays.add((spare.arrives_at - spare.takeover.resumed_at - 9us).micros())
+    delays.add((spare.arrives_at - takeover.resumed_at - 9us).micros())
   }
 
   expect delays.keys().sorted() == [50 + micros, 51 + micros]
@@ -583,7 +584,7 @@ test "an output of a primary that's long gone still arrives, after the copy" {
   world.now += 1us
   if value == 7 {
     world.finish(requests)
-    expect world.spares.size == 1 and world.repeats == 1 and world.now > 5ms
+    expect world.primary_number() == 1 and world.repeats == 1 and world.now > 5ms
   } else {
     expect world.finish(requests) fails Violation.contradicted(1)
   }
@@ -593,7 +594,7 @@ test "the audit watches a later pair as it does the first" {
   program = assembler.assemble(echo_each)
   requests = inputs.parse("0 7\n900 8")
   var world = Simulation(program, Settings { spare_after: 100us }, [0s])
-  while world.spares.is_empty() {
+  while world.latest_spare() is none {
     world.tick(requests)
     world.now += 1us
   }
@@ -661,7 +662,7 @@ fn check_exposed_crashes(chores: [Chore], settings: Settings, patience: Duration
   program = assembler.assemble("{source}halt")
   var world = Simulation(program, settings, []), careers: List<Career> = [Career {}]
   loop {
-    ready_at = world.spares.last().map(spare => spare.arrives_at + 1us) else 0s
+    ready_at = world.latest_spare().map(spare => spare.arrives_at + 1us) else 0s
     if world.has_crashed or world.now < ready_at {
       ended = run(program, [], settings, world.crash_times + [world.now])
       machine = finisher(careers, world.receiver.accepted)
@@ -676,7 +677,7 @@ fn check_exposed_crashes(chores: [Chore], settings: Settings, patience: Duration
     }
 
     world.tick([])
-    pair = world.spares.size
+    pair = world.primary_number()
     held = world.primary.outbox.held.map(item => item.output)
     careers[pair].watch(world.primary.kernel, held)
     if world.standby.role is :in_charge(_) {

@@ -5,7 +5,7 @@ import ./bytecode { Program }
 import ./driver { Interval }
 import ./inputs { Input }
 import ./settings { Settings }
-import ./simulation { Machine, Simulation }
+import ./simulation { Machine, Simulation, successor }
 import ./workload
 
 // These counts describe only the added crash.
@@ -74,7 +74,7 @@ fn Summary.add(edit self, crash_at: Duration, victim: Machine, world: Simulation
   @runs += 1
   @last_crash_at = crash_at
   if world.is_lost() { @runs_with_lost_service += 1 }
-  if world.repeaters.has(victim + 1) { @runs_with_repeats += 1 }
+  if world.repeaters.has(successor(victim)) { @runs_with_repeats += 1 }
   if world.takeover_from(victim) is some(takeover) {
     @takeovers += 1
     @longest_outage = max(@longest_outage, takeover.resumed_at - crash_at)

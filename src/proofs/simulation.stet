@@ -13,9 +13,9 @@ spec fn Simulation.is_sound(self) -> Bool {
     and @standby_has_causes(@receiver.accepted)
     and @primary.confirms_at_most(@network, @receiver.accepted.size)
     and @network.primary.leads_to(@last_from_primary(), @receiver.accepted.size)
-    and (every connection in @network.retired { @can_trust(connection) })
+    and (every earlier in @retired { @can_trust(earlier.connection) })
     and (not @has_crashed or @is_survived(@primary))
-    and (every primary in @retired { @is_survived(primary) })
+    and (every earlier in @retired { @is_survived(earlier.primary) })
     and if @service is :up {
       @standby.accounts_for_outputs(@network, @receiver.accepted.size)
     } else {
@@ -35,7 +35,7 @@ spec fn Simulation.can_be_judged(self) -> Bool {
   @standby.is_sound()
     and @receiver.accepted.is_prefix_of(@standby.log().outputs())
     and @is_survived(@primary)
-    and every primary in @retired { @is_survived(primary) }
+    and every earlier in @retired { @is_survived(earlier.primary) }
 }
 
 // Whether what a crashed machine left on its way is neither a gap nor a second version.
@@ -63,7 +63,7 @@ spec fn Simulation.is_down_cleanly(self) -> Bool {
 spec fn Simulation.counts_crashes(self) -> Bool {
   @crashed_as_asked(@crash_times)
     and if @service is :up {
-      @crashes.size == @spares.size + if @has_crashed { 1 } else { 0 }
+      @crashes.size == @primary_number() + if @has_crashed { 1 } else { 0 }
     } else {
       @was_exposed()
     }
@@ -109,7 +109,7 @@ spec fn Simulation.has_right_clocks(self) -> Bool {
   settings = @given_settings
   @standby.driver.clock_at_boot == settings.standby_clock
     and @primary.driver.clock_at_boot
-      == (if @spares.is_empty() { settings.primary_clock } else { settings.standby_clock })
+      == (if @primary_number() == 0 { settings.primary_clock } else { settings.standby_clock })
     and if @crash_times.first() is some(first) {
       if @crashes.is_empty() { not 0s <= first < @now } else { 0s <= first <= @now }
     }
@@ -118,7 +118,7 @@ spec fn Simulation.has_right_clocks(self) -> Bool {
 spec fn Simulation.follows(self, inputs: [Input]) -> Bool {
   @primary.history.follows(inputs)
     and @standby.history.follows(inputs)
-    and every primary in @retired { primary.history.follows(inputs) }
+    and every earlier in @retired { earlier.primary.history.follows(inputs) }
 }
 
 proof fn accepted_in_order(receiver: Receiver, log: History) {
