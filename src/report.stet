@@ -174,7 +174,7 @@ fn place(position: Int, instructions: Int) -> Text {
 }
 
 fn ending(world: Simulation, input_count: Size) -> Text {
-  kernel = world.last_kernel()
+  kernel = world.reported_kernel()
   delivered = "{kernel.inputs.with_commas()} of {input_count.with_noun("input")} delivered"
   var lines: List<Text> = [
     "at {micros(world.now)}, after {kernel.instructions.with_noun("instruction")}, with {delivered}",

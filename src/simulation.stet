@@ -38,8 +38,6 @@ data Retired {
   spare: Spare,            // The machine that its successor then brought in.
 }
 
-type Side = primary | standby
-
 // A crash with no successor ready takes the service down. If it had finished, that's no loss. The
 // cases name the machine that finished it, or that was last in charge.
 pub type Service = up | finished(Machine) | lost(Machine)
@@ -61,8 +59,7 @@ pub type Simulation {
   pub readonly crash_times: List<Duration>,
   stop_at: Duration?,
   max_instructions: Int? = none,
-  pub readonly crashes: List<Crash> = [],  // One for each machine that has crashed.
-  has_crashed: Bool = false,               // Whether `primary` is one of those.
+  pub readonly crashes: List<Crash> = [],  // Of each machine that has crashed, by its number.
   pub readonly service: Service = :up,
   pub readonly deliveries: List<Delivery> = [],  // One for each output that was accepted.
   pub readonly repeats: Size = 0,
@@ -73,7 +70,7 @@ pub type Simulation {
 }
 
 // Runs until the service has shut down or is lost, and the receiver has all that it will get. It
-// gives up once its last kernel is sure to have run more than `max_instructions`.
+// gives up once the reported kernel is sure to have run more than `max_instructions`.
 pub fn run(
   program: Program,
   inputs: [Input],
@@ -84,21 +81,21 @@ pub fn run(
 ) -> Simulation fails Violation | OutOfTime | TooMuchWork | Runaway {
   require max_instructions is none or not crash_times.is_empty()
 
-  // Unless the service is lost, the receiver ends up with just the outputs that the last kernel
-  // made, the last included. That kernel was given the inputs once each and in order.
+  // Unless the service is lost, the receiver ends up with just the outputs that the reported
+  // kernel made, the last included. That kernel was given the inputs once each and in order.
   claim if succeeds {
-    result.last_history().explains(result.last_kernel())
-      and (result.is_lost() or result.receiver.accepted == result.last_history().outputs())
-      and result.last_history().follows(inputs)
+    result.reported_history().explains(result.reported_kernel())
+      and (result.is_lost() or result.receiver.accepted == result.reported_history().outputs())
+      and result.reported_history().follows(inputs)
   }
 
   // Lost or not, that kernel had made every output that was accepted.
   claim if succeeds {
-    result.receiver.accepted.is_prefix_of(result.last_history().outputs())
+    result.receiver.accepted.is_prefix_of(result.reported_history().outputs())
   }
 
   // It goes back, copy by copy, to one that booted with this program.
-  claim if succeeds { result.last_history().began_with(Kernel(program)) }
+  claim if succeeds { result.reported_history().began_with(Kernel(program)) }
 
   // The service is lost only to a crash that was asked for, and that found no successor ready.
   claim if succeeds and result.is_lost() {
@@ -106,7 +103,7 @@ pub fn run(
   }
 
   // Any other run ends with a kernel that has shut down.
-  claim if succeeds { result.is_lost() or result.last_kernel().mode is :off }
+  claim if succeeds { result.is_lost() or result.reported_kernel().mode is :off }
 
   // Lost or not, the receiver has only outputs that the last standby's records cause, and in order.
   claim if succeeds {
@@ -134,7 +131,7 @@ pub fn run(
 
   // No run ends over its limit on instructions, and none without one is given up.
   claim if succeeds and max_instructions is some(limit) {
-    result.last_kernel().instructions <= limit
+    result.reported_kernel().instructions <= limit
   }
 
   claim if fails Runaway(_) { max_instructions is not none }
@@ -166,16 +163,26 @@ fn Simulation.new(program: Program, settings: Settings, crash_times: [Duration])
 fn Simulation.primary_number(self) -> Machine { @retired.size }
 fn Simulation.standby_number(self) -> Machine { successor(@primary_number()) }
 
+// This is about the current pair's primary, so it's false again after each copy.
+fn Simulation.primary_has_crashed(self) -> Bool { @primary_number() < @crashes.size }
+
 pub fn Simulation.is_lost(self) -> Bool { @service is :lost(_) }
 
-// The kernel that the service's story ends with.
-pub fn Simulation.last_kernel(self) -> read Kernel { @kernel_of(@last_machine()) }
+pub fn Simulation.reported_kernel(self) -> read Kernel { @kernel_of(@reported_machine()) }
 
-fn Simulation.last_machine(self) -> Machine {
+// The machine whose work stands as the service's, and which the report's End describes. While the
+// service is up that's the standby, even if it's never in charge, since only what it has would
+// survive a crash, and a run waits for it to catch up.
+fn Simulation.reported_machine(self) -> Machine {
   match @service {
     :up => @standby_number()
     :finished(machine) | :lost(machine) => machine
   }
+}
+
+// The latest machine that chose its own events, whether or not it has crashed since.
+fn Simulation.last_in_charge(self) -> Machine {
+  if @standby.role is :in_charge(_) { @standby_number() } else { @primary_number() }
 }
 
 fn Simulation.kernel_of(self, machine: Machine) -> read Kernel {
@@ -193,12 +200,12 @@ pub fn Simulation.faulted_tasks(self) -> Set<Int> {
 
 // The tasks that were stopped before they had finished.
 pub fn Simulation.unfinished_tasks(self, input_count: Size) -> Set<Int> {
-  @tasks_where(task => @audit.is_unfinished(task, @last_kernel(), input_count))
+  @tasks_where(task => @audit.is_unfinished(task, @reported_kernel(), input_count))
 }
 
 fn Simulation.tasks_where(self, matches: fn(Task) -> Bool) -> Set<Int> {
   var ids = Set<Int>()
-  for id, task in @last_kernel().tasks {
+  for id, task in @reported_kernel().tasks {
     if matches(task) { ids.add(id) }
   }
 
@@ -238,13 +245,14 @@ fn Simulation.finish(edit self, inputs: [Input]) fails Violation | OutOfTime | R
       and @follows(inputs)
       and @counts_crashes()
       and @receiver.accepted.is_prefix_of(@standby.log().outputs())
-      and @receiver.accepted.is_prefix_of(@last_history().outputs())
+      and @receiver.accepted.is_prefix_of(@reported_history().outputs())
       and (@is_lost()
-        or (@receiver.accepted == @last_history().outputs() and @last_kernel().mode is :off))
+        or (@receiver.accepted == @reported_history().outputs()
+          and @reported_kernel().mode is :off))
   }
 
   claim if succeeds and old @max_instructions is some(limit) {
-    @last_kernel().instructions <= limit
+    @reported_kernel().instructions <= limit
   }
 
   claim if fails Runaway(_) { old @max_instructions is not none }
@@ -258,7 +266,7 @@ fn Simulation.finish(edit self, inputs: [Input]) fails Violation | OutOfTime | R
 
     // A crash can undo instructions, so they're sure to count only once the last has come.
     if @next_crash_at() is none {
-      @check_limit(if @has_crashed { @last_kernel() } else { @primary.kernel })
+      @check_limit(if @primary_has_crashed() { @reported_kernel() } else { @primary.kernel })
     }
 
     @now = @next_busy_time(inputs)
@@ -266,7 +274,7 @@ fn Simulation.finish(edit self, inputs: [Input]) fails Violation | OutOfTime | R
   }
 
   @audit_ending(inputs)
-  @check_limit(@last_kernel())
+  @check_limit(@reported_kernel())
 }
 
 fn Simulation.check_limit(self, kernel: Kernel) fails Runaway {
@@ -276,19 +284,22 @@ fn Simulation.check_limit(self, kernel: Kernel) fails Runaway {
 }
 
 fn Simulation.audit_ending(edit self, inputs: [Input]) fails Violation {
-  if @last_machine() != @standby_number() { @audit.ended_on_primary(@last_machine(), inputs) }
+  if @reported_machine() != @standby_number() {
+    @audit.ended_on_primary(@reported_machine(), inputs)
+  }
+
   if @is_lost() { return }
   @audit.ended(@receiver.accepted.size)
 
   // The last event is the shutdown, which may be long before the last message arrives.
   was_stopped = @stop_at is some(deadline) and @audit.story.last_event_at >= deadline
-  if not was_stopped { @audit.ran_out_of_work(@last_kernel(), inputs) }
+  if not was_stopped { @audit.ran_out_of_work(@reported_kernel(), inputs) }
 }
 
 // Every output that can still reach the receiver has to do so, or a contradiction could go unseen.
 fn Simulation.is_over(self) -> Bool {
   (@service is not :up or @standby.is_done())
-    and (@has_crashed or not @primary.is_holding_output())
+    and (@primary_has_crashed() or not @primary.is_holding_output())
     and @next_output_arrival() is none
 }
 
@@ -303,7 +314,7 @@ fn Simulation.next_busy_time(self, inputs: [Input]) -> Duration {
     keep_earlier(edit earliest, @next_copy_at())
   }
 
-  if not @has_crashed {
+  if not @primary_has_crashed() {
     keep_earlier(edit earliest, @primary.wakes_at(inputs))
     keep_earlier(edit earliest, @network.acks.next_arrival())
     keep_earlier(edit earliest, @network.primary.receipts.next_arrival())
@@ -334,7 +345,7 @@ fn Simulation.next_copy_at(self) -> Duration? {
 fn Simulation.tick(edit self, inputs: [Input]) fails Violation {
   proved require @is_sound() and @follows(inputs) and @is_on_time()
   claim if succeeds { @is_sound() and @follows(inputs) and @is_on_time() }
-  claim if succeeds and not @has_crashed { @now < @primary.heartbeat_at }
+  claim if succeeds and not @primary_has_crashed() { @now < @primary.heartbeat_at }
 
   // Each kernel is what replaying its own events gives, and until the takeover, the standby's
   // events are the start of the primary's. So the standby is just as the primary was at that point.
@@ -362,10 +373,12 @@ fn Simulation.tick(edit self, inputs: [Input]) fails Violation {
   }
 
   claim if succeeds and (@service is :finished(_) or (@service is :up and @standby.is_done())) {
-    @receiver.accepted == @last_history().outputs()
+    @receiver.accepted == @reported_history().outputs()
   }
 
-  claim if succeeds and @is_lost() { @receiver.accepted.is_prefix_of(@last_history().outputs()) }
+  claim if succeeds and @is_lost() {
+    @receiver.accepted.is_prefix_of(@reported_history().outputs())
+  }
 
   // The inputs are delivered once each and in order, before a takeover and after it.
   claim if succeeds { @standby.history.follows(inputs) }
@@ -388,7 +401,7 @@ fn Simulation.tick(edit self, inputs: [Input]) fails Violation {
   prove @is_sound() and @follows(inputs) and @is_on_time()
   if @service is :up and @next_copy_at() == @now { @bring_in_spare() }
   prove @is_sound() and @follows(inputs) and @is_on_time()
-  if not @has_crashed { @run_primary(inputs) }
+  if not @primary_has_crashed() { @run_primary(inputs) }
   if @service is :up { @run_standby(inputs) }
   for sender in 0..=@standby_number() {
     invariant @is_sound() and @is_on_time()
@@ -411,20 +424,20 @@ fn Simulation.crash(edit self) {
   claim @service is :up or @is_fair_verdict(@service)
 
   proof log_covers_released(self)
-  victim: Side = if @has_crashed { :standby } else { :primary }
-  kernel = if victim is :primary { @primary.kernel } else { @standby.kernel }
+  hits_primary = not @primary_has_crashed()
+  kernel = if hits_primary { @primary.kernel } else { @standby.kernel }
   @crashes.push(Crash { at: @now, position: kernel.position, instructions: kernel.instructions })
-  @has_crashed = true
   if @next_crash_at() is none { @standby.limit_to(@max_instructions) }
 
   // Each crash time has a stream of its own, after the three that `new` gives out.
   var rng = random.stream(@seed, 3 + @now.micros())
-  match victim {
-    :primary => @network.cut_off_primary(edit rng)
-    :standby => _ = @network.standby.outputs.cut(edit rng)
+  if hits_primary {
+    @network.cut_off_primary(edit rng)
+  } else {
+    _ = @network.standby.outputs.cut(edit rng)
   }
 
-  has_successor = victim is :primary and (@latest_spare()?.is_ready(@now) else true)
+  has_successor = hits_primary and (@latest_spare()?.is_ready(@now) else true)
   if not has_successor {
     service = @service_without_successor()
     prove @standby.log().outputs().is_prefix_of(@history_of(@last_in_charge()).outputs())
@@ -453,10 +466,6 @@ fn Simulation.service_without_successor(self) -> Service {
   :lost(@last_in_charge())
 }
 
-fn Simulation.last_in_charge(self) -> Machine {
-  if @standby.role is :in_charge(_) { @retired.size + 1 } else { @retired.size }
-}
-
 // Whether the receiver has each output that this machine made. Counting them isn't enough for those
 // that it still held, since a successor may have given their numbers to others.
 fn Simulation.has_all_accepted(self, machine: Machine) -> Bool {
@@ -477,7 +486,7 @@ fn Simulation.bring_in_spare(edit self) fails Violation {
     and @standby.role is :in_charge(_)
   claim @is_sound() and @is_on_time()
   claim @primary_number() == (old self).standby_number()
-    and not @has_crashed
+    and not @primary_has_crashed()
     and @standby.role is :following
 
   // No machine that was in charge is forgotten, since it may have finished the work, and no output
@@ -506,12 +515,11 @@ fn Simulation.bring_in_spare(edit self) fails Violation {
   crashed = replace(edit @primary, Primary.promoted(@standby, @now))
   @retired.push(Retired { primary: crashed, connection, takeover, spare })
   @standby = @standby.spare(arrives_at, random.stream(@seed, stream + 1))
-  @has_crashed = false
   @audit.copied(@primary.kernel, @standby.kernel)
 }
 
 fn Simulation.run_primary(edit self, inputs: [Input]) fails Violation {
-  proved require @is_sound() and @follows(inputs) and @is_on_time() and not @has_crashed
+  proved require @is_sound() and @follows(inputs) and @is_on_time() and not @primary_has_crashed()
   claim if succeeds { @is_sound() and @follows(inputs) and @is_on_time() }
   claim if succeeds { @now < @primary.heartbeat_at }
 
@@ -547,7 +555,7 @@ fn Simulation.run_standby(edit self, inputs: [Input]) fails Violation {
   was_in_charge = @standby.role is :in_charge(_)
 
   // This is why it never gives up on a live primary.
-  prove @has_crashed or @standby.hears_primary(@network, @primary.heartbeat_at)
+  prove @primary_has_crashed() or @standby.hears_primary(@network, @primary.heartbeat_at)
   @standby.run(now, inputs, edit @network, (checkpoint, source) => {
     match source {
       :log => @audit.replayed(now, checkpoint)
@@ -559,9 +567,9 @@ fn Simulation.run_standby(edit self, inputs: [Input]) fails Violation {
     fail Violation.diverged(@standby.kernel.position + 1)
   }
 
-  prove @has_crashed or @standby.hears_primary(@network, @primary.heartbeat_at)
+  prove @primary_has_crashed() or @standby.hears_primary(@network, @primary.heartbeat_at)
   prove (old @standby).role is :in_charge(_) or @standby.history.is_start_of(@primary.history)
-  if not @has_crashed and @standby.role is not :following { fail :deposed }
+  if not @primary_has_crashed() and @standby.role is not :following { fail :deposed }
   if @standby.role is :in_charge(_) and not was_in_charge { @audit.took_over(inputs) }
 }
 
@@ -599,7 +607,7 @@ fn Simulation.deliver(edit self, sender: Machine) fails Violation {
 
 // The rest of this file defines the words that its claims use.
 
-spec fn Simulation.last_history(self) -> History { @history_of(@last_machine()) }
+spec fn Simulation.reported_history(self) -> History { @history_of(@reported_machine()) }
 
 spec fn Simulation.history_of(self, machine: Machine) -> History {
   if @as_primary(machine) is some(primary) { primary.history } else { @standby.history }
@@ -644,8 +652,8 @@ spec fn Simulation.was_exposed(self) -> Bool {
 
 // What the clock of the machine that's in charge at this time showed at boot.
 spec fn clock_in_charge(settings: Settings, crash_times: [Duration], time: Duration) -> Duration {
-  has_crashed = crash_times.first() is some(first) and 0s <= first <= time
-  if has_crashed { settings.standby_clock } else { settings.primary_clock }
+  first_has_crashed = crash_times.first() is some(first) and 0s <= first <= time
+  if first_has_crashed { settings.standby_clock } else { settings.primary_clock }
 }
 
 spec fn is_within_reach(inputs: [Input], settings: Settings) -> Bool {

@@ -29,7 +29,7 @@ test "whenever the primary crashes, the bank's replies are those of one plain le
   requests = inputs.parse(bank_requests)
   step = each(0..40)
   world = run(assembler.assemble(bank), requests, Settings { seed: step }, [step * 37us])
-  expect world.has_crashed
+  expect world.primary_has_crashed()
   check_ledger(world, requests)
 }
 
@@ -318,7 +318,7 @@ test "on any program, the machines agree wherever they've been at the same point
     world.now += 1us
   }
 
-  expect world.has_crashed or world.standby.role is :following
+  expect world.primary_has_crashed() or world.standby.role is :following
   expect world.receiver.accepted.size == world.standby.kernel.outputs
 }
 
@@ -369,7 +369,7 @@ test "on either machine, a busy service may be shut down from --stop-at on, and 
   }
 
   // A later crash could lose that shutdown.
-  if not watched.has_crashed { world.crash_times = [] }
+  if not watched.primary_has_crashed() { world.crash_times = [] }
 
   // The machines stop as they did, while the audit is given another time.
   is_early = each(false, true)
@@ -518,10 +518,10 @@ test "a limit on instructions stops just the runs whose End is over it, and chan
   var enough = copy plain, too_few = copy plain
   plain.finish(requests)
 
-  enough.max_instructions = plain.last_kernel().instructions
+  enough.max_instructions = plain.reported_kernel().instructions
   enough.finish(requests)
   expect report.describe_run(enough, requests.size) == report.describe_run(plain, requests.size)
-  too_few.max_instructions = plain.last_kernel().instructions - 1
+  too_few.max_instructions = plain.reported_kernel().instructions - 1
   expect too_few.finish(requests) fails Runaway { .. }
 }
 
@@ -577,7 +577,7 @@ test "an output of a primary that's long gone still arrives, after the copy" {
   settings = Settings { spare_after: 1us }
   var world = Simulation(assembler.assemble(echo_each), settings, [0s])
   requests = inputs.parse("0 7\n900 8")
-  while not world.has_crashed { world.tick(requests) }
+  while not world.primary_has_crashed() { world.tick(requests) }
 
   value = each(7, 9)
   world.network.primary.outputs.send(5ms, Output { number: 1, task: 0, value })
@@ -663,13 +663,13 @@ fn check_exposed_crashes(chores: [Chore], settings: Settings, patience: Duration
   var world = Simulation(program, settings, []), careers: List<Career> = [Career {}]
   loop {
     ready_at = world.latest_spare().map(spare => spare.arrives_at + 1us) else 0s
-    if world.has_crashed or world.now < ready_at {
+    if world.primary_has_crashed() or world.now < ready_at {
       ended = run(program, [], settings, world.crash_times + [world.now])
       machine = finisher(careers, world.receiver.accepted)
       career = careers[machine else careers.size - 1]
       expect ended.is_lost() == (machine is none)
-      expect ended.last_kernel().instructions == career.instructions
-      expect ended.last_kernel().outputs == career.outputs
+      expect ended.reported_kernel().instructions == career.instructions
+      expect ended.reported_kernel().outputs == career.outputs
       expect ended.receiver.accepted.size <= career.outputs
     } else if world.crashes.size < 3 {
       is_due = world.primary.kernel.mode is :off or world.now >= ready_at + patience

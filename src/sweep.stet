@@ -49,7 +49,7 @@ pub fn run(
   first = start.micros().ceil_div(step.micros()) * step
   if first > baseline.now { fail NothingToTry.no_time_left }
 
-  limit = workload.max_instructions(baseline.last_kernel().instructions, settings)
+  limit = workload.max_instructions(baseline.reported_kernel().instructions, settings)
   var summary = Summary { follows_crashes: not given.is_empty(), first_crash_at: first }
   for index in 0..workload.count_crash_times(baseline.now, step, start) {
     at = first + index * step

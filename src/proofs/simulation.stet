@@ -6,7 +6,7 @@ spec fn Simulation.is_sound(self) -> Bool {
     and @standby.is_sound()
     and @primary.history.began_with(@first_kernel)
     and @standby.history.began_with(@first_kernel)
-    and (@has_crashed or (@standby.role is :following and @service is :up))
+    and (@primary_has_crashed() or (@standby.role is :following and @service is :up))
     and @loses_no_record()
     and @primary.acks_at_most(@network, @standby.log().position())
     and @standby_has_causes(@network.primary.outputs.messages())
@@ -14,7 +14,7 @@ spec fn Simulation.is_sound(self) -> Bool {
     and @primary.confirms_at_most(@network, @receiver.accepted.size)
     and @network.primary.leads_to(@last_from_primary(), @receiver.accepted.size)
     and (every earlier in @retired { @can_trust(earlier.connection) })
-    and (not @has_crashed or @is_survived(@primary))
+    and (not @primary_has_crashed() or @is_survived(@primary))
     and (every earlier in @retired { @is_survived(earlier.primary) })
     and if @service is :up {
       @standby.accounts_for_outputs(@network, @receiver.accepted.size)
@@ -51,11 +51,11 @@ spec fn Simulation.is_down_cleanly(self) -> Bool {
   @can_trust(@network.standby)
     and @standby.forgotten() <= @receiver.accepted.size
     and if @service is :finished(_) {
-      @last_kernel().mode is :off
-        and @last_history().outputs() == @standby.log().outputs()
+      @reported_kernel().mode is :off
+        and @reported_history().outputs() == @standby.log().outputs()
         and @standby.log().outputs().size <= @receiver.accepted.size
     } else {
-      @last_machine() == @last_in_charge()
+      @reported_machine() == @last_in_charge()
     }
 }
 
@@ -63,7 +63,7 @@ spec fn Simulation.is_down_cleanly(self) -> Bool {
 spec fn Simulation.counts_crashes(self) -> Bool {
   @crashed_as_asked(@crash_times)
     and if @service is :up {
-      @crashes.size == @primary_number() + if @has_crashed { 1 } else { 0 }
+      @crashes.size == @primary_number() + if @primary_has_crashed() { 1 } else { 0 }
     } else {
       @was_exposed()
     }
@@ -74,12 +74,12 @@ spec fn Simulation.loses_no_record(self) -> Bool {
   if @standby.role is :in_charge(_) { return true }
   to_come = @standby.log_to_come(@network)
   to_come.is_start_of(@primary.history)
-    and (@has_crashed or to_come.records == @primary.history.records)
+    and (@primary_has_crashed() or to_come.records == @primary.history.records)
 }
 
 // The crash may lose the latest outputs that the primary sent.
 spec fn Simulation.last_from_primary(self) -> Int {
-  if @has_crashed {
+  if @primary_has_crashed() {
     @network.primary.outputs.messages().last()?.number else 0
   } else {
     @primary.released()
@@ -99,7 +99,7 @@ spec fn Simulation.is_on_time(self) -> Bool {
     and @primary.driver.stop_at == @stop_at
     and @standby.driver.stop_at == @stop_at
     and @primary.settings.heartbeat == @standby.settings.heartbeat
-    and (@has_crashed
+    and (@primary_has_crashed()
       or (@now <= @primary.heartbeat_at
         and @standby.hears_primary(@network, @primary.heartbeat_at)))
 }
@@ -127,16 +127,16 @@ proof fn accepted_in_order(receiver: Receiver, log: History) {
   claim receiver.accepted.is_prefix_of(log.outputs())
 }
 
-// The receiver has as many outputs as the last kernel made, and they can only be that kernel's.
+// The receiver has as many outputs as the reported kernel made, and they can only be that kernel's.
 proof fn nothing_is_owed(world: Simulation) {
   require world.is_sound()
 
   claim if world.service is :finished(_) {
-    world.receiver.accepted == world.last_history().outputs()
+    world.receiver.accepted == world.reported_history().outputs()
   }
 
   claim if world.is_lost() {
-    world.receiver.accepted.is_prefix_of(world.last_history().outputs())
+    world.receiver.accepted.is_prefix_of(world.reported_history().outputs())
   }
 
   accepted_in_order(world.receiver, world.standby.log())
@@ -159,7 +159,7 @@ proof fn log_covers_released(world: Simulation) {
     prove world.standby.log().is_start_of(world.primary.history)
   }
 
-  if not world.has_crashed {
+  if not world.primary_has_crashed() {
     prove world.primary.released() <= world.standby.log().outputs().size
   }
 }
