@@ -15,8 +15,6 @@ pub type Driver {
   timer_at: Duration = 0s,
   interrupt_at: Size? = none,  // Once the timer is due, the instruction count that it interrupts.
   device_free_at: Duration = 0s,
-  // The kernel is run no further once it's over this, since one microsecond can take years.
-  pub max_instructions: Int? = none,
 }
 
 pub fn Driver.new(
@@ -29,12 +27,15 @@ pub fn Driver.new(
 }
 
 // Runs the kernel up to its next event and applies that, spending instructions from `budget`.
-// Returns none when nothing more happens in this microsecond.
+// Returns none when nothing more happens in this microsecond. One microsecond can take years to
+// simulate, so it also stops as soon as the kernel is over `max_instructions`. A smaller budget
+// wouldn't do for that, since the budget decides where a timer interrupt lands.
 pub fn Driver.advance(
   edit self,
   edit kernel: Kernel,
   inputs: [Input],
   now: Duration,
+  max_instructions: Int?,
   edit budget: Size,
 ) -> Checkpoint? {
   // The kernel only runs, and then takes at most the one event that's returned.
@@ -71,7 +72,7 @@ pub fn Driver.advance(
 
     if budget == 0 or kernel.mode is not :running { return none }
     var stretch = if @interrupt_at is some(count) { count - kernel.instructions } else { budget }
-    if @max_instructions is some(limit) {
+    if max_instructions is some(limit) {
       if kernel.instructions > limit { return none }
       stretch = min(stretch, limit + 1 - kernel.instructions)
     }

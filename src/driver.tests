@@ -13,7 +13,7 @@ fn events(
   var driver = Driver(random.new(seed), quantum, stop_at, 0s), seen = List<(Int, Event)>()
   for micros in 0..20 {
     var budget: Size = 2
-    while driver.advance(edit kernel, inputs, micros * 1us, edit budget) is some(checkpoint) {
+    while driver.advance(edit kernel, inputs, micros * 1us, none, edit budget) is some(checkpoint) {
       seen.push((checkpoint.instructions, checkpoint.event))
     }
   }

@@ -103,6 +103,7 @@ pub fn Primary.run(
   edit self,
   now: Duration,
   inputs: [Input],
+  max_instructions: Int?,
   edit network: Network,
   observe: fn(take Checkpoint),
 ) {
@@ -138,7 +139,8 @@ pub fn Primary.run(
   }
 
   var budget: Size = min(@settings.primary_speed, @headroom())
-  while @driver.advance(edit @kernel, inputs, now, edit budget) is some(checkpoint) {
+  while @driver.advance(edit @kernel, inputs, now, max_instructions, edit budget)
+      is some(checkpoint) {
     invariant @has_logged_all() and (old @history).is_start_of(@history)
     invariant @released() == (old self).released()
     invariant @frame == encodings(@history.records[old @history.records.size..])

@@ -14,7 +14,7 @@ fn Rig.new(lines: Str) -> Rig {
 // Returns the frame that the primary sent.
 fn Rig.tick(edit self, now: Duration) -> List<u8>? {
   @primary.release(now, edit @network, _ => {})
-  @primary.run(now, [], edit @network, _ => {})
+  @primary.run(now, [], max_instructions: none, edit @network, _ => {})
   @network.log.receive(now)?.records
 }
 

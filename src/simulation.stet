@@ -15,7 +15,7 @@ import ./primary { Primary }
 import ./receiver { Receiver }
 import ./settings { Settings }
 import ./standby { Standby, Takeover }
-import ./workload { Runaway, TooMuchWork }
+import ./workload { InstructionLimit, Runaway, TooMuchWork }
 
 // Machines are numbered in the order that crashes hit them: the primary is 0, the standby 1,
 // spare-1 is 2.
@@ -52,13 +52,13 @@ pub type Simulation {
   pub readonly standby: Standby,
   retired: List<Retired> = [],  // Every machine before `primary`, by its number.
   pub readonly receiver: Receiver = Receiver(),
-  pub readonly audit: Audit = Audit(),
+  pub readonly audit: Audit,
   network: Network,
   seed: Int,
   pub readonly now: Duration = 0s,
   pub readonly crash_times: List<Duration>,
   stop_at: Duration?,
-  max_instructions: Int? = none,
+  limit: InstructionLimit?,
   pub readonly crashes: List<Crash> = [],  // Of each machine that has crashed, by its number.
   pub readonly service: Service = :up,
   pub readonly deliveries: List<Delivery> = [],  // One for each output that was accepted.
@@ -70,17 +70,15 @@ pub type Simulation {
 }
 
 // Runs until the service has shut down or is lost, and the receiver has all that it will get. It
-// gives up once the reported kernel is sure to have run more than `max_instructions`.
+// gives up if it goes over `limit`.
 pub fn run(
   program: Program,
   inputs: [Input],
   settings: Settings,
   crash_times: [Duration],
   keeps_history: Bool = false,
-  max_instructions: Int? = none,
+  limit: InstructionLimit? = none,
 ) -> Simulation fails Violation | OutOfTime | TooMuchWork | Runaway {
-  require max_instructions is none or not crash_times.is_empty()
-
   // Unless the service is lost, the receiver ends up with just the outputs that the reported
   // kernel made, the last included. That kernel was given the inputs once each and in order.
   claim if succeeds {
@@ -111,10 +109,10 @@ pub fn run(
   }
 
   // Each machine is told to stop just when the user asked.
-  claim before Driver.advance(driver, _, _, _, _) { driver.stop_at == settings.stop_at }
+  claim before Driver.advance(driver, _, _, _, _, _) { driver.stop_at == settings.stop_at }
 
   // Tasks have the primary's clock until the first crash, and the standby's on every later machine.
-  claim before Driver.advance(driver, _, _, time, _) {
+  claim before Driver.advance(driver, _, _, time, _, _) {
     driver.clock_at_boot == clock_in_charge(settings, crash_times, time)
   }
 
@@ -130,21 +128,25 @@ pub fn run(
   }
 
   // No run ends over its limit on instructions, and none without one is given up.
-  claim if succeeds and max_instructions is some(limit) {
-    result.reported_kernel().instructions <= limit
+  claim if succeeds and limit is some(given) {
+    result.reported_kernel().instructions <= given.instructions
   }
 
-  claim if fails Runaway(_) { max_instructions is not none }
+  claim if fails Runaway(_) { limit is not none }
 
   workload.check_run(inputs, settings)
-  var world = Simulation(program, settings, crash_times)
-  world.audit = Audit(keeps_history)
-  world.max_instructions = max_instructions
+  var world = Simulation(program, settings, crash_times, keeps_history, limit)
   world.finish(inputs)
   world
 }
 
-fn Simulation.new(program: Program, settings: Settings, crash_times: [Duration]) -> Simulation {
+fn Simulation.new(
+  program: Program,
+  settings: Settings,
+  crash_times: [Duration],
+  keeps_history: Bool = false,
+  limit: InstructionLimit? = none,
+) -> Simulation {
   claim result.is_sound() and result.is_on_time()
   claim identical(result.first_kernel, Kernel(program))
 
@@ -152,11 +154,13 @@ fn Simulation.new(program: Program, settings: Settings, crash_times: [Duration])
     primary: Primary(program, settings, random.stream(settings.seed, 0)),
     standby: Standby(program, settings, random.stream(settings.seed, 1)),
     network: Network(settings, random.stream(settings.seed, 2)),
+    audit: Audit(keeps_history),
     first_kernel: proof_only(Kernel(program)),
     given_settings: proof_only(settings),
     seed: settings.seed,
     crash_times,
     stop_at: settings.stop_at,
+    limit,
   }
 }
 
@@ -251,11 +255,11 @@ fn Simulation.finish(edit self, inputs: [Input]) fails Violation | OutOfTime | R
           and @reported_kernel().mode is :off))
   }
 
-  claim if succeeds and old @max_instructions is some(limit) {
-    @reported_kernel().instructions <= limit
+  claim if succeeds and old @limit is some(given) {
+    @reported_kernel().instructions <= given.instructions
   }
 
-  claim if fails Runaway(_) { old @max_instructions is not none }
+  claim if fails Runaway(_) { old @limit is not none }
 
   loop {
     // Skipping quiet time never skips a heartbeat.
@@ -264,8 +268,8 @@ fn Simulation.finish(edit self, inputs: [Input]) fails Violation | OutOfTime | R
     @tick(inputs)
     if @is_over() { break }
 
-    // A crash can undo instructions, so they're sure to count only once the last has come.
-    if @next_crash_at() is none {
+    if @max_instructions() is not none {
+      // A live primary is ahead of its standby, so it's the first to go over.
       @check_limit(if @primary_has_crashed() { @reported_kernel() } else { @primary.kernel })
     }
 
@@ -277,10 +281,13 @@ fn Simulation.finish(edit self, inputs: [Input]) fails Violation | OutOfTime | R
   @check_limit(@reported_kernel())
 }
 
+// The limit, once it applies. The machines are told it for each microsecond, and don't keep it.
+fn Simulation.max_instructions(self) -> Int? {
+  if @limit is some(limit) and @now >= limit.from_crash_at { limit.instructions } else { none }
+}
+
 fn Simulation.check_limit(self, kernel: Kernel) fails Runaway {
-  if @max_instructions is some(limit) and kernel.instructions > limit {
-    fail Runaway { crash_at: @crash_times.last() else panic("`run` requires a crash"), limit }
-  }
+  if @limit is some(limit) and kernel.instructions > limit.instructions { fail Runaway { limit } }
 }
 
 fn Simulation.audit_ending(edit self, inputs: [Input]) fails Violation {
@@ -384,7 +391,7 @@ fn Simulation.tick(edit self, inputs: [Input]) fails Violation {
   claim if succeeds { @standby.history.follows(inputs) }
 
   // Whichever machine is in charge goes by the true time, for its clock, its inputs and its stop.
-  claim before Driver.advance(driver, _, _, time, _) {
+  claim before Driver.advance(driver, _, _, time, _, _) {
     time == old @now and driver.stop_at == old @stop_at
   }
 
@@ -393,7 +400,7 @@ fn Simulation.tick(edit self, inputs: [Input]) fails Violation {
 
   // The first crash comes when it's due, and from then on the clock is the standby's.
   claim if succeeds and @crashes.is_empty() { @crash_times.first() != @now }
-  claim before Driver.advance(driver, _, _, time, _) {
+  claim before Driver.advance(driver, _, _, time, _, _) {
     driver.clock_at_boot == clock_in_charge(old @given_settings, old @crash_times, time)
   }
 
@@ -427,7 +434,6 @@ fn Simulation.crash(edit self) {
   hits_primary = not @primary_has_crashed()
   kernel = if hits_primary { @primary.kernel } else { @standby.kernel }
   @crashes.push(Crash { at: @now, position: kernel.position, instructions: kernel.instructions })
-  if @next_crash_at() is none { @standby.limit_to(@max_instructions) }
 
   // Each crash time has a stream of its own, after the three that `new` gives out.
   var rng = random.stream(@seed, 3 + @now.micros())
@@ -533,7 +539,13 @@ fn Simulation.run_primary(edit self, inputs: [Input]) fails Violation {
   @primary.release(now, edit @network, output => @audit.released(now, output, @standby.records()))
   prove @primary.history.up_to(@primary.ack.records).is_start_of(@standby.log())
   prove @is_sound()
-  @primary.run(now, inputs, edit @network, (take checkpoint) => @audit.logged(now, checkpoint))
+  @primary.run(
+    now,
+    inputs,
+    @max_instructions(),
+    edit @network,
+    (take checkpoint) => @audit.logged(now, checkpoint),
+  )
   behind = @primary.kernel.instructions - @standby.kernel.instructions
   @most_instructions_behind = max(@most_instructions_behind, behind)
 }
@@ -556,7 +568,7 @@ fn Simulation.run_standby(edit self, inputs: [Input]) fails Violation {
 
   // This is why it never gives up on a live primary.
   prove @primary_has_crashed() or @standby.hears_primary(@network, @primary.heartbeat_at)
-  @standby.run(now, inputs, edit @network, (checkpoint, source) => {
+  @standby.run(now, inputs, @max_instructions(), edit @network, (checkpoint, source) => {
     match source {
       :log => @audit.replayed(now, checkpoint)
       :driver => @audit.raised_on_standby(now)

@@ -213,7 +213,7 @@ test "an input that's lost or doubled across a takeover is caught" {
 
   // The standby is given a shifted list, as if it had resumed at the wrong input.
   shifted = inputs.parse(each("0 7\n900 9", "0 7\n0 7\n900 8"))
-  expect world.standby.run(900us, shifted, edit world.network, (checkpoint, _) => {
+  expect world.standby.run(900us, shifted, none, edit world.network, (checkpoint, _) => {
     world.audit.applied_on_standby(checkpoint.event, requests)
   }) fails Violation.misdelivered(2)
 }
@@ -514,14 +514,16 @@ test "a limit on instructions stops just the runs whose End is over it, and chan
   var rehearsal = copy plain
   relay.play(edit rehearsal, requests, _ => {})
   last = rehearsal.crash_times.last() else 0s
-  plain.crash_times = rehearsal.crash_times + [last + (3 * last_gap + 1) * 1us]
+  from_crash_at = last + (3 * last_gap + 1) * 1us
+  plain.crash_times = rehearsal.crash_times + [from_crash_at]
   var enough = copy plain, too_few = copy plain
   plain.finish(requests)
 
-  enough.max_instructions = plain.reported_kernel().instructions
+  instructions = plain.reported_kernel().instructions
+  enough.limit = InstructionLimit { instructions, from_crash_at }
   enough.finish(requests)
   expect report.describe_run(enough, requests.size) == report.describe_run(plain, requests.size)
-  too_few.max_instructions = plain.reported_kernel().instructions - 1
+  too_few.limit = InstructionLimit { instructions: instructions - 1, from_crash_at }
   expect too_few.finish(requests) fails Runaway { .. }
 }
 
@@ -531,7 +533,8 @@ test "instructions that a crash undoes don't count toward that limit" {
   program =
     assembler.assemble(".task 0\n.task 3\nload r1, 0\nbeq r1, r0, 0\nhalt\nset r1, 1\nstore r1, 0")
   settings = Settings { primary_speed: 100_000, standby_speed: 1, max_lag: 1_000_000 }
-  world = run(program, [], settings, [1us], max_instructions: 100)
+  limit = InstructionLimit { instructions: 100, from_crash_at: 1us }
+  world = run(program, [], settings, [1us], limit: limit)
   expect world.crashes[0].instructions == 100_000
 }
 

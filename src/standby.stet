@@ -71,11 +71,13 @@ pub fn Standby.spare(self, arrives_at: Duration, rng: random.Rng) -> Standby {
   }
 }
 
-// Runs for one microsecond. `observe` sees each event that's applied.
+// Runs for one microsecond. `observe` sees each event that's applied. `max_instructions` limits
+// only the work that it does in charge, and never its replay.
 pub fn Standby.run<E>(
   edit self,
   now: Duration,
   inputs: [Input],
+  max_instructions: Int?,
   edit network: Network,
   observe: fn(Checkpoint, Source) fails E,
 ) {
@@ -138,13 +140,8 @@ pub fn Standby.run<E>(
     :catching_up(detected_at) => if @pending.is_empty() {
       @take_over(detected_at, now, edit network)
     }
-    :in_charge(_) => @serve(now, inputs, edit network, observe)
+    :in_charge(_) => @serve(now, inputs, max_instructions, edit network, observe)
   }
-}
-
-// Once in charge, it runs no further than it takes to go over this.
-pub fn Standby.limit_to(edit self, max_instructions: Int?) {
-  @driver.max_instructions = max_instructions
 }
 
 // How many records this machine has, whether or not it has replayed them yet.
@@ -290,6 +287,7 @@ fn Standby.serve<E>(
   edit self,
   now: Duration,
   inputs: [Input],
+  max_instructions: Int?,
   edit network: Network,
   observe: fn(Checkpoint, Source) fails E,
 ) {
@@ -299,7 +297,8 @@ fn Standby.serve<E>(
   claim if succeeds { @still_accounts(network, old self, old network) }
 
   var budget: Size = @settings.standby_speed
-  while @driver.advance(edit @kernel, inputs, now, edit budget) is some(checkpoint) {
+  while @driver.advance(edit @kernel, inputs, now, max_instructions, edit budget)
+      is some(checkpoint) {
     invariant @is_sound() and (old @history).is_start_of(@history)
     invariant if (old @history).follows(inputs) { @history.follows(inputs) }
 

@@ -13,7 +13,7 @@ fn Rig.new(take log: List<u8>) -> Rig {
 }
 
 fn Rig.tick(edit self, now: Duration) {
-  @standby.run(now, [], edit @network, (_, _) => {})
+  @standby.run(now, [], max_instructions: none, edit @network, (_, _) => {})
 }
 
 fn Rig.values_sent(edit self) -> List<Int> {

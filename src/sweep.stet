@@ -49,16 +49,16 @@ pub fn run(
   first = start.micros().ceil_div(step.micros()) * step
   if first > baseline.now { fail NothingToTry.no_time_left }
 
-  limit = workload.max_instructions(baseline.reported_kernel().instructions, settings)
   var summary = Summary { follows_crashes: not given.is_empty(), first_crash_at: first }
   for index in 0..workload.count_crash_times(baseline.now, step, start) {
     at = first + index * step
+    limit = workload.instruction_limit(baseline.reported_kernel().instructions, settings, at)
     world = simulation.run(
       program,
       inputs,
       settings,
       given + [at],
-      max_instructions: limit,
+      limit: limit,
     ) catch Violation(violation) {
       fail BrokenByCrash { at, violation }
     }

@@ -27,17 +27,26 @@ pub fn TooMuchWork.message(self) -> Text {
   }
 }
 
-// A sweep's run went over `max_instructions`.
-pub data Runaway { crash_at: Duration, limit: Int }
+// What a sweep allows one of its runs. A crash can undo instructions, which End then leaves out. So
+// they're sure to count only from the run's last crash on, which is the one that the sweep adds.
+pub data InstructionLimit { instructions: Int, from_crash_at: Duration }
 
-pub fn Runaway.message(self) -> Text {
-  crash = "a crash at {@crash_at.micros()}us"
-  "{crash} made a run go over {@limit.with_commas()} instructions: use --stop-at"
+// `baseline` is the instruction count of the run with just the given crashes.
+pub fn instruction_limit(
+  baseline: Size,
+  settings: Settings,
+  added_crash_at: Duration,
+) -> InstructionLimit? {
+  if settings.stop_at is not none { return none }
+  InstructionLimit { instructions: 10 * baseline + 10_000_000, from_crash_at: added_crash_at }
 }
 
-// The limit on each of a sweep's runs, given the count of the run with just the given crashes.
-pub fn max_instructions(baseline: Size, settings: Settings) -> Int? {
-  if settings.stop_at is none { 10 * baseline + 10_000_000 } else { none }
+// A run went over this limit.
+pub data Runaway { limit: InstructionLimit }
+
+pub fn Runaway.message(self) -> Text {
+  crash = "a crash at {@limit.from_crash_at.micros()}us"
+  "{crash} made a run go over {@limit.instructions.with_commas()} instructions: use --stop-at"
 }
 
 pub fn check_run(inputs: [Input], settings: Settings) fails TooMuchWork {
