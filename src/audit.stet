@@ -62,9 +62,9 @@ data Unmatched { logged_at: Duration, checkpoint: Checkpoint }
 data Unreleased { logged_at: Duration, position: Size, output: Output }
 
 // What one machine's events add up to. `last_event_at` is when the latest was first raised.
-pub data Story { inputs: Size = 0, outputs: Size = 0, last_event_at: Duration = 0s }
+pub data Tally { inputs: Size = 0, outputs: Size = 0, last_event_at: Duration = 0s }
 
-fn Story.add(edit self, event: Event, inputs: [Input]) fails Violation {
+fn Tally.add(edit self, event: Event, inputs: [Input]) fails Violation {
   claim never fails :deposed
 
   if event is :output { @outputs += 1 }
@@ -77,17 +77,17 @@ fn Story.add(edit self, event: Event, inputs: [Input]) fails Violation {
 pub type Audit {
   unmatched: Deque<Unmatched> = Deque(),
   unreleased: Deque<Unreleased> = Deque(),
-  pub readonly history: List<Logged>?,  // Every primary's whole log, if it was asked for.
+  pub readonly listing: List<Logged>?,  // Every primary's whole log, for --show-log.
   pub readonly events: EventCounts = EventCounts {},
   pub readonly matched: Size = 0,
   pub readonly replay_lag: Delays = Delays {},
   pub readonly output_hold: Delays = Delays {},
-  pub readonly story: Story = Story {},  // The service's.
-  superseded: List<Story> = [],          // That of each primary whose standby took charge.
+  pub readonly tally: Tally = Tally {},  // The service's.
+  superseded: List<Tally> = [],          // That of each primary whose standby took charge.
 }
 
-pub fn Audit.new(keeps_history: Bool = false) -> Audit {
-  Audit { history: if keeps_history { List<Logged>() } else { none } }
+pub fn Audit.new(keeps_listing: Bool = false) -> Audit {
+  Audit { listing: if keeps_listing { List<Logged>() } else { none } }
 }
 
 pub fn Audit.logged(edit self, now: Duration, take checkpoint: Checkpoint) {
@@ -104,8 +104,8 @@ pub fn Audit.logged(edit self, now: Duration, take checkpoint: Checkpoint) {
     @unreleased.push_back(Unreleased { logged_at: now, position: checkpoint.position, output })
   }
 
-  if edit @history is some(history) {
-    history.push(Logged {
+  if edit @listing is some(listing) {
+    listing.push(Logged {
       at: now,
       position: checkpoint.position,
       instructions: checkpoint.instructions,
@@ -130,51 +130,51 @@ pub fn Audit.replayed(edit self, now: Duration, checkpoint: Checkpoint) fails Vi
   primary = @unmatched.pop_front() else fail :diverged(checkpoint.position)
   if primary.checkpoint != checkpoint { fail :diverged(checkpoint.position) }
   @matched += 1
-  if edit @history is some(history) {
-    history[history.size - @unmatched.size - 1].was_replayed = true
+  if edit @listing is some(listing) {
+    listing[listing.size - @unmatched.size - 1].was_replayed = true
   }
 
   @replay_lag.add(now - primary.logged_at)
-  @story.last_event_at = primary.logged_at
+  @tally.last_event_at = primary.logged_at
 }
 
-pub fn Audit.raised_on_standby(edit self, now: Duration) { @story.last_event_at = now }
+pub fn Audit.raised_on_standby(edit self, now: Duration) { @tally.last_event_at = now }
 
 // A standby outlives its primary, and a spare goes on from its copy. So the events that each
-// replays, and then those that it raises itself, are the service's story.
+// replays, and then those that it raises itself, are the service's.
 pub fn Audit.applied_on_standby(edit self, event: Event, inputs: [Input]) fails Violation {
   claim never fails :deposed
 
-  @story.add(event, inputs)
+  @tally.add(event, inputs)
 }
 
-// From here on the standby's story may part from the primary's.
+// From here on the standby's events may differ from the primary's.
 pub fn Audit.took_over(edit self, inputs: [Input]) fails Violation {
-  @superseded.push(@primary_story(inputs))
+  @superseded.push(@primary_tally(inputs))
 }
 
-// The service's story ends as that of this pair's primary did. The first pair is 0.
+// The work of this pair's primary stands as the service's. The first pair is 0.
 pub fn Audit.ended_on_primary(edit self, pair: Size, inputs: [Input]) fails Violation {
-  @story = @superseded.get(pair) else @primary_story(inputs)
+  @tally = @superseded.get(pair) else @primary_tally(inputs)
 }
 
 // Until a takeover, that's the standby's, and then the records that it hasn't replayed.
-fn Audit.primary_story(self, inputs: [Input]) -> Story fails Violation {
+fn Audit.primary_tally(self, inputs: [Input]) -> Tally fails Violation {
   claim never fails :deposed
 
-  var story = @story
+  var tally = @tally
   for primary in @unmatched {
-    story.add(primary.checkpoint.event, inputs)
-    story.last_event_at = primary.logged_at
+    tally.add(primary.checkpoint.event, inputs)
+    tally.last_event_at = primary.logged_at
   }
 
-  story
+  tally
 }
 
 // The receiver can't see a gap after its last output, so the end of a run is checked here.
 pub fn Audit.ended(self, accepted: Size) fails Violation {
-  if accepted < @story.outputs { fail :skipped(accepted + 1) }
-  if accepted > @story.outputs { fail :contradicted(@story.outputs + 1) }
+  if accepted < @tally.outputs { fail :skipped(accepted + 1) }
+  if accepted > @tally.outputs { fail :contradicted(@tally.outputs + 1) }
 }
 
 // For a service that shut down by itself.
@@ -186,7 +186,7 @@ pub fn Audit.ran_out_of_work(self, kernel: Kernel, inputs: [Input]) fails Violat
 pub fn Audit.is_unfinished(self, task: Task, kernel: Kernel, input_count: Size) -> Bool {
   match task.status {
     :ready => true
-    :awaiting_input => @story.inputs < input_count or not kernel.inbox.is_empty()
+    :awaiting_input => @tally.inputs < input_count or not kernel.inbox.is_empty()
     :halted | :faulted(_) => false
   }
 }

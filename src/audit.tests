@@ -57,12 +57,12 @@ test "delays are measured from when the record was logged" {
 }
 
 test "the listing has each record's own position, and whether it was replayed" {
-  var audit = Audit(keeps_history: true)
+  var audit = Audit(keeps_listing: true)
   audit.logged(0s, sample())
   audit.logged(0s, Checkpoint { ..sample(), position: 4 })
   audit.replayed(1us, sample())
-  expect audit.history is some(history)
-    and history.map(logged => (logged.position, logged.was_replayed)) == [(3, true), (4, false)]
+  expect audit.listing is some(listing)
+    and listing.map(logged => (logged.position, logged.was_replayed)) == [(3, true), (4, false)]
   expect audit.events.total() == 2
 }
 

@@ -100,19 +100,21 @@ pub spec fn History.explains(self, kernel: Kernel) -> Bool {
     and kernel.outputs == @outputs().size
 }
 
-// The same story, with a new log that starts from a copy of the kernel that it has led to.
+// The same history, with a new log that starts from a copy of the kernel that it has led to.
 pub spec fn History.copied(self, kernel: Kernel) -> History {
   History { boot: kernel, past: @past + [Stretch { boot: @boot, records: @records }] }
 }
 
-// Whether the story starts with this kernel, and each copy was just what the story had led to.
-pub spec fn History.began_with(self, first: Kernel) -> Bool { leads_to(first, @past, @boot) }
+// Whether the history starts with this kernel, and each copy was just what it had led to.
+pub spec fn History.began_with(self, first: Kernel) -> Bool {
+  is_chain_of_copies(first, @past, @boot)
+}
 
-spec fn leads_to(first: Kernel, past: [Stretch], kernel: Kernel) -> Bool {
+spec fn is_chain_of_copies(first: Kernel, past: [Stretch], kernel: Kernel) -> Bool {
   last = past.last() else return identical(first, kernel)
   earlier = past[..past.size - 1]
   History { boot: last.boot, records: last.records, past: earlier }.explains(kernel)
-    and leads_to(first, earlier, last.boot)
+    and is_chain_of_copies(first, earlier, last.boot)
 }
 
 // Two kernels that had the same events at the same counts are the same in every part.

@@ -100,7 +100,7 @@ pub spec fn counts_up_to(outputs: [Output], last: Int) -> Bool {
 }
 
 // Whether a receiver that has `accepted` outputs would get all up to `last`, with no gap.
-pub spec fn Connection.leads_to(self, last: Int, accepted: Int) -> Bool {
+pub spec fn Connection.leaves_no_gap(self, last: Int, accepted: Int) -> Bool {
   counts_up_to(@outputs.messages(), last) and last - @outputs.messages().size <= accepted
 }
 

@@ -6,7 +6,7 @@ import ./sweep { Harm, Summary }
 
 pub fn describe_run(world: Simulation, input_count: Size) -> Text {
   var sections = List<Text>()
-  if world.audit.history is some(history) { sections.push(listing(history)) }
+  if world.audit.listing is some(listing) { sections.push(list_records(listing)) }
   sections.append([
     outputs(world),
     log_size(world),
@@ -61,9 +61,9 @@ fn section(title: Str, lines: [Text]) -> Text {
   text
 }
 
-fn listing(history: [Logged]) -> Text {
+fn list_records(listing: [Logged]) -> Text {
   var text = "Records\n  position       logged  instruction  event\n"
-  for logged in history {
+  for logged in listing {
     position = "{logged.position}".pad_start(10)
     time = micros(logged.at).pad_start(11)
     instruction = logged.instructions.with_commas().pad_start(11)

@@ -76,7 +76,7 @@ pub fn run(
   inputs: [Input],
   settings: Settings,
   crash_times: [Duration],
-  keeps_history: Bool = false,
+  keeps_listing: Bool = false,
   limit: InstructionLimit? = none,
 ) -> Simulation fails Violation | OutOfTime | TooMuchWork | Runaway {
   // Unless the service is lost, the receiver ends up with just the outputs that the reported
@@ -135,7 +135,7 @@ pub fn run(
   claim if fails Runaway(_) { limit is not none }
 
   workload.check_run(inputs, settings)
-  var world = Simulation(program, settings, crash_times, keeps_history, limit)
+  var world = Simulation(program, settings, crash_times, keeps_listing, limit)
   world.finish(inputs)
   world
 }
@@ -144,7 +144,7 @@ fn Simulation.new(
   program: Program,
   settings: Settings,
   crash_times: [Duration],
-  keeps_history: Bool = false,
+  keeps_listing: Bool = false,
   limit: InstructionLimit? = none,
 ) -> Simulation {
   claim result.is_sound() and result.is_on_time()
@@ -154,7 +154,7 @@ fn Simulation.new(
     primary: Primary(program, settings, random.stream(settings.seed, 0)),
     standby: Standby(program, settings, random.stream(settings.seed, 1)),
     network: Network(settings, random.stream(settings.seed, 2)),
-    audit: Audit(keeps_history),
+    audit: Audit(keeps_listing),
     first_kernel: proof_only(Kernel(program)),
     given_settings: proof_only(settings),
     seed: settings.seed,
@@ -299,7 +299,7 @@ fn Simulation.audit_ending(edit self, inputs: [Input]) fails Violation {
   @audit.ended(@receiver.accepted.size)
 
   // The last event is the shutdown, which may be long before the last message arrives.
-  was_stopped = @stop_at is some(deadline) and @audit.story.last_event_at >= deadline
+  was_stopped = @stop_at is some(deadline) and @audit.tally.last_event_at >= deadline
   if not was_stopped { @audit.ran_out_of_work(@reported_kernel(), inputs) }
 }
 
@@ -502,7 +502,7 @@ fn Simulation.bring_in_spare(edit self) fails Violation {
     and identical(latest.primary, old @primary)
     and identical(latest.connection, old @network.primary)
 
-  // Both go on from just the state and the story that the survivor had.
+  // Both go on from just the state and the history that the survivor had.
   claim identical(@primary.kernel, old @standby.kernel)
     and identical(@standby.kernel, @primary.kernel)
   claim identical(@primary.history, (old @standby.history).copied(old @standby.kernel))

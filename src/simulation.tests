@@ -544,7 +544,7 @@ test "the clocks change nothing for a program that never reads them" (relay: Rel
   for clocks in [relay.trial.clocks, (0s, 0s)] {
     clockless = Relay { ..relay, trial: Trial { ..relay.trial, lines, clocks } }
     var (world, requests) = clockless.start_any()
-    world.audit = Audit(keeps_history: true)
+    world.audit = Audit(keeps_listing: true)
     clockless.play(edit world, requests, _ => {})
     reports.push(report.describe_run(world, requests.size))
   }
@@ -558,7 +558,7 @@ test "a machine that makes a copy keeps its speed and its timer" {
   alone = run(assembler.assemble(race), [], settings, [0s])
   paired = run(assembler.assemble(race), [], Settings { ..settings, spare_after: 33us }, [0s])
   expect paired.primary_number() == 1 and paired.values() == alone.values()
-  expect paired.audit.story.last_event_at == alone.audit.story.last_event_at
+  expect paired.audit.tally.last_event_at == alone.audit.tally.last_event_at
 }
 
 test "a copy takes a message's delay, and 1us for each 100 nonzero words" {

@@ -334,7 +334,7 @@ pub spec fn Standby.accounts_for_outputs(self, network: Network, accepted: Int) 
     and network.confirms_at_most(accepted)
     and (every output in sent { @history.causes(output) })
     and if @role is :in_charge(_) {
-      network.standby.leads_to(@history.outputs().size, accepted)
+      network.standby.leaves_no_gap(@history.outputs().size, accepted)
     } else {
       sent.is_empty()
     }

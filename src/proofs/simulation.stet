@@ -12,7 +12,7 @@ spec fn Simulation.is_sound(self) -> Bool {
     and @standby_has_causes(@network.primary.outputs.messages())
     and @standby_has_causes(@receiver.accepted)
     and @primary.confirms_at_most(@network, @receiver.accepted.size)
-    and @network.primary.leads_to(@last_from_primary(), @receiver.accepted.size)
+    and @network.primary.leaves_no_gap(@last_from_primary(), @receiver.accepted.size)
     and (every earlier in @retired { @can_trust(earlier.connection) })
     and (not @primary_has_crashed() or @is_survived(@primary))
     and (every earlier in @retired { @is_survived(earlier.primary) })
@@ -41,7 +41,7 @@ spec fn Simulation.can_be_judged(self) -> Bool {
 // Whether what a crashed machine left on its way is neither a gap nor a second version.
 spec fn Simulation.can_trust(self, connection: Connection) -> Bool {
   @standby_has_causes(connection.outputs.messages())
-    and connection.leads_to(
+    and connection.leaves_no_gap(
       connection.outputs.messages().last()?.number else 0,
       @receiver.accepted.size,
     )
