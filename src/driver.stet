@@ -2,10 +2,9 @@
 // choice that a standby couldn't repeat is made here, and comes out as an event.
 import random
 import ./event_log { Event }
-import ./inputs { Input, Time, longest_time }
+import ./inputs { Input }
 import ./kernel { Checkpoint, Kernel, stretches_join }
-
-pub type Interval = Duration where 1us <= it <= longest_time, "must be from 1us to 100 years"
+import ./times { Interval, Time }
 
 pub type Driver {
   rng: random.Rng,

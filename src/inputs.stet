@@ -1,9 +1,6 @@
 // What the clients send. Each line has a time in microseconds, and then a word.
 import ./lines
-
-// A time in an input file or an option. The limit is well within what a clock reading holds.
-pub const longest_time = 100 * 365 * 24h
-pub type Time = Duration where 0s <= it <= longest_time, "must be from 0s to 100 years"
+import ./times { Time, longest_time }
 
 pub data Input { at: Time, value: Int }
 

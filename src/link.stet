@@ -1,6 +1,6 @@
 // A one-way connection. Messages arrive in order, each after the latency and a random jitter.
 import random
-import ./inputs { Time }
+import ./times { Time }
 
 pub data InFlight<T> { arrives_at: Duration, message: T }
 

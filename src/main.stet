@@ -4,12 +4,12 @@ import system
 import ./assembler
 import ./audit { Violation }
 import ./bytecode { Program }
-import ./driver { Interval }
-import ./inputs { Input, Time }
+import ./inputs { Input }
 import ./report
 import ./settings { Settings }
 import ./simulation { OutOfTime }
 import ./sweep { BrokenByCrash, NothingToTry }
+import ./times { Interval, Time }
 import ./workload { Runaway, TooMuchWork }
 
 // Keeps a simulated standby kernel in step with a primary, and lets it take over after a crash.

@@ -74,10 +74,6 @@ pub fn Network.send_copy(edit self, now: Duration, words: Size, confirmed: Size)
   @log.next_arrival() else panic("the copy is on its way")
 }
 
-pub fn keep_earlier(edit earliest: Duration?, other: Duration?) {
-  if other is some(time) { earliest = min(time, earliest else time) }
-}
-
 // The whole records that are on their way to the standby.
 pub spec fn Network.records_in_flight(self) -> [Record] {
   @log.messages().flat_map(frame => records_in(frame.records))

@@ -1,6 +1,5 @@
 import cli
-import ./driver { Interval }
-import ./inputs { Time }
+import ./times { Interval, Time }
 
 pub type Instructions = Int where 1 <= it <= 1 << 56, "must be from 1 to 2^56"
 

@@ -10,11 +10,12 @@ import ./driver { Driver }
 import ./history { History }
 import ./inputs { Input }
 import ./kernel { ImpossibleEvent, Kernel, Output, Task }
-import ./network { Connection, Network, keep_earlier }
+import ./network { Connection, Network }
 import ./primary { Primary }
 import ./receiver { Receiver }
 import ./settings { Settings }
 import ./standby { Standby, Takeover }
+import ./times { keep_earlier }
 import ./workload { InstructionLimit, Runaway, TooMuchWork }
 
 // Machines are numbered in the order that crashes hit them: the primary is 0, the standby 1,

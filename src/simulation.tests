@@ -4,6 +4,7 @@ import ./kernel { Output, Task }
 import ./link
 import ./network { Ack, Frame }
 import ./report
+import ./times { Time }
 
 const race: Str = embed "../examples/race.asm"
 const bank: Str = embed "../examples/bank.asm"
@@ -256,7 +257,7 @@ data Trial {
   tasks: Small,
   arrivals: List<Soon>,
   speeds: (Small, Small),
-  clocks: (inputs.Time, inputs.Time),
+  clocks: (Time, Time),
   max_lag: Soon,
   quantum: Small,
   latency: Small,

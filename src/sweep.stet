@@ -2,10 +2,10 @@
 // Each run has the crashes that were given, and then the one that the sweep adds.
 import ./audit { Violation }
 import ./bytecode { Program }
-import ./driver { Interval }
 import ./inputs { Input }
 import ./settings { Settings }
 import ./simulation { Machine, Simulation, successor }
+import ./times { Interval }
 import ./workload
 
 // These counts describe only the added crash.

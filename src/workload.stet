@@ -1,7 +1,7 @@
 // The limits on how much a run or a sweep takes on. Beyond them, it would in effect never finish.
-import ./driver { Interval }
 import ./inputs { Input }
 import ./settings { Settings }
+import ./times { Interval }
 
 const max_heartbeats_to_last_input = 1_000_000_000
 const max_heartbeats_in_flight = 1_000_000
