@@ -350,7 +350,8 @@ fn Simulation.next_copy_at(self) -> Duration? {
   takeover.resumed_at + try @standby.settings.spare_after
 }
 
-fn Simulation.tick(edit self, inputs: [Input]) fails Violation {
+// A quiet tick does so little that it pays to inline this and `run_primary`.
+inline fn Simulation.tick(edit self, inputs: [Input]) fails Violation {
   proved require @is_sound() and @follows(inputs) and @is_on_time()
   claim if succeeds { @is_sound() and @follows(inputs) and @is_on_time() }
   claim if succeeds and not @primary_has_crashed() { @now < @primary.heartbeat_at }
@@ -525,7 +526,7 @@ fn Simulation.bring_in_spare(edit self) fails Violation {
   @audit.copied(@primary.kernel, @standby.kernel)
 }
 
-fn Simulation.run_primary(edit self, inputs: [Input]) fails Violation {
+inline fn Simulation.run_primary(edit self, inputs: [Input]) fails Violation {
   proved require @is_sound() and @follows(inputs) and @is_on_time() and not @primary_has_crashed()
   claim if succeeds { @is_sound() and @follows(inputs) and @is_on_time() }
   claim if succeeds { @now < @primary.heartbeat_at }
