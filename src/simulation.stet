@@ -565,11 +565,22 @@ fn Simulation.run_standby(edit self, inputs: [Input]) fails Violation {
   // The check at the end never fires: the standby gives up only on a primary that has crashed.
   claim never fails :deposed
 
-  now = @now
   was_in_charge = @standby.role is :in_charge(_)
 
   // This is why it never gives up on a live primary.
   prove @primary_has_crashed() or @standby.hears_primary(@network, @primary.heartbeat_at)
+  @run_standby_under_audit(inputs)
+  prove @primary_has_crashed() or @standby.hears_primary(@network, @primary.heartbeat_at)
+  prove (old @standby).role is :in_charge(_) or @standby.history.is_start_of(@primary.history)
+  if not @primary_has_crashed() and @standby.role is not :following { fail :deposed }
+  if @standby.role is :in_charge(_) and not was_in_charge { @audit.took_over(inputs) }
+}
+
+fn Simulation.run_standby_under_audit(edit self, inputs: [Input]) fails Violation {
+  proved require @standby.is_sound()
+  claim never fails :deposed
+
+  now = @now
   @standby.run(now, inputs, @max_instructions(), edit @network, (checkpoint, source) => {
     match source {
       :log => @audit.replayed(now, checkpoint)
@@ -580,11 +591,6 @@ fn Simulation.run_standby(edit self, inputs: [Input]) fails Violation {
   }) catch ImpossibleEvent(_) {
     fail Violation.diverged(@standby.kernel.position + 1)
   }
-
-  prove @primary_has_crashed() or @standby.hears_primary(@network, @primary.heartbeat_at)
-  prove (old @standby).role is :in_charge(_) or @standby.history.is_start_of(@primary.history)
-  if not @primary_has_crashed() and @standby.role is not :following { fail :deposed }
-  if @standby.role is :in_charge(_) and not was_in_charge { @audit.took_over(inputs) }
 }
 
 fn Simulation.deliver(edit self, sender: Machine) fails Violation {
