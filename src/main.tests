@@ -27,6 +27,14 @@ fn with_tool(scene: fn()) {
   )
 }
 
+// Checks that the command exits with 2 and prints no report, and returns the reason that it gives.
+fn refusal(command: Str) -> Text {
+  result = run_command(command)
+  expect result.exit_code == 2 and result.stdout.is_empty()
+  expect result.stderr.starts_with("shadow: ") and result.stderr.ends_with("\n")
+  result.stderr.trim_prefix("shadow: ").trim_suffix("\n")
+}
+
 // With no jitter, every message takes 10us, so the times can be worked out by hand.
 const echo = "echo.asm --input echo.in --latency 10us --jitter 0s"
 
@@ -216,12 +224,9 @@ test "a task that's stopped before it reads its input is reported" with scenario
 
 test "bad files and options are refused" with scenarios {
   with_tool(() => {
-    expect run_command("run bad.asm")
-      == CommandResult { exit_code: 2, stderr: "shadow: bad.asm:2: 'fly' isn't an instruction\n" }
-    expect run_command("run missing")
-      == CommandResult { exit_code: 2, stderr: "shadow: missing: no such file or folder\n" }
-    expect run_command("run echo.asm --input bad.asm").stderr
-      .starts_with("shadow: bad.asm:1: expected a time")
+    expect refusal("run bad.asm") == "bad.asm:2: 'fly' isn't an instruction"
+    expect refusal("run missing") == "missing: no such file or folder"
+    expect refusal("run echo.asm --input bad.asm").starts_with("bad.asm:1: expected a time")
     for option in [
       "--max-lag 0",
       "--standby-speed 0",
@@ -232,7 +237,7 @@ test "bad files and options are refused" with scenarios {
       "--spare-after 0s",
       "--spare-after 876001h",
     ] {
-      expect run_command("run echo.asm {option}").exit_code == 2
+      expect refusal("run echo.asm {option}").contains(option.replace("=", " ").cut(' ').0)
     }
   })
 }
@@ -241,16 +246,9 @@ test "a run that outlasts the clock says so" with scenarios {
   with_tool(() => {
     century = "876000h"
     write_file("slow.asm", ".task 0\nset r2, 30\nclock r1\nsub r2, r2, 1\nbne r2, r0, 1\nhalt")
-    expect run_command("run slow.asm --max-lag 1 --latency {century} --heartbeat {century}")
-      == CommandResult {
-        exit_code: 2,
-        stderr: "shadow: the simulated clock ran out, after more than 2,000 years\n",
-      }
+    expect refusal("run slow.asm --max-lag 1 --latency {century} --heartbeat {century}")
+      == "the simulated clock ran out, after more than 2,000 years"
   })
-}
-
-fn refusal(message: Str) -> CommandResult {
-  CommandResult { exit_code: 2, stderr: "shadow: {message}\n" }
 }
 
 const late_input =
@@ -261,8 +259,8 @@ const slow_links = "--latency plus --jitter is more than 1,000,000 times --heart
 test "an input that's stamped with the time since 1970 is refused" with scenarios {
   with_tool(() => {
     write_file("late.in", "1799280000000000 7\n")
-    expect run_command("run echo.asm --input late.in") == refusal(late_input)
-    expect run_command("sweep echo.asm --input late.in") == refusal(late_input)
+    expect refusal("run echo.asm --input late.in") == late_input
+    expect refusal("sweep echo.asm --input late.in") == late_input
   })
 }
 
@@ -299,8 +297,7 @@ test "an earlier --stop-at counts in place of the last input" with scenarios {
     expect run_command("run echo.asm --input late.in --jitter 0s --stop-at 1ms")
       == CommandResult { stdout: expected }
     expect run_command("run once.asm --input late.in --stop-at 100000000000us").exit_code == 0
-    expect run_command("run once.asm --input late.in --stop-at 100000000001us")
-      == refusal(late_input)
+    expect refusal("run once.asm --input late.in --stop-at 100000000001us") == late_input
 
     // A late stop is no reason to refuse a run whose inputs are early, or that has none.
     expect run_command("run {echo} --stop-at 876000h").exit_code == 0
@@ -343,8 +340,8 @@ test "the last input may be a billion heartbeats away, and no more" with scenari
 
     for lines in ["100000000001 7\n", "0 6\n100000000001 7\n"] {
       write_file("late.in", lines)
-      expect run_command(command) == refusal(late_input)
-      expect run_command("{command} --crash-at 1us") == refusal(late_input)
+      expect refusal(command) == late_input
+      expect refusal("{command} --crash-at 1us") == late_input
       expect run_command("{command} --heartbeat 101us").exit_code == 0
       expect run_command("{command} --heartbeat 876000h").exit_code == 0
     }
@@ -354,9 +351,8 @@ test "the last input may be a billion heartbeats away, and no more" with scenari
 // A run that's exactly at this limit is slow, so it's in test/large.sh.
 test "a delay of more than a million heartbeats is refused" with scenarios {
   with_tool(() => {
-    expect run_command("run once.asm --latency 100s --jitter 1us") == refusal(slow_links)
-    expect run_command("sweep once.asm --latency 1us --jitter 1s --heartbeat 1us")
-      == refusal(slow_links)
+    expect refusal("run once.asm --latency 100s --jitter 1us") == slow_links
+    expect refusal("sweep once.asm --latency 1us --jitter 1s --heartbeat 1us") == slow_links
   })
 }
 
@@ -364,17 +360,14 @@ test "a sweep of more than a million crash times is refused, with a step that wo
     with scenarios {
   with_tool(() => {
     write_file("late.in", "2000000 7\n")
-    expect run_command("sweep echo.asm --input late.in")
-      == refusal("2,000,370 crash times are more than a sweep's 1,000,000: use at least --step 3us")
+    expect refusal("sweep echo.asm --input late.in")
+      == "2,000,370 crash times are more than a sweep's 1,000,000: use at least --step 3us"
 
     // This run ends at 1,000s. The step has no comma, so that it can be pasted.
     write_file("late.in", "999000000 7\n")
-    expect run_command(
+    expect refusal(
       "sweep echo.asm --input late.in --latency 0s --jitter 0s --heartbeat 1s --step 1ms"
-    )
-      == refusal(
-        "1,000,001 crash times are more than a sweep's 1,000,000: use at least --step 1001us"
-      )
+    ) == "1,000,001 crash times are more than a sweep's 1,000,000: use at least --step 1001us"
   })
 }
 
@@ -382,7 +375,7 @@ test "a late input is reported before a long delay" with scenarios {
   with_tool(() => {
     write_file("late.in", "1799280000000000 7\n")
     for command in ["run", "sweep"] {
-      expect run_command("{command} echo.asm --input late.in --latency 10m") == refusal(late_input)
+      expect refusal("{command} echo.asm --input late.in --latency 10m") == late_input
     }
   })
 }
@@ -485,11 +478,6 @@ fn crashes_at_each_second(count: Int) -> Text {
   List.filled_by(count, index => "--crash-at {index + 1}s").join(" ")
 }
 
-fn check_refused(command: Str, option: Str) {
-  result = run_command(command)
-  expect result.exit_code == 2 and result.stdout.is_empty() and result.stderr.contains(option)
-}
-
 test "a run takes up to nine crashes, each later than the last" with scenarios {
   with_tool(() => {
     expect run_command("run {sum} {crashes_at_each_second(9)}").stdout
@@ -501,7 +489,7 @@ test "a run takes up to nine crashes, each later than the last" with scenarios {
       "--crash-at 1us --crash-at 900000h",
       "--crash-at=-1us --crash-at 1us",
     ] {
-      check_refused("run {sum} {crashes}", "--crash-at")
+      expect refusal("run {sum} {crashes}").contains("--crash-at")
     }
   })
 }
@@ -792,7 +780,7 @@ test "a sweep refuses crashes that are too many, lose the service or leave no ti
       "--crash-at 480us --step 2111us",
       "--crash-at 480us --crash-at 2061us",
     ] {
-      check_refused("sweep {sum} {options}", "--crash-at")
+      expect refusal("sweep {sum} {options}").contains("--crash-at")
     }
 
     expect run_command("sweep {sum} --crash-at 480us --step 2110us").stdout
@@ -804,7 +792,8 @@ test "a sweep refuses crashes that are too many, lose the service or leave no ti
     command = "sweep {sum} --heartbeat 100ms --spare-after 1us --step 1500ms"
     expect run_command("{command} {crashes_at_each_second(8)}").stdout
       .contains("1 run, with a crash from 9,000,000us to 9,000,000us\n  1 takeover,")
-    check_refused("{command} {crashes_at_each_second(9)}", "--crash-at may be given at most 8")
+    expect refusal("{command} {crashes_at_each_second(9)}")
+      .contains("--crash-at may be given at most 8")
   })
 }
 
@@ -812,8 +801,8 @@ test "a sweep's limit counts only the times after the given crashes" with scenar
   with_tool(() => {
     // The run ends at 3,000,100us.
     write_file("sum.in", "3000000 1")
-    expect run_command("sweep {sum} --crash-at 1500ms")
-      == refusal("1,500,100 crash times are more than a sweep's 1,000,000: use at least --step 2us")
+    expect refusal("sweep {sum} --crash-at 1500ms")
+      == "1,500,100 crash times are more than a sweep's 1,000,000: use at least --step 2us"
   })
 }
 
@@ -1104,7 +1093,7 @@ test "both commands describe the clocks, and refuse a bad one" with scenarios {
     (command, option) = (each("run", "sweep"), each("--primary-clock", "--standby-clock"))
     expect run_command("{command} --help").stdout.contains("{option} TIME")
     for value in ["876001h", "3153600000000001us", "-1us", "noon", "5"] {
-      check_refused("{command} stamp.asm {option} {value}", option)
+      expect refusal("{command} stamp.asm {option} {value}").contains(option)
     }
   })
 }
@@ -1270,10 +1259,9 @@ test "a lone CR ends a line, in a program and in an input file" with scenarios {
       == CommandResult { stdout: expected }
 
     write_file("bad.asm", ".task 0\r\rfly r1\r")
-    expect run_command("run bad.asm") == refusal("bad.asm:3: 'fly' isn't an instruction")
+    expect refusal("run bad.asm") == "bad.asm:3: 'fly' isn't an instruction"
     write_file("a.in", "# requests\r2 7\r\r\n1 8\r")
-    expect run_command("run echo.asm --input a.in")
-      == refusal("a.in:4: the time is earlier than the one before")
+    expect refusal("run echo.asm --input a.in") == "a.in:4: the time is earlier than the one before"
   })
 }
 
@@ -1325,7 +1313,7 @@ test "a second --input is refused" with scenarios {
   with_tool(() => {
     command = "{each("run", "sweep")} echo.asm --input echo.in"
     for second in ["--input sum.in", "--input=sum.in", "--input echo.in", "--input missing"] {
-      check_refused("{command} {second}", "--input")
+      expect refusal("{command} {second}").contains("--input")
     }
   })
 }
@@ -1410,15 +1398,15 @@ test "nor is it lost after a copy" with scenarios {
   })
 }
 
-fn runaway(crash_at: Str, limit: Str) -> CommandResult {
-  refusal("a crash at {crash_at} made a run go over {limit} instructions: use --stop-at")
+fn runaway(crash_at: Str, limit: Str) -> Text {
+  "a crash at {crash_at} made a run go over {limit} instructions: use --stop-at"
 }
 
 test "a sweep gives up on a run that a crash has deadlocked" with scenarios {
   with_tool(() => {
     write_file("locks.asm", locks)
     expect run_command("run locks.asm").stdout.contains("at 388us, after 1,225 instructions")
-    expect run_command("sweep locks.asm") == runaway("0us", "10,012,250")
+    expect refusal("sweep locks.asm") == runaway("0us", "10,012,250")
   })
 }
 
@@ -1430,7 +1418,7 @@ test "it does so even within one microsecond, and before a spare hears of it" wi
     most = 1 << 56
     speed = "--standby-clock 876000h --standby-speed {most} --max-lag {most}"
     delays = "--latency 1h --heartbeat 1h --step 1h{each("", " --spare-after 1us")}"
-    expect run_command("sweep spin.asm --input spin.in {speed} {delays}")
+    expect refusal("sweep spin.asm --input spin.in {speed} {delays}")
       == runaway("0us", "10,000,060")
   })
 }
@@ -1467,11 +1455,12 @@ test "a sweep gives up on just the first run whose End would be over the limit" 
     first =
       [0, 700].first_where(at => instructions_at_end("run {options} --crash-at {at}us") > limit)
 
-    result = run_command("sweep {options} --step 700us")
+    command = "sweep {options} --step 700us"
     if first is some(at) {
-      expect result == runaway("{at}us", limit.with_commas())
-      expect run_command("sweep {options} --step 700us --stop-at 1h").exit_code == 0
+      expect refusal(command) == runaway("{at}us", limit.with_commas())
+      expect run_command("{command} --stop-at 1h").exit_code == 0
     } else {
+      result = run_command(command)
       expect result.exit_code == 0 and result.stdout.contains("2 runs, with a crash")
     }
   })
