@@ -1,3 +1,6 @@
+// Lets any module's tests write a program on one line, as in ".task 0; send 5; halt".
+pub fn assemble_joined(joined_lines: Str) -> Program { assemble(joined_lines.replace(";", "\n")) }
+
 test "labels, constants, comments and each form of operand" {
   program = assemble("""
     .task start  # A name may be used before it's defined.

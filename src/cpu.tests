@@ -1,8 +1,8 @@
-import ./assembler
+import ./assembler { assemble_joined }
 import ./bytecode { Instruction, Op }
 
 fn first_trap(lines: Str) -> Trap? {
-  program = assembler.assemble(".task 0\n{lines.replace(";", "\n")}")
+  program = assemble_joined(".task 0; {lines}")
   var context = Context { pc: 0 }, memory = Memory()
   run(program.code, edit context, edit memory, 100).1
 }

@@ -1,4 +1,4 @@
-import ./assembler
+import ./assembler { assemble_joined }
 
 // Runs at two instructions a microsecond, and lists each event with its instruction count. With a
 // quantum of 1us, the timer fires in every microsecond.
@@ -9,7 +9,7 @@ fn events(
   seed: Int = 1,
   quantum: Interval = 1us,
 ) -> List<(Int, Event)> {
-  var kernel = Kernel(assembler.assemble(lines.replace(";", "\n")))
+  var kernel = Kernel(assemble_joined(lines))
   var driver = Driver(random.new(seed), quantum, stop_at, 0s), seen = List<(Int, Event)>()
   for micros in 0..20 {
     var budget: Size = 2

@@ -1,6 +1,6 @@
-import ./assembler
+import ./assembler { assemble_joined }
 
-fn boot(lines: Str) -> Kernel { Kernel(assembler.assemble(lines.replace(";", "\n"))) }
+fn boot(lines: Str) -> Kernel { Kernel(assemble_joined(lines)) }
 
 // Two tasks add 1 to a counter with no lock, and the first is preempted after `count` instructions.
 fn counter_after_preemption_at(count: Size) -> Int {

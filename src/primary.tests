@@ -1,10 +1,10 @@
-import ./assembler
+import ./assembler { assemble_joined }
 
 data Rig { primary: Primary, network: Network }
 
 fn Rig.new(lines: Str) -> Rig {
   settings = Settings { primary_speed: 10, max_lag: 25, latency: 0s, jitter: 0s }
-  program = assembler.assemble(lines.replace(";", "\n"))
+  program = assemble_joined(lines)
   Rig {
     primary: Primary(program, settings, random.new(1)),
     network: Network(settings, random.new(2)),
