@@ -1,30 +1,11 @@
 import server/scenarios { CommandResult, run_command, write_file }
 
+const test_files = embed "command_tests/files/"
+const examples = embed "../examples/"
+
+// Runs the scene on a machine that has the tool, and those files. No test overwrites one of them.
 fn with_tool(scene: fn()) {
-  scenarios.run(
-    main,
-    autostart: false,
-    files: [
-      ("echo.asm", ".task 0\nrecv r1\nsend r1\njump 0\n"),
-      ("echo.in", "0 7\n100 8\n"),
-      ("once.asm", ".task 0\nsend 5\nhalt\n"),
-      ("stuck.asm", ".task 0\n.task 1\nload r1, -1\njump 1\n"),
-      (
-        "sum.asm",
-        ".task go\ngo: recv r1\nload r2, 0\nadd r2, r2, r1\nstore r2, 0\nsend r2\njump go\n",
-      ),
-      ("sum.in", "100 5\n750 6\n1030 7\n2010 9\n"),
-      (
-        "fill.asm",
-        ".task go\ngo: recv r1\nset r2, r1\nfill: store r2, r2\nsub r2, r2, 1\nbne r2, r0, fill\nclock r3\nsend r3\njump go\n",
-      ),
-      ("fill.in", "780 101\n1500 3\n"),
-      ("stamp.asm", ".task go\ngo: recv r1\nclock r2\nstore r2, 0\nsend r2\njump go\n"),
-      ("stamp.in", "100 1\n1500 2\n"),
-      ("bad.asm", ".task 0\nfly r1\n"),
-    ],
-    scene,
-  )
+  scenarios.run(main, autostart: false, files: test_files[..] + examples, scene)
 }
 
 // Checks that the command exits with 2 and prints no report, and returns the reason that it gives.
@@ -213,9 +194,8 @@ test "tasks that fault or never finish are reported" with scenarios {
 test "a task that's stopped before it reads its input is reported" with scenarios {
   with_tool(() => {
     // Task 0 waits, its input comes while task 1 is halting, and then the service is stopped.
-    write_file("two.asm", ".task 0\n.task 3\nrecv r1\nsend r1\nhalt\nset r1, 1\nhalt")
-    write_file("two.in", "2 7")
-    report = run_command("run two.asm --input two.in --primary-speed 1 --stop-at 3us").stdout
+    report =
+      run_command("run wait_and_halt.asm --input at_2us.in --primary-speed 1 --stop-at 3us").stdout
     expect report.contains(
       "1 of 1 input delivered\n  task 0 was stopped before it had finished\n\n"
     )
@@ -245,8 +225,7 @@ test "bad files and options are refused" with scenarios {
 test "a run that outlasts the clock says so" with scenarios {
   with_tool(() => {
     century = "876000h"
-    write_file("slow.asm", ".task 0\nset r2, 30\nclock r1\nsub r2, r2, 1\nbne r2, r0, 1\nhalt")
-    expect refusal("run slow.asm --max-lag 1 --latency {century} --heartbeat {century}")
+    expect refusal("run many_readings.asm --max-lag 1 --latency {century} --heartbeat {century}")
       == "the simulated clock ran out, after more than 2,000 years"
   })
 }
@@ -258,9 +237,8 @@ const slow_links = "--latency plus --jitter is more than 1,000,000 times --heart
 
 test "an input that's stamped with the time since 1970 is refused" with scenarios {
   with_tool(() => {
-    write_file("late.in", "1799280000000000 7\n")
-    expect refusal("run echo.asm --input late.in") == late_input
-    expect refusal("sweep echo.asm --input late.in") == late_input
+    expect refusal("run echo.asm --input since_1970.in") == late_input
+    expect refusal("sweep echo.asm --input since_1970.in") == late_input
   })
 }
 
@@ -293,11 +271,10 @@ test "an earlier --stop-at counts in place of the last input" with scenarios {
     """
 
   with_tool(() => {
-    write_file("late.in", "1799280000000000 7\n")
-    expect run_command("run echo.asm --input late.in --jitter 0s --stop-at 1ms")
+    expect run_command("run echo.asm --input since_1970.in --jitter 0s --stop-at 1ms")
       == CommandResult { stdout: expected }
-    expect run_command("run once.asm --input late.in --stop-at 100000000000us").exit_code == 0
-    expect refusal("run once.asm --input late.in --stop-at 100000000001us") == late_input
+    expect run_command("run once.asm --input since_1970.in --stop-at 100000000000us").exit_code == 0
+    expect refusal("run once.asm --input since_1970.in --stop-at 100000000001us") == late_input
 
     // A late stop is no reason to refuse a run whose inputs are early, or that has none.
     expect run_command("run {echo} --stop-at 876000h").exit_code == 0
@@ -334,12 +311,11 @@ test "the last input may be a billion heartbeats away, and no more" with scenari
     """
 
   with_tool(() => {
-    command = "run once.asm --input late.in --jitter 0s"
-    write_file("late.in", "100000000000 7\n")
-    expect run_command(command) == CommandResult { stdout: expected }
+    expect run_command("run once.asm --input latest_allowed.in --jitter 0s")
+      == CommandResult { stdout: expected }
 
-    for lines in ["100000000001 7\n", "0 6\n100000000001 7\n"] {
-      write_file("late.in", lines)
+    for file in ["just_too_late.in", "last_too_late.in"] {
+      command = "run once.asm --input {file} --jitter 0s"
       expect refusal(command) == late_input
       expect refusal("{command} --crash-at 1us") == late_input
       expect run_command("{command} --heartbeat 101us").exit_code == 0
@@ -359,23 +335,20 @@ test "a delay of more than a million heartbeats is refused" with scenarios {
 test "a sweep of more than a million crash times is refused, with a step that would do"
     with scenarios {
   with_tool(() => {
-    write_file("late.in", "2000000 7\n")
-    expect refusal("sweep echo.asm --input late.in")
+    expect refusal("sweep echo.asm --input at_2s.in")
       == "2,000,370 crash times are more than a sweep's 1,000,000: use at least --step 3us"
 
     // This run ends at 1,000s. The step has no comma, so that it can be pasted.
-    write_file("late.in", "999000000 7\n")
     expect refusal(
-      "sweep echo.asm --input late.in --latency 0s --jitter 0s --heartbeat 1s --step 1ms"
+      "sweep echo.asm --input at_999s.in --latency 0s --jitter 0s --heartbeat 1s --step 1ms"
     ) == "1,000,001 crash times are more than a sweep's 1,000,000: use at least --step 1001us"
   })
 }
 
 test "a late input is reported before a long delay" with scenarios {
   with_tool(() => {
-    write_file("late.in", "1799280000000000 7\n")
     for command in ["run", "sweep"] {
-      expect refusal("{command} echo.asm --input late.in --latency 10m") == late_input
+      expect refusal("{command} echo.asm --input since_1970.in --latency 10m") == late_input
     }
   })
 }
@@ -459,8 +432,7 @@ test "a service that has shut down is lost only until its last output is accepte
 test "a service that finished on the primary isn't lost with a standby that's behind"
     with scenarios {
   with_tool(() => {
-    write_file("long.asm", ".task 0\nsend 5\nset r1, 500\nsub r1, r1, 1\nbne r1, r0, 2\nhalt")
-    command = "run long.asm --jitter 0s --standby-speed 1 --crash-at 140us"
+    command = "run short_work.asm --jitter 0s --standby-speed 1 --crash-at 140us"
     expect run_command("{command} --crash-at 150us").exit_code == 3
 
     // The seed decides whether the output that the primary sent at 100us gets through.
@@ -584,10 +556,9 @@ test "each spare takes over in its turn" with scenarios {
     """
 
   with_tool(() => {
-    write_file("sum.in", "100 5\n750 6\n1030 7\n2010 9\n3020 11\n")
-    expect run_command(
-      "run {sum} {one_spare} --crash-at 1410us --crash-at 2390us --crash-at 9000us"
-    ) == CommandResult { stdout: expected }
+    crashes = "{one_spare} --crash-at 1410us --crash-at 2390us --crash-at 9000us"
+    expect run_command("run sum.asm --input sum_of_five.in --jitter 0s {crashes}")
+      == CommandResult { stdout: expected }
   })
 }
 
@@ -731,7 +702,6 @@ test "the logs are listed in turn, with the records that no standby replayed" wi
 test "a busy machine's heartbeats, records and lag count from its copy" with scenarios {
   with_tool(() => {
     // The standby takes charge at 250us, and has run 3,465 instructions when it makes its copy.
-    write_file("busy.asm", ".task 0\njump 0")
     command =
       "run busy.asm --jitter 0s --crash-at 0s --spare-after 100us --stop-at 451us --show-log"
     report = run_command(command).stdout
@@ -757,8 +727,8 @@ test "a sweep adds one more crash to those that are given" with scenarios {
     """
 
   with_tool(() => {
-    write_file("sum.in", "100 5\n1130 7\n1730 9\n")
-    expect run_command("sweep {sum} --step 200us --spare-after 240us --crash-at 480us")
+    options = "--jitter 0s --step 200us --spare-after 240us --crash-at 480us"
+    expect run_command("sweep sum.asm --input sum_of_three.in {options}")
       == CommandResult { stdout: expected }
   })
 }
@@ -788,8 +758,8 @@ test "a sweep refuses crashes that are too many, lose the service or leave no ti
     expect run_command("sweep {sum} --crash-at 480us --step 480us").stdout
       .contains("3 runs, with a crash from 960us to 1,920us\n")
 
-    write_file("sum.in", "10000000 1")
-    command = "sweep {sum} --heartbeat 100ms --spare-after 1us --step 1500ms"
+    delays = "--jitter 0s --heartbeat 100ms --spare-after 1us"
+    command = "sweep sum.asm --input at_10s.in {delays} --step 1500ms"
     expect run_command("{command} {crashes_at_each_second(8)}").stdout
       .contains("1 run, with a crash from 9,000,000us to 9,000,000us\n  1 takeover,")
     expect refusal("{command} {crashes_at_each_second(9)}")
@@ -800,17 +770,15 @@ test "a sweep refuses crashes that are too many, lose the service or leave no ti
 test "a sweep's limit counts only the times after the given crashes" with scenarios {
   with_tool(() => {
     // The run ends at 3,000,100us.
-    write_file("sum.in", "3000000 1")
-    expect refusal("sweep {sum} --crash-at 1500ms")
+    expect refusal("sweep sum.asm --input at_3s.in --jitter 0s --crash-at 1500ms")
       == "1,500,100 crash times are more than a sweep's 1,000,000: use at least --step 2us"
   })
 }
 
 test "run repeats each run of a sweep with a given crash, which it doesn't count" with scenarios {
   with_tool(() => {
-    write_file("sum.in", "0 1\n20 2\n33 3\n50 4\n")
     delays = "--latency 4us --jitter 0s --heartbeat 3us --spare-after 9us --seed {each(1..=3)}"
-    options = "sum.asm --input sum.in {delays} --crash-at 13us"
+    options = "sum.asm --input burst.in {delays} --crash-at 13us"
 
     // The given crash costs a repeat, so counting it would show in every run.
     baseline = run_command("run {options}").stdout
@@ -887,8 +855,8 @@ test "a task reads the primary's clock, and the first record counts from 0" with
     """
 
   with_tool(() => {
-    write_file("stamp.in", "100 1\n400 2\n")
-    expect run_command("run {stamp} --primary-clock 1s --show-log")
+    options = "--jitter 0s --primary-clock 1s --show-log"
+    expect run_command("run stamp.asm --input two_early_stamps.in {options}")
       == CommandResult { stdout: expected }
   })
 }
@@ -1010,9 +978,9 @@ test "a spare's clock shows the same as the standby's" with scenarios {
     """
 
   with_tool(() => {
-    write_file("stamp.in", "100 1\n1500 2\n3000 3\n")
     clocks = "--primary-clock 2000us --standby-clock 7000us"
-    expect run_command("run {stamp} {clocks} --spare-after 50us --crash-at 580us --crash-at 1980us")
+    crashes = "--spare-after 50us --crash-at 580us --crash-at 1980us"
+    expect run_command("run stamp.asm --input three_stamps.in --jitter 0s {clocks} {crashes}")
       == CommandResult { stdout: expected }
   })
 }
@@ -1072,9 +1040,9 @@ test "a sweep takes both clocks, and its crashes still count from boot" with sce
 
 test "a clock that's behind repeats the last reading until it catches up" with scenarios {
   with_tool(() => {
-    write_file("stamp.in", "100 1\n1500 2\n3099 3\n3100 4\n3101 5\n")
     crashes = "--spare-after 50us --crash-at 580us --crash-at 1980us"
-    report = run_command("run {stamp} --primary-clock 3ms {crashes} --show-log").stdout
+    options = "--jitter 0s --primary-clock 3ms {crashes} --show-log"
+    report = run_command("run stamp.asm --input five_stamps.in {options}").stdout
     expect report.lines().filter_map(line => line.cut_text("  clock ").1)
       == ["+3,100us", "+0us", "+0us", "+0us", "+1us"]
     expect report.contains("""
@@ -1101,9 +1069,8 @@ test "both commands describe the clocks, and refuse a bad one" with scenarios {
 test "the longest run counts from boot, so a reading can pass 2^56" with scenarios {
   with_tool(() => {
     // Each instruction waits 20 years for a round trip, so the clock is read after 2,220 years.
-    write_file("slow.asm", ".task 0\nset r2, 55\nsub r2, r2, 1\nbne r2, r0, 1\nclock r1\nhalt")
     delays = "--max-lag 1 --latency 87600h --jitter 0s --heartbeat 87600h"
-    result = run_command("run slow.asm {delays} --primary-clock 876000h --show-log")
+    result = run_command("run late_reading.asm {delays} --primary-clock 876000h --show-log")
     expect result.exit_code == 0 and result.stdout.contains("clock +73,163,520,000,000,000us\n")
   })
 }
@@ -1121,38 +1088,10 @@ test "a sweep counts the crashes that make a task fault" with scenarios {
     """
 
   with_tool(() => {
-    // It divides by the time since its last reading, which is 0 while a clock catches up.
-    write_file(
-      "rate.asm",
-      ".task go\ngo: recv r1\nclock r2\nsub r3, r2, r4\nset r4, r2\ndiv r5, r1, r3\nsend r5\njump go\n",
-    )
-    write_file("rate.in", "100 1000000\n1500 1000000\n3000 1000000\n")
     expect run_command("sweep rate.asm --input rate.in --primary-clock 1s")
       == CommandResult { stdout: expected }
   })
 }
-
-// Two tasks take two locks in opposite orders, so some time slices deadlock them.
-const locks = """
-  .task a
-  .task b
-  a: set r1, 1
-  jump go
-  b: set r2, 1
-  go: set r3, 1
-  first: swap r3, r1
-  bne r3, r0, first
-  set r4, 300
-  work: sub r4, r4, 1
-  bne r4, r0, work
-  set r3, 1
-  second: swap r3, r2
-  bne r3, r0, second
-  send r1
-  store r0, r2
-  store r0, r1
-  halt
-  """
 
 test "a sweep counts the crashes that leave a task unfinished" with scenarios {
   expected = """
@@ -1167,13 +1106,9 @@ test "a sweep counts the crashes that leave a task unfinished" with scenarios {
     """
 
   with_tool(() => {
-    write_file("locks.asm", locks)
     expect run_command("sweep locks.asm --stop-at 10ms") == CommandResult { stdout: expected }
   })
 }
-
-const bank: Str = embed "../examples/bank.asm"
-const bank_requests: Str = embed "../examples/bank.in"
 
 test "a lost service's End describes the machine that was last in charge" with scenarios {
   expected = """
@@ -1215,8 +1150,6 @@ test "a lost service's End describes the machine that was last in charge" with s
     """
 
   with_tool(() => {
-    write_file("bank.asm", bank)
-    write_file("bank.in", bank_requests)
     crashes = "--crash-at 1000us --crash-at 1001us"
     expect run_command("run bank.asm --input bank.in --standby-speed 1 {crashes}")
       == CommandResult { exit_code: 3, stdout: expected }
@@ -1253,15 +1186,15 @@ test "a lone CR ends a line, in a program and in an input file" with scenarios {
     """
 
   with_tool(() => {
-    write_file("echo.asm", "# echo\r.task go\rgo: recv r1\rsend r1\rjump go\r")
-    write_file("a.in", "# requests\r100 7 # first\r400 8\r")
-    expect run_command("run echo.asm --input a.in --jitter 0s")
-      == CommandResult { stdout: expected }
+    write_file("cr.asm", "# echo\r.task go\rgo: recv r1\rsend r1\rjump go\r")
+    write_file("cr.in", "# requests\r100 7 # first\r400 8\r")
+    expect run_command("run cr.asm --input cr.in --jitter 0s") == CommandResult { stdout: expected }
 
-    write_file("bad.asm", ".task 0\r\rfly r1\r")
-    expect refusal("run bad.asm") == "bad.asm:3: 'fly' isn't an instruction"
-    write_file("a.in", "# requests\r2 7\r\r\n1 8\r")
-    expect refusal("run echo.asm --input a.in") == "a.in:4: the time is earlier than the one before"
+    write_file("bad_cr.asm", ".task 0\r\rfly r1\r")
+    expect refusal("run bad_cr.asm") == "bad_cr.asm:3: 'fly' isn't an instruction"
+    write_file("bad_cr.in", "# requests\r2 7\r\r\n1 8\r")
+    expect refusal("run cr.asm --input bad_cr.in")
+      == "bad_cr.in:4: the time is earlier than the one before"
   })
 }
 
@@ -1336,9 +1269,6 @@ test "any other option may be given again, and its last value counts" with scena
   })
 }
 
-// The primary shuts down at 200us, and a crash at 210us loses the record of that.
-const done = ".task go\ngo: send 5\nset r1, 5000\nwork: sub r1, r1, 1\nbne r1, r0, work\nhalt\n"
-
 test "a service that finished on the primary isn't lost after a takeover" with scenarios {
   expected = """
     Output
@@ -1373,8 +1303,8 @@ test "a service that finished on the primary isn't lost after a takeover" with s
     """
 
   with_tool(() => {
-    write_file("done.asm", done)
-    expect run_command("run done.asm --crash-at 210us --crash-at 433us")
+    // The primary shuts down at 200us, and the crash at 210us loses the record of that.
+    expect run_command("run long_work.asm --crash-at 210us --crash-at 433us")
       == CommandResult { stdout: expected }
   })
 }
@@ -1392,8 +1322,8 @@ test "nor is it lost after a copy" with scenarios {
     """
 
   with_tool(() => {
-    write_file("done.asm", done)
-    expect run_command("sweep done.asm --spare-after 20us --crash-at 210us")
+    // The primary shuts down at 200us, and the crash at 210us loses the record of that.
+    expect run_command("sweep long_work.asm --spare-after 20us --crash-at 210us")
       == CommandResult { stdout: expected }
   })
 }
@@ -1404,7 +1334,6 @@ fn runaway(crash_at: Str, limit: Str) -> Text {
 
 test "a sweep gives up on a run that a crash has deadlocked" with scenarios {
   with_tool(() => {
-    write_file("locks.asm", locks)
     expect run_command("run locks.asm").stdout.contains("at 388us, after 1,225 instructions")
     expect refusal("sweep locks.asm") == runaway("0us", "10,012,250")
   })
@@ -1413,30 +1342,13 @@ test "a sweep gives up on a run that a crash has deadlocked" with scenarios {
 test "it does so even within one microsecond, and before a spare hears of it" with scenarios {
   with_tool(() => {
     // This takes 6 instructions on the primary's clock, and spins forever on the standby's.
-    write_file("spin.asm", ".task 0\nrecv r1\nclock r1\nshr r1, r1, 50\nbne r1, r0, 3\nhalt")
-    write_file("spin.in", "36000000000 0")
     most = 1 << 56
     speed = "--standby-clock 876000h --standby-speed {most} --max-lag {most}"
     delays = "--latency 1h --heartbeat 1h --step 1h{each("", " --spare-after 1us")}"
-    expect refusal("sweep spin.asm --input spin.in {speed} {delays}")
+    expect refusal("sweep spin.asm --input at_10h.in {speed} {delays}")
       == runaway("0us", "10,000,060")
   })
 }
-
-// It loops as often as its second input says, but only if a takeover came between its two inputs.
-const detour = """
-  .task go
-  go: recv r1
-  clock r2
-  recv r1
-  clock r3
-  sub r3, r3, r2
-  set r4, 1000000
-  blt r3, r4, end
-  work: sub r1, r1, 1
-  bne r1, r0, work
-  end: halt
-  """
 
 fn instructions_at_end(command: Str) -> Int {
   (_, some(end)) = run_command(command).stdout.cut_text("\nEnd\n") else panic("there's a report")
@@ -1446,11 +1358,10 @@ fn instructions_at_end(command: Str) -> Int {
 test "a sweep gives up on just the first run whose End would be over the limit" with scenarios {
   with_tool(() => {
     // Without a crash there are 10 instructions, so 5,000,045 loops are exactly at the limit.
-    write_file("detour.asm", detour)
-    write_file("detour.in", "100 0\n1000 {each(5_000_045, 5_000_046)}")
+    input = each("detour_at_limit.in", "detour_over_limit.in")
     speed = each("--standby-speed 5000", "--standby-speed 72057594037927936")
     spares = each("", " --spare-after 1us --max-lag 1000000")
-    options = "detour.asm --input detour.in --standby-clock 1s {speed}{spares}"
+    options = "detour.asm --input {input} --standby-clock 1s {speed}{spares}"
     limit = 10 * instructions_at_end("run {options}") + 10_000_000
     first =
       [0, 700].first_where(at => instructions_at_end("run {options} --crash-at {at}us") > limit)

@@ -1,0 +1,1 @@
+36000000000 0

@@ -1,0 +1,1 @@
+10000000 1

@@ -1,0 +1,1 @@
+2000000 7

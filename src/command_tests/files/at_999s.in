@@ -1,0 +1,1 @@
+999000000 7

@@ -1,0 +1,2 @@
+.task 0
+fly r1

@@ -1,0 +1,2 @@
+100 0
+1000 5000045

@@ -1,0 +1,2 @@
+0 7
+100 8

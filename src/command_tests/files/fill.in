@@ -1,0 +1,2 @@
+780 101
+1500 3

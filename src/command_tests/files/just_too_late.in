@@ -1,0 +1,1 @@
+100000000001 7

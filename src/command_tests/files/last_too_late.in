@@ -1,0 +1,2 @@
+0 6
+100000000001 7

@@ -1,0 +1,4 @@
+# Sends one output, and halts.
+.task 0
+send 5
+halt

@@ -1,0 +1,1 @@
+1799280000000000 7

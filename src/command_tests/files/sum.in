@@ -1,0 +1,4 @@
+100 5
+750 6
+1030 7
+2010 9

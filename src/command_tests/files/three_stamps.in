@@ -1,0 +1,3 @@
+100 1
+1500 2
+3000 3

@@ -1,0 +1,2 @@
+100 1
+400 2
