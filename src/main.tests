@@ -19,7 +19,7 @@ fn refusal(command: Str) -> Text {
 // With no jitter, every message takes 10us, so the times can be worked out by hand.
 const echo = "echo.asm --input echo.in --latency 10us --jitter 0s"
 
-test "the report of a takeover" with scenarios {
+test "the report of a takeover gives the outputs, the log, the lag and the checks" with scenarios {
   expected = """
     Output
       number     accepted  from     task  value
@@ -86,7 +86,8 @@ test "the log can be listed, with the records that the crash lost" with scenario
   })
 }
 
-test "a crash at the start, in the middle of an output, or too late to matter" with scenarios {
+test "a crash is reported whether it comes at the start, during an output or too late"
+    with scenarios {
   with_tool(() => {
     expect run_command("run {echo}").stdout.contains("none: no crash was injected")
     expect run_command("run {echo} --crash-at 0s").stdout
@@ -242,7 +243,7 @@ test "an input that's stamped with the time since 1970 is refused" with scenario
   })
 }
 
-test "an earlier --stop-at counts in place of the last input" with scenarios {
+test "the limit on the last input's time applies to --stop-at, if that's earlier" with scenarios {
   expected = """
     Output
       none
@@ -604,7 +605,8 @@ test "a spare isn't ready in the microsecond that its copy arrives" with scenari
   })
 }
 
-test "a microsecond later it is, and it sends an output from before its copy" with scenarios {
+test "a spare is ready a microsecond after its copy arrives, and resends an earlier output"
+    with scenarios {
   expected = """
     Output
       number     accepted  from     task  value
@@ -664,7 +666,7 @@ test "no copy is made of a service that has shut down" with scenarios {
   })
 }
 
-test "the logs are listed in turn, with the records that no standby replayed" with scenarios {
+test "each pair's log is listed in turn, with the records that no standby replayed" with scenarios {
   expected = """
     Records
       position       logged  instruction  event
@@ -767,7 +769,7 @@ test "a sweep refuses crashes that are too many, lose the service or leave no ti
   })
 }
 
-test "a sweep's limit counts only the times after the given crashes" with scenarios {
+test "a sweep's limit on crash times counts only those after the given crashes" with scenarios {
   with_tool(() => {
     // The run ends at 3,000,100us.
     expect refusal("sweep sum.asm --input at_3s.in --jitter 0s --crash-at 1500ms")
@@ -1066,7 +1068,8 @@ test "both commands describe the clocks, and refuse a bad one" with scenarios {
   })
 }
 
-test "the longest run counts from boot, so a reading can pass 2^56" with scenarios {
+test "the limit on a run's length counts from boot, so a clock reading can pass 2^56"
+    with scenarios {
   with_tool(() => {
     // Each instruction waits 20 years for a round trip, so the clock is read after 2,220 years.
     delays = "--max-lag 1 --latency 87600h --jitter 0s --heartbeat 87600h"
@@ -1251,7 +1254,7 @@ test "a second --input is refused" with scenarios {
   })
 }
 
-test "a file that's named --input isn't a second one" with scenarios {
+test "a file that's named --input doesn't count as a second --input" with scenarios {
   with_tool(() => {
     write_file("--input", "0 7\n")
     expect run_command("run echo.asm --input=--input").stdout.contains("1 of 1 input delivered")
@@ -1260,7 +1263,7 @@ test "a file that's named --input isn't a second one" with scenarios {
   })
 }
 
-test "any other option may be given again, and its last value counts" with scenarios {
+test "a setting may be given twice, and its last value counts" with scenarios {
   with_tool(() => {
     command = "{each("run", "sweep --step 50us")} {echo}"
     expect run_command("{command} --latency 3us").stdout
@@ -1309,7 +1312,7 @@ test "a service that finished on the primary isn't lost after a takeover" with s
   })
 }
 
-test "nor is it lost after a copy" with scenarios {
+test "a service that finished on the primary isn't lost after a copy to a spare" with scenarios {
   expected = """
     Sweep
       521 runs, with a crash from 211us to 731us
@@ -1339,7 +1342,8 @@ test "a sweep gives up on a run that a crash has deadlocked" with scenarios {
   })
 }
 
-test "it does so even within one microsecond, and before a spare hears of it" with scenarios {
+test "a sweep gives up on a runaway within one microsecond, and before a spare hears of it"
+    with scenarios {
   with_tool(() => {
     // This takes 6 instructions on the primary's clock, and spins forever on the standby's.
     most = 1 << 56
