@@ -1,125 +1,25 @@
+// What the tests of the whole command share. Those are in command_tests/, by subject.
 import server/scenarios { CommandResult, run_command, write_file }
 
 const test_files = embed "command_tests/files/"
 const examples = embed "../examples/"
 
 // Runs the scene on a machine that has the tool, and those files. No test overwrites one of them.
-fn with_tool(scene: fn()) {
+pub fn with_tool(scene: fn()) {
   scenarios.run(main, autostart: false, files: test_files[..] + examples, scene)
 }
 
 // Checks that the command exits with 2 and prints no report, and returns the reason that it gives.
-fn refusal(command: Str) -> Text {
+pub fn refusal(command: Str) -> Text {
   result = run_command(command)
   expect result.exit_code == 2 and result.stdout.is_empty()
   expect result.stderr.starts_with("shadow: ") and result.stderr.ends_with("\n")
   result.stderr.trim_prefix("shadow: ").trim_suffix("\n")
 }
 
-// With no jitter, every message takes 10us, so the times can be worked out by hand.
-const echo = "echo.asm --input echo.in --latency 10us --jitter 0s"
-
-test "the report of a takeover gives the outputs, the log, the lag and the checks" with scenarios {
-  expected = """
-    Output
-      number     accepted  from     task  value
-           1         30us  primary     0  7
-           2        231us  standby     0  8
-
-    Log
-      7 bytes in 3 records, for 4 instructions
-      0 preemptions, 1 dispatch, 1 input, 0 clock readings, 1 output, 0 markers
-
-    Lag
-      the standby was at most 4 instructions behind
-      from logging to replay: mean 10us, longest 10us
-      output held for its ack: mean 20us, longest 20us
-
-    Takeover
-      the primary crashed at 50us, at log position 3 and instruction 4
-      the standby noticed at 220us
-      it took charge at 220us, at log position 3 and instruction 2
-      0 records lost, 1 unconfirmed output sent from the log
-
-    End
-      at 241us, after 7 instructions, with 2 of 2 inputs delivered
-
-    Checks
-      memory and registers were identical at 3 log positions
-      no output left the primary before the standby had its record
-      2 outputs accepted, each once and with no gaps, and 1 repeat dropped
-
-    """
-
-  with_tool(() => {
-    expect run_command("run {echo} --crash-at 50us") == CommandResult { stdout: expected }
-  })
-}
-
-test "the log can be listed, with the records that the crash lost" with scenarios {
-  expected = """
-    Records
-      position       logged  instruction  event
-             1          0us            0  input 7
-             2          0us            0  dispatch task 0
-             3          0us            2  output
-             4        100us            4  input 8
-             5        100us            4  dispatch task 0
-             6        100us            6  output
-             7        100us            8  shutdown
-
-    Output
-    """
-
-  with_tool(() => {
-    expect run_command("run {echo} --show-log").stdout.starts_with(expected)
-
-    var losses = 0
-    for seed in 1..=10 {
-      report = run_command("run {echo} --show-log --crash-at 101us --seed {seed}").stdout
-      lost = report.count("(lost in the crash)")
-      expect report.contains("  {lost.with_noun("record")} lost,")
-      losses += lost
-    }
-
-    expect losses > 0
-  })
-}
-
-test "a crash is reported whether it comes at the start, during an output or too late"
-    with scenarios {
-  with_tool(() => {
-    expect run_command("run {echo}").stdout.contains("none: no crash was injected")
-    expect run_command("run {echo} --crash-at 0s").stdout
-      .contains("took charge at 210us, at log position 0")
-    expect run_command("run {echo} --crash-at 135us").stdout.contains("1 repeat dropped")
-    expect run_command("run {echo} --crash-at 1s").stdout.contains("ended before the crash")
-    expect run_command("run {echo} --crash-at 15us").stdout.contains("1 unconfirmed output sent")
-  })
-}
-
-test "a frame that the crash cuts arrives when it would have" with scenarios {
-  with_tool(() => {
-    // The first frame leaves at 0us. The seed decides how much of it gets through.
-    reports =
-      List.filled_by(10, seed => run_command("run {echo} --crash-at 9us --seed {seed}").stdout)
-    torn = reports.filter(report => report.contains("2 records lost"))
-    expect not torn.is_empty()
-    for report in torn {
-      expect report.contains("from logging to replay: mean 10us, longest 10us\n")
-      expect report.contains("the standby noticed at 220us\n")
-    }
-  })
-}
-
-test "no takeover is needed if the last receipt gets through the crash" with scenarios {
-  with_tool(() => {
-    reports =
-      List.filled_by(10, seed => run_command("run {echo} --crash-at 205us --seed {seed}").stdout)
-    expect reports.any(report => report.contains("none was needed"))
-    expect reports.all(report => report.contains("2 outputs accepted"))
-  })
-}
+// With no jitter, every message takes just the latency, so the times can be worked out by hand.
+pub const echo = "echo.asm --input echo.in --latency 10us --jitter 0s"
+pub const sum = "sum.asm --input sum.in --jitter 0s"
 
 test "a sweep crashes at each step of the run" with scenarios {
   expected = """
@@ -180,26 +80,6 @@ test "run --crash-at repeats each of a sweep's runs" with scenarios {
     expect summary.contains("  {takeovers.size} takeovers,")
     expect summary.contains("records were lost in {losses.with_noun("run")}\n")
     expect summary.contains("dropped repeats in {repeats.with_noun("run")}\n")
-  })
-}
-
-test "tasks that fault or never finish are reported" with scenarios {
-  with_tool(() => {
-    report = run_command("run stuck.asm --stop-at 5us").stdout
-    expect report.contains("task 0 used an address outside memory, at pc 0\n")
-    expect report.contains("task 1 was stopped before it had finished\n")
-    expect run_command("run {echo} --stop-at 5us").stdout.contains("1 of 2 inputs delivered\n")
-  })
-}
-
-test "a task that's stopped before it reads its input is reported" with scenarios {
-  with_tool(() => {
-    // Task 0 waits, its input comes while task 1 is halting, and then the service is stopped.
-    report =
-      run_command("run wait_and_halt.asm --input at_2us.in --primary-speed 1 --stop-at 3us").stdout
-    expect report.contains(
-      "1 of 1 input delivered\n  task 0 was stopped before it had finished\n\n"
-    )
   })
 }
 
@@ -353,8 +233,6 @@ test "a late input is reported before a long delay" with scenarios {
     }
   })
 }
-
-const sum = "sum.asm --input sum.in --jitter 0s"
 
 test "a crash of the standby before it takes charge loses the service" with scenarios {
   expected = """
@@ -663,41 +541,6 @@ test "no copy is made of a service that has shut down" with scenarios {
       "spare-1 had its copy of 1 word at 2,061us, after 1,581us with no standby"
     )
     expect report.contains("4      2,161us  standby     0  27\n")
-  })
-}
-
-test "each pair's log is listed in turn, with the records that no standby replayed" with scenarios {
-  expected = """
-    Records
-      position       logged  instruction  event
-             1          0us            0  dispatch task 0
-             2        100us            1  input 5
-             3        100us            1  dispatch task 0
-             4        100us            6  output
-             5        200us            8  progress
-             6        750us            8  input 6 (lost in the crash)
-             7        750us            8  dispatch task 0 (lost in the crash)
-             8        750us           13  output (lost in the crash)
-
-    Output
-    """
-
-  with_tool(() => {
-    // The copy leaves at 740us, and arrives at 791us.
-    command = "run {sum} --show-log --spare-after 40us --crash-at 480us"
-    result = run_command("{command} --crash-at 791us")
-    expect result.exit_code == 3 and result.stdout.starts_with(expected)
-    expect result.stdout.contains("at 791us, after 15 instructions, with 2 of 4 inputs delivered\n")
-
-    var losses = 0
-    for seed in 1..=10 {
-      report = run_command("{command} --crash-at 792us --crash-at 1200us --seed {seed}").stdout
-      lost = report.count("(lost in the crash)")
-      expect report.contains("  {lost.with_noun("record")} lost,")
-      losses += lost
-    }
-
-    expect losses > 0
   })
 }
 
