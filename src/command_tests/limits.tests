@@ -183,6 +183,32 @@ test "a sweep gives up on just the first run whose End would be over the limit" 
   })
 }
 
+test "a sweep's run may end exactly at its limit on instructions" with scenarios {
+  expected = """
+    Sweep
+      1 run, with a crash from 0us to 0us
+      1 takeover, at most 250us after the crash
+      log records were lost in 0 runs
+      the receiver dropped repeats in 0 runs
+      every run kept the rules
+
+    """
+
+  with_tool(() => {
+    options = "--standby-clock 1s --standby-speed 5000 --jitter 0s --step 1s"
+    expect run_command("sweep loop_if_ahead.asm --input loops_at_limit.in {options}")
+      == CommandResult { stdout: expected }
+  })
+}
+
+test "a sweep that gives up names the crash that it added, and not a given one" with scenarios {
+  with_tool(() => {
+    options = "--standby-speed 5000 --jitter 0s --spare-after 10us --crash-at 0us --step 100us"
+    expect refusal("sweep spin_if_late.asm --input spin_if_late.in {options}")
+      == runaway("900us", "10,000,050")
+  })
+}
+
 test "a run that outlasts the clock says so" with scenarios {
   with_tool(() => {
     century = "876000h"

@@ -71,6 +71,13 @@ test "a lone CR ends a line, in a program and in an input file" with scenarios {
   })
 }
 
+test "an error's line number counts each CR LF once, and each lone CR beside it" with scenarios {
+  with_tool(() => {
+    write_file("mixed_ends.asm", ".task 0\r\r\n\rfly\r")
+    expect refusal("run mixed_ends.asm") == "mixed_ends.asm:4: 'fly' isn't an instruction"
+  })
+}
+
 test "files give the same report or error, however their lines end" (
   program: List<(ProgramLine, LineEnd)>,
   requests: List<(InputLine, LineEnd)>,

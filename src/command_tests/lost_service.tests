@@ -197,3 +197,84 @@ test "a service that finished on the primary isn't lost after a copy to a spare"
       == CommandResult { stdout: expected }
   })
 }
+
+test "a finished service isn't lost just before its successor would make another output"
+    with scenarios {
+  expected = """
+    Output
+      number     accepted  from     task  value
+           1        171us  primary     0  5
+
+    Log
+      14 bytes in 5 records, for 10,006 instructions
+      0 preemptions, 1 dispatch, 0 inputs, 1 clock reading, 1 output, 2 markers
+
+    Lag
+      the standby was at most 8,704 instructions behind
+      from logging to replay: mean 112us, longest 206us
+      output held for its ack: mean 116us, longest 116us
+
+    Takeover
+      the primary crashed at 210us, at log position 5 and instruction 10,006
+      the standby noticed at 432us
+      it took charge at 432us, at log position 3 and instruction 5,050
+      2 records lost, 1 unconfirmed output sent from the log
+      the standby crashed at 574us, at log position 3 and instruction 9,985
+      none was needed: the service had done all its work
+
+    End
+      at 574us, after 10,006 instructions, with 0 of 0 inputs delivered
+
+    Checks
+      memory and registers were identical at 3 log positions
+      no output left the primary before the standby had its record
+      1 output accepted, each once and with no gaps, and 1 repeat dropped
+
+    """
+
+  with_tool(() => {
+    expect run_command("run more_if_late.asm --crash-at 210us --crash-at 574us")
+      == CommandResult { stdout: expected }
+  })
+}
+
+test "a finished service is lost once its successor has made another output" with scenarios {
+  expected = """
+    Output
+      number     accepted  from     task  value
+           1        171us  primary     0  5
+           2        639us  standby     0  6
+
+    Log
+      14 bytes in 5 records, for 10,006 instructions
+      0 preemptions, 1 dispatch, 0 inputs, 1 clock reading, 1 output, 2 markers
+
+    Lag
+      the standby was at most 8,704 instructions behind
+      from logging to replay: mean 112us, longest 206us
+      output held for its ack: mean 116us, longest 116us
+
+    Takeover
+      the primary crashed at 210us, at log position 5 and instruction 10,006
+      the standby noticed at 432us
+      it took charge at 432us, at log position 3 and instruction 5,050
+      2 records lost, 1 unconfirmed output sent from the log
+      the standby crashed at 575us, at log position 5 and instruction 10,020
+      the service was lost: no standby was ready
+
+    End
+      at 639us, after 10,020 instructions, with 0 of 0 inputs delivered
+      task 0 was stopped before it had finished
+
+    Checks
+      memory and registers were identical at 3 log positions
+      no output left the primary before the standby had its record
+      2 outputs accepted, each once and with no gaps, and 1 repeat dropped
+
+    """
+
+  with_tool(() => {
+    expect run_command("run more_if_late.asm --crash-at 210us --crash-at 575us")
+      == CommandResult { exit_code: 3, stdout: expected }
+  })
+}

@@ -158,3 +158,23 @@ test "a sweep counts the crashes that leave a task unfinished" with scenarios {
     expect run_command("sweep locks.asm --stop-at 10ms") == CommandResult { stdout: expected }
   })
 }
+
+test "a sweep counts both kinds of harm, but not a fault that needs no crash" with scenarios {
+  expected = """
+    Sweep
+      106 runs, with a crash from 0us to 1,050us
+      103 takeovers, at most 326us after the crash
+      log records were lost in 13 runs
+      the receiver dropped repeats in 21 runs
+      a task faulted in 102 runs, first with a crash at 0us
+      a task was left unfinished in 64 runs, first with a crash at 0us
+      every run kept the rules
+
+    """
+
+  with_tool(() => {
+    options = "--standby-clock 1s --stop-at 2000us --step 10us"
+    expect run_command("sweep harm.asm --input harm.in {options}")
+      == CommandResult { stdout: expected }
+  })
+}

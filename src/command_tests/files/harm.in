@@ -1,0 +1,3 @@
+50 9
+600 9
+1000 9
