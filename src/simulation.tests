@@ -12,6 +12,28 @@ const bank_requests: Str = embed "../examples/bank.in"
 
 fn Simulation.values(self) -> List<Int> { @receiver.accepted.map(output => output.value) }
 
+// Ticks through every microsecond, and leaves `now` at the last. It checks `finish`, which skips
+// the quiet ones, so the two mustn't share a loop.
+fn Simulation.play(
+  edit self,
+  requests: [Input],
+  until: fn(Simulation) -> Bool = run_is_over,
+  before_tick: fn(edit Simulation) = leave_alone,
+  after_tick: fn(Simulation) = ignore,
+) {
+  loop {
+    before_tick(edit self)
+    @tick(requests)
+    after_tick(self)
+    if until(self) { break }
+    @now += 1us
+  }
+}
+
+fn run_is_over(world: Simulation) -> Bool { world.is_over() }
+fn leave_alone(edit _world: Simulation) {}
+fn ignore(_world: Simulation) {}
+
 test "a race comes out differently for each seed, and the same on both machines" {
   var outcomes = Set<List<Int>>()
   for seed in 1..=3 {
@@ -207,10 +229,7 @@ const echo_each = ".task 0\nrecv r1\nsend r1\njump 0"
 test "an input that's lost or doubled across a takeover is caught" {
   requests = inputs.parse("0 7\n900 8\n900 9")
   var world = Simulation(assembler.assemble(echo_each), Settings {}, [500us])
-  while world.standby.role is not :in_charge(_) {
-    world.tick(requests)
-    world.now += 1us
-  }
+  world.play(requests, until: seen => seen.standby.role is :in_charge(_))
 
   // The standby is given a shifted list, as if it had resumed at the wrong input.
   shifted = inputs.parse(each("0 7\n900 9", "0 7\n0 7\n900 8"))
@@ -298,26 +317,34 @@ fn Trial.start_with(
   (Simulation(program, settings, crash_times), requests)
 }
 
-// This compares whole states, and so doesn't rely on the audit or its lists of writes.
+data Point { pair: Machine, position: Size, instructions: Size }
+data WholeState { tasks: List<Task>, words: List<Int> }
+
+fn Kernel.point(self, pair: Machine) -> Point {
+  Point { pair, position: @position, instructions: @instructions }
+}
+
+fn Kernel.whole_state(self) -> WholeState {
+  WholeState { tasks: @tasks, words: @memory.words[..2] }
+}
+
+// This compares whole states, and so doesn't rely on the audit or its lists of writes. `states` has
+// each that a primary was in after a tick.
+fn Trial.check_agreement(self, world: Simulation, edit states: Map<Point, WholeState>) {
+  (pair, ahead, behind) = (world.primary_number(), world.primary.kernel, world.standby.kernel)
+  states[ahead.point(pair)] = ahead.whole_state()
+  if world.standby.role is :in_charge(_) { return }
+  expect 0 <= ahead.instructions - behind.instructions <= @max_lag + 1
+  if states.get(behind.point(pair)) is some(state) { expect behind.whole_state() == state }
+}
+
 test "on any program, the machines agree wherever they've been at the same point" (trial: Trial) {
   var (world, requests) = trial.start()
-  var states = Map<(Int, Int), (List<Task>, List<Int>)>()
-  while not world.is_over() {
-    expect world.now < 10ms
-    world.tick(requests)
-    first = world.primary.kernel
-    second = world.standby.kernel
-    states[(first.position, first.instructions)] = (first.tasks, copy first.memory.words[..2])
-
-    if world.standby.role is not :in_charge(_) {
-      expect 0 <= first.instructions - second.instructions <= trial.max_lag + 1
-      if states.get((second.position, second.instructions)) is some((tasks, words)) {
-        expect second.tasks == tasks and second.memory.words[..2] == words[..]
-      }
-    }
-
-    world.now += 1us
-  }
+  var states = Map<Point, WholeState>()
+  world.play(requests, after_tick: seen => {
+    expect seen.now < 10ms
+    trial.check_agreement(seen, edit states)
+  })
 
   expect world.primary_has_crashed() or world.standby.role is :following
   expect world.receiver.accepted.size == world.standby.kernel.outputs
@@ -327,11 +354,7 @@ test "skipping quiet microseconds changes nothing" (trial: Trial) {
   var (plain, requests) = trial.start()
   var fast = trial.start().0
   fast.finish(requests)
-  loop {
-    plain.tick(requests)
-    if plain.is_over() { break }
-    plain.now += 1us
-  }
+  plain.play(requests)
 
   expect fast.now == plain.now and fast.standby.role == plain.standby.role
   expect fast.receiver.accepted == plain.receiver.accepted and fast.deliveries == plain.deliveries
@@ -362,12 +385,9 @@ test "on either machine, a busy service may be shut down from --stop-at on, and 
 ) {
   var (watched, requests) = trial.start_with("jump 0", stop_at: 60us)
   var world = copy watched
-  loop {
-    watched.tick(requests)
-    if watched.primary.kernel.mode is :off { break }
-    if watched.standby.kernel.mode is :off { break }
-    watched.now += 1us
-  }
+  watched.play(requests, until: seen => {
+    seen.primary.kernel.mode is :off or seen.standby.kernel.mode is :off
+  })
 
   // A later crash could lose that shutdown.
   if not watched.primary_has_crashed() { world.crash_times = [] }
@@ -391,11 +411,7 @@ fn check_each_input_is_answered(trial: Trial) {
   // other trips allow for the start, the takeover and the end.
   longest_round_trip = 160us
   deadline = (5 * requests.size + 20) * longest_round_trip
-  while not world.is_over() {
-    expect world.now < deadline
-    world.tick(requests)
-    world.now += 1us
-  }
+  world.play(requests, after_tick: seen => { expect seen.now < deadline })
 
   expect world.values().sorted() == List.filled_by(requests.size, index => index)
 }
@@ -433,20 +449,37 @@ fn Relay.start(self, body: Str, stop_at: Duration?) -> (Simulation, List<Input>)
   (world, requests)
 }
 
-// Ticks through every microsecond, and settles each crash only when it's next.
-fn Relay.play<E>(self, edit world: Simulation, requests: [Input], watch: fn(Simulation) fails E) {
-  loop {
-    if world.crash_times.size == world.primary_number()
-        and @waits.get(world.primary_number()) is some(wait) {
-      ready_at = world.latest_spare().map(spare => spare.arrives_at + 1us) else 0s
-      world.crash_times.push(ready_at + wait * 1us)
-    }
+fn Simulation.standby_ready_at(self) -> Duration {
+  @latest_spare().map(spare => spare.arrives_at + 1us) else 0s
+}
 
-    world.tick(requests)
-    watch(world)
-    if world.is_over() { break }
-    world.now += 1us
+// Settles each crash only when it's next.
+fn Relay.play(
+  self,
+  edit world: Simulation,
+  requests: [Input],
+  after_tick: fn(Simulation) = ignore,
+) {
+  world.play(requests, before_tick: (edit seen) => @plan_crash(edit seen), after_tick: after_tick)
+}
+
+fn Relay.plan_crash(self, edit world: Simulation) {
+  victim = world.primary_number()
+  if world.crash_times.size == victim and @waits.get(victim) is some(wait) {
+    world.crash_times.push(world.standby_ready_at() + wait * 1us)
   }
+}
+
+// Rehearses the run to find its crash times, and adds one, which may find no successor ready.
+fn Relay.times_with_one_more(
+  self,
+  take rehearsal: Simulation,
+  requests: [Input],
+  gap: Soon,
+) -> List<Duration> {
+  @play(edit rehearsal, requests)
+  last = rehearsal.crash_times.last() else 0s
+  rehearsal.crash_times + [last + (3 * gap + 1) * 1us]
 }
 
 test "once a spare is ready, no crash loses an input, or turns back the clock" (relay: Relay) {
@@ -468,20 +501,12 @@ fn Relay.start_any(self) -> (Simulation, List<Input>) {
   @start(@trial.lines.map(line => line.text).join("\n"), 1100us)
 }
 
-// This compares whole states, and so doesn't rely on the audit or its lists of writes.
 test "on any program, each later pair agrees, and keeps within the lag" (relay: Relay) {
   var (world, requests) = relay.start_any()
-  var states = Map<(Int, Int, Int), (List<Task>, List<Int>)>()
+  var states = Map<Point, WholeState>()
   relay.play(edit world, requests, seen => {
     expect seen.now < 20ms
-    (pair, first, second) = (seen.primary_number(), seen.primary.kernel, seen.standby.kernel)
-    states[(pair, first.position, first.instructions)] = (first.tasks, copy first.memory.words[..2])
-    if seen.standby.role is not :in_charge(_) {
-      expect 0 <= first.instructions - second.instructions <= relay.trial.max_lag + 1
-      if states.get((pair, second.position, second.instructions)) is some((tasks, words)) {
-        expect second.tasks == tasks and second.memory.words[..2] == words[..]
-      }
-    }
+    relay.trial.check_agreement(seen, edit states)
   })
 
   expect not world.is_lost() and world.receiver.accepted.size == world.standby.kernel.outputs
@@ -492,15 +517,12 @@ test "with spares too, a run is the same if it skips quiet time, and knows its c
   one_more: Soon?,
 ) {
   var (plain, requests) = relay.start_any()
-  var fast = copy plain, rehearsal = copy plain
-  if one_more is some(micros) {
-    // This crash may come before its machine has a successor.
-    relay.play(edit rehearsal, requests, _ => {})
-    last = rehearsal.crash_times.last() else 0s
-    plain.crash_times = rehearsal.crash_times + [last + (3 * micros + 1) * 1us]
+  var fast = copy plain
+  if one_more is some(gap) {
+    plain.crash_times = relay.times_with_one_more(plain, requests, gap)
   }
 
-  relay.play(edit plain, requests, _ => {})
+  relay.play(edit plain, requests)
   fast.crash_times = plain.crash_times
   fast.finish(requests)
   plain.audit_ending(requests)
@@ -512,11 +534,8 @@ test "a limit on instructions stops just the runs whose End is over it, and chan
   last_gap: Soon,
 ) {
   var (plain, requests) = relay.start_any()
-  var rehearsal = copy plain
-  relay.play(edit rehearsal, requests, _ => {})
-  last = rehearsal.crash_times.last() else 0s
-  from_crash_at = last + (3 * last_gap + 1) * 1us
-  plain.crash_times = rehearsal.crash_times + [from_crash_at]
+  plain.crash_times = relay.times_with_one_more(plain, requests, last_gap)
+  from_crash_at = try plain.crash_times.last()
   var enough = copy plain, too_few = copy plain
   plain.finish(requests)
 
@@ -546,7 +565,7 @@ test "the clocks change nothing for a program that never reads them" (relay: Rel
     clockless = Relay { ..relay, trial: Trial { ..relay.trial, lines, clocks } }
     var (world, requests) = clockless.start_any()
     world.audit = Audit(keeps_listing: true)
-    clockless.play(edit world, requests, _ => {})
+    clockless.play(edit world, requests)
     reports.push(report.describe_run(world, requests.size))
   }
 
@@ -581,7 +600,7 @@ test "an output of a primary that's long gone still arrives, after the copy" {
   settings = Settings { spare_after: 1us }
   var world = Simulation(assembler.assemble(echo_each), settings, [0s])
   requests = inputs.parse("0 7\n900 8")
-  while not world.primary_has_crashed() { world.tick(requests) }
+  world.play(requests, until: seen => seen.primary_has_crashed())
 
   value = each(7, 9)
   world.network.primary.outputs.send(5ms, Output { number: 1, task: 0, value })
@@ -598,10 +617,8 @@ test "the audit watches a later pair as it does the first" {
   program = assembler.assemble(echo_each)
   requests = inputs.parse("0 7\n900 8")
   var world = Simulation(program, Settings { spare_after: 100us }, [0s])
-  while world.latest_spare() is none {
-    world.tick(requests)
-    world.now += 1us
-  }
+  world.play(requests, until: seen => seen.latest_spare() is not none)
+  world.now += 1us
 
   match each(0..3) {
     0 => {
@@ -648,6 +665,16 @@ fn Career.watch(edit self, kernel: Kernel, waiting: [Output]) {
   (@outputs, @instructions, @is_off) = (kernel.outputs, kernel.instructions, kernel.mode is :off)
 }
 
+fn watch_careers(edit careers: List<Career>, world: Simulation) {
+  held = world.primary.outbox.held.map(item => item.output)
+  careers[world.primary_number()].watch(world.primary.kernel, held)
+  if world.standby.role is :in_charge(_) {
+    if careers.size == world.standby_number() { careers.push(Career {}) }
+    unconfirmed = world.standby.unconfirmed.map(output => output)
+    careers[world.standby_number()].watch(world.standby.kernel, unconfirmed)
+  }
+}
+
 // The latest machine that shut down with exactly its outputs accepted, and with no successor that
 // made any other.
 fn finisher(careers: [Career], accepted: [Output]) -> Int? {
@@ -658,6 +685,16 @@ fn finisher(careers: [Career], accepted: [Output]) -> Int? {
   })
 }
 
+// `careers` and `accepted` are as they were just before the last crash of the run that has `ended`.
+fn check_verdict(ended: Simulation, careers: [Career], accepted: [Output]) {
+  machine = finisher(careers, accepted)
+  career = careers[machine else careers.size - 1]
+  expect ended.is_lost() == (machine is none)
+  expect ended.reported_kernel().instructions == career.instructions
+  expect ended.reported_kernel().outputs == career.outputs
+  expect ended.receiver.accepted.size <= career.outputs
+}
+
 // Up to three machines crash in turn, each once its successor is ready and it has either shut down
 // or worked for `patience`. This checks one more crash at each moment when no successor is ready.
 fn check_exposed_crashes(chores: [Chore], settings: Settings, patience: Duration) {
@@ -665,33 +702,17 @@ fn check_exposed_crashes(chores: [Chore], settings: Settings, patience: Duration
   for line, chore in chores { source.add("{chore.text(line)}\n") }
   program = assembler.assemble("{source}halt")
   var world = Simulation(program, settings, []), careers: List<Career> = [Career {}]
-  loop {
-    ready_at = world.latest_spare().map(spare => spare.arrives_at + 1us) else 0s
-    if world.primary_has_crashed() or world.now < ready_at {
-      ended = run(program, [], settings, world.crash_times + [world.now])
-      machine = finisher(careers, world.receiver.accepted)
-      career = careers[machine else careers.size - 1]
-      expect ended.is_lost() == (machine is none)
-      expect ended.reported_kernel().instructions == career.instructions
-      expect ended.reported_kernel().outputs == career.outputs
-      expect ended.receiver.accepted.size <= career.outputs
-    } else if world.crashes.size < 3 {
-      is_due = world.primary.kernel.mode is :off or world.now >= ready_at + patience
-      if is_due { world.crash_times.push(world.now) }
+  world.play([], before_tick: (edit seen) => {
+    watch_careers(edit careers, seen)
+    ready_at = seen.standby_ready_at()
+    if seen.primary_has_crashed() or seen.now < ready_at {
+      ended = run(program, [], settings, seen.crash_times + [seen.now])
+      check_verdict(ended, careers, seen.receiver.accepted)
+    } else if seen.crashes.size < 3 {
+      is_due = seen.primary.kernel.mode is :off or seen.now >= ready_at + patience
+      if is_due { seen.crash_times.push(seen.now) }
     }
-
-    world.tick([])
-    pair = world.primary_number()
-    held = world.primary.outbox.held.map(item => item.output)
-    careers[pair].watch(world.primary.kernel, held)
-    if world.standby.role is :in_charge(_) {
-      careers.grow_to(pair + 2, Career {})
-      careers[pair + 1].watch(world.standby.kernel, world.standby.unconfirmed.map(output => output))
-    }
-
-    if world.is_over() { break }
-    world.now += 1us
-  }
+  })
 }
 
 fn short_delays(seed: Int) -> Settings {
@@ -742,10 +763,8 @@ test "a primary that shut down with work left is caught, even after its successo
   settings = Settings { spare_after: each(none, 1us), stop_at: 1s, jitter: 0s }
   var world = Simulation(program, settings, [6us, 290us])
   world.primary = Primary(program, Settings { stop_at: 5us }, random.new(1))
-  while world.now < 6us {
-    world.tick([])
-    world.now += 1us
-  }
+  world.play([], until: seen => seen.now == 5us)
+  world.now += 1us
 
   world.network.log = link.new(random.new(1), 50us, 0s)
   expect world.finish([]) fails Violation.stopped_early
