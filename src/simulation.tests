@@ -271,6 +271,7 @@ table Line  | text: Str {
 type Small = Int where 1 <= it <= 8
 type Soon = Int where 0 <= it <= 70
 
+// A generated program, its requests and its machines.
 data Trial {
   lines: List<Line>,
   tasks: Small,
@@ -282,22 +283,43 @@ data Trial {
   latency: Small,
   jitter: Soon,
   heartbeat: Small,
-  crash_at: Soon?,
   seed: Int,
 }
 
-fn Trial.start(self, stop_at: Duration = 60us) -> (Simulation, List<Input>) {
-  @start_with(@lines.map(line => line.text).join("\n"), stop_at)
+// A spare follows each takeover. Each of `waits` is the time from when a machine's successor is
+// ready until that machine crashes.
+data Relay { spare_after: Soon, waits: Waits }
+type Waits = List<Soon> where it.size <= 9
+
+// A relay's crash times depend on the run, so `Relay.play` adds them as it goes.
+type Crashes = at_most_one(micros: Soon?) | relay(Relay)
+
+// Each task loops over `body`, or by default over the trial's own lines.
+fn Trial.start(
+  self,
+  crashes: Crashes,
+  stop_at: Duration?,
+  body: Str? = none,
+) -> (Simulation, List<Input>) {
+  generated = @lines.map(line => line.text).join("\n")
+  program = assembler.assemble("{".task 0\n".repeat(@tasks)}{body else generated}\njump 0")
+  var settings = @settings(stop_at), crash_times = List<Duration>()
+  var requests = @arrivals.sorted().map(micros => Input { at: micros * 1us, value: micros })
+  match crashes {
+    :at_most_one(crash_at) => if crash_at is some(micros) { crash_times.push(micros * 1us) }
+    :relay(relay) => {
+      settings.spare_after = (relay.spare_after + 1) * 1us
+
+      // The requests are spread out, so that the run is long enough for many crashes.
+      for index, edit request in requests { request = Input { at: request.at * 15, value: index } }
+    }
+  }
+
+  (Simulation(program, settings, crash_times), requests)
 }
 
-fn Trial.start_with(
-  self,
-  body: Str,
-  stop_at: Duration?,
-  spare_after: Duration? = none,
-) -> (Simulation, List<Input>) {
-  program = assembler.assemble("{".task 0\n".repeat(@tasks)}{body}\njump 0")
-  settings = Settings {
+fn Trial.settings(self, stop_at: Duration?) -> Settings {
+  Settings {
     primary_speed: @speeds.0,
     standby_speed: @speeds.1,
     primary_clock: @clocks.0,
@@ -308,145 +330,8 @@ fn Trial.start_with(
     jitter: @jitter * 1us,
     heartbeat: @heartbeat * 1us,
     stop_at,
-    spare_after,
     seed: @seed,
   }
-
-  requests = @arrivals.sorted().map(micros => Input { at: micros * 1us, value: micros })
-  crash_times: List<Duration> = if @crash_at is some(micros) { [micros * 1us] } else { [] }
-  (Simulation(program, settings, crash_times), requests)
-}
-
-data Point { pair: Machine, position: Size, instructions: Size }
-data WholeState { tasks: List<Task>, words: List<Int> }
-
-fn Kernel.point(self, pair: Machine) -> Point {
-  Point { pair, position: @position, instructions: @instructions }
-}
-
-fn Kernel.whole_state(self) -> WholeState {
-  WholeState { tasks: @tasks, words: @memory.words[..2] }
-}
-
-// This compares whole states, and so doesn't rely on the audit or its lists of writes. `states` has
-// each that a primary was in after a tick.
-fn Trial.check_agreement(self, world: Simulation, edit states: Map<Point, WholeState>) {
-  (pair, ahead, behind) = (world.primary_number(), world.primary.kernel, world.standby.kernel)
-  states[ahead.point(pair)] = ahead.whole_state()
-  if world.standby.role is :in_charge(_) { return }
-  expect 0 <= ahead.instructions - behind.instructions <= @max_lag + 1
-  if states.get(behind.point(pair)) is some(state) { expect behind.whole_state() == state }
-}
-
-test "on any program, the machines agree wherever they've been at the same point" (trial: Trial) {
-  var (world, requests) = trial.start()
-  var states = Map<Point, WholeState>()
-  world.play(requests, after_tick: seen => {
-    expect seen.now < 10ms
-    trial.check_agreement(seen, edit states)
-  })
-
-  expect world.primary_has_crashed() or world.standby.role is :following
-  expect world.receiver.accepted.size == world.standby.kernel.outputs
-}
-
-test "skipping quiet microseconds changes nothing" (trial: Trial) {
-  var (plain, requests) = trial.start()
-  var fast = trial.start().0
-  fast.finish(requests)
-  plain.play(requests)
-
-  expect fast.now == plain.now and fast.standby.role == plain.standby.role
-  expect fast.receiver.accepted == plain.receiver.accepted and fast.deliveries == plain.deliveries
-  expect fast.primary.log_bytes == plain.primary.log_bytes
-  expect fast.standby.kernel.tasks == plain.standby.kernel.tasks
-}
-
-test "the report says so whenever a later stop would have let a task do more" (
-  trial: Trial,
-  stop_at: Soon,
-) {
-  calm = Trial { ..trial, crash_at: none }
-  var (stopped, requests) = calm.start(stop_at * 1us)
-  var longer = calm.start(1ms).0
-  stopped.finish(requests)
-  longer.finish(requests)
-
-  text = report.describe_run(stopped, requests.size)
-  (before, after) = (stopped.standby.kernel, longer.standby.kernel)
-  expect text.contains("was stopped") == (after.instructions > before.instructions)
-  for id, task in before.tasks {
-    if task != after.tasks[id] { expect text.contains("task {id} was stopped") }
-  }
-}
-
-test "on either machine, a busy service may be shut down from --stop-at on, and no sooner" (
-  trial: Trial,
-) {
-  var (watched, requests) = trial.start_with("jump 0", stop_at: 60us)
-  var world = copy watched
-  watched.play(requests, until: seen => {
-    seen.primary.kernel.mode is :off or seen.standby.kernel.mode is :off
-  })
-
-  // A later crash could lose that shutdown.
-  if not watched.primary_has_crashed() { world.crash_times = [] }
-
-  // The machines stop as they did, while the audit is given another time.
-  is_early = each(false, true)
-  world.stop_at = if is_early { watched.now + 1us } else { watched.now }
-  if is_early {
-    expect world.finish(requests) fails Violation.stopped_early
-  } else {
-    expect world.finish(requests) succeeds
-  }
-}
-
-// Nothing stops this service, so it has to finish by itself. The check doesn't rely on the audit.
-fn check_each_input_is_answered(trial: Trial) {
-  var (world, requests) = trial.start_with("recv r1\nyield\nsend r1", stop_at: none)
-  for index, edit request in requests { request.value = index }
-
-  // A request takes up to five instructions, and at the least lag each waits for a round trip. The
-  // other trips allow for the start, the takeover and the end.
-  longest_round_trip = 160us
-  deadline = (5 * requests.size + 20) * longest_round_trip
-  world.play(requests, after_tick: seen => { expect seen.now < deadline })
-
-  expect world.values().sorted() == List.filled_by(requests.size, index => index)
-}
-
-test "under any timing, a takeover finishes, and answers each input once" (trial: Trial) {
-  check_each_input_is_answered(trial)
-}
-
-test "a long queue is answered, even at one instruction for each round trip" {
-  check_each_input_is_answered(Trial {
-    lines: [],
-    tasks: 1,
-    arrivals: List.filled(247, 0),
-    speeds: (1, 1),
-    clocks: (0s, 0s),
-    max_lag: 0,
-    quantum: 1,
-    latency: 4,
-    jitter: 70,
-    heartbeat: 1,
-    crash_at: none,
-    seed: 1,
-  })
-}
-
-// A trial that's long enough for many crashes. Each of `waits` is the time from when a machine's
-// successor is ready until that machine crashes.
-data Relay { trial: Trial, spare_after: Soon, waits: Waits }
-type Waits = List<Soon> where it.size <= 9
-
-fn Relay.start(self, body: Str, stop_at: Duration?) -> (Simulation, List<Input>) {
-  trial = Trial { ..@trial, crash_at: none }
-  var (world, requests) = trial.start_with(body, stop_at, (@spare_after + 1) * 1us)
-  for index, edit request in requests { request = Input { at: request.at * 15, value: index } }
-  (world, requests)
 }
 
 fn Simulation.standby_ready_at(self) -> Duration {
@@ -482,41 +367,172 @@ fn Relay.times_with_one_more(
   rehearsal.crash_times + [last + (3 * gap + 1) * 1us]
 }
 
-test "once a spare is ready, no crash loses an input, or turns back the clock" (relay: Relay) {
-  var (world, requests) =
-    relay.start("recv r1\nyield\nsend r1\nclock r1\nxor r1, r1, -1\nsend r1", none)
+data Point { pair: Machine, position: Size, instructions: Size }
+data WholeState { tasks: List<Task>, words: List<Int> }
+
+fn Kernel.point(self, pair: Machine) -> Point {
+  Point { pair, position: @position, instructions: @instructions }
+}
+
+fn Kernel.whole_state(self) -> WholeState {
+  WholeState { tasks: @tasks, words: @memory.words[..2] }
+}
+
+// This compares whole states, and so doesn't rely on the audit or its lists of writes. `states` has
+// each that a primary was in after a tick.
+fn Trial.check_agreement(self, world: Simulation, edit states: Map<Point, WholeState>) {
+  (pair, ahead, behind) = (world.primary_number(), world.primary.kernel, world.standby.kernel)
+  states[ahead.point(pair)] = ahead.whole_state()
+  if world.standby.role is :in_charge(_) { return }
+  expect 0 <= ahead.instructions - behind.instructions <= @max_lag + 1
+  if states.get(behind.point(pair)) is some(state) { expect behind.whole_state() == state }
+}
+
+test "on any program, the machines agree wherever they've been at the same point" (
+  trial: Trial,
+  crash_at: Soon?,
+) {
+  var (world, requests) = trial.start(:at_most_one(crash_at), stop_at: 60us)
+  var states = Map<Point, WholeState>()
+  world.play(requests, after_tick: seen => {
+    expect seen.now < 10ms
+    trial.check_agreement(seen, edit states)
+  })
+
+  expect world.primary_has_crashed() or world.standby.role is :following
+  expect world.receiver.accepted.size == world.standby.kernel.outputs
+}
+
+test "skipping quiet microseconds changes nothing" (trial: Trial, crash_at: Soon?) {
+  var (plain, requests) = trial.start(:at_most_one(crash_at), stop_at: 60us)
+  var fast = copy plain
+  fast.finish(requests)
+  plain.play(requests)
+
+  expect fast.now == plain.now and fast.standby.role == plain.standby.role
+  expect fast.receiver.accepted == plain.receiver.accepted and fast.deliveries == plain.deliveries
+  expect fast.primary.log_bytes == plain.primary.log_bytes
+  expect fast.standby.kernel.tasks == plain.standby.kernel.tasks
+}
+
+test "the report says so whenever a later stop would have let a task do more" (
+  trial: Trial,
+  stop_at: Soon,
+) {
+  var (stopped, requests) = trial.start(:at_most_one(none), stop_at * 1us)
+  var longer = trial.start(:at_most_one(none), 1ms).0
+  stopped.finish(requests)
+  longer.finish(requests)
+
+  text = report.describe_run(stopped, requests.size)
+  (before, after) = (stopped.standby.kernel, longer.standby.kernel)
+  expect text.contains("was stopped") == (after.instructions > before.instructions)
+  for id, task in before.tasks {
+    if task != after.tasks[id] { expect text.contains("task {id} was stopped") }
+  }
+}
+
+test "on either machine, a busy service may be shut down from --stop-at on, and no sooner" (
+  trial: Trial,
+  crash_at: Soon?,
+) {
+  var (watched, requests) = trial.start(:at_most_one(crash_at), stop_at: 60us, body: "jump 0")
+  var world = copy watched
+  watched.play(requests, until: seen => {
+    seen.primary.kernel.mode is :off or seen.standby.kernel.mode is :off
+  })
+
+  // A later crash could lose that shutdown.
+  if not watched.primary_has_crashed() { world.crash_times = [] }
+
+  // The machines stop as they did, while the audit is given another time.
+  is_early = each(false, true)
+  world.stop_at = if is_early { watched.now + 1us } else { watched.now }
+  if is_early {
+    expect world.finish(requests) fails Violation.stopped_early
+  } else {
+    expect world.finish(requests) succeeds
+  }
+}
+
+// Nothing stops this service, so it has to finish by itself. The check doesn't rely on the audit.
+fn check_each_input_is_answered(trial: Trial, crash_at: Soon?) {
+  body = "recv r1\nyield\nsend r1"
+  var (world, requests) = trial.start(:at_most_one(crash_at), stop_at: none, body)
+  for index, edit request in requests { request.value = index }
+
+  // A request takes up to five instructions, and at the least lag each waits for a round trip. The
+  // other trips allow for the start, the takeover and the end.
+  longest_round_trip = 160us
+  deadline = (5 * requests.size + 20) * longest_round_trip
+  world.play(requests, after_tick: seen => { expect seen.now < deadline })
+
+  expect world.values().sorted() == List.filled_by(requests.size, index => index)
+}
+
+test "under any timing, a takeover finishes, and answers each input once" (
+  trial: Trial,
+  crash_at: Soon?,
+) {
+  check_each_input_is_answered(trial, crash_at)
+}
+
+test "a long queue is answered, even at one instruction for each round trip" {
+  trial = Trial {
+    lines: [],
+    tasks: 1,
+    arrivals: List.filled(247, 0),
+    speeds: (1, 1),
+    clocks: (0s, 0s),
+    max_lag: 0,
+    quantum: 1,
+    latency: 4,
+    jitter: 70,
+    heartbeat: 1,
+    seed: 1,
+  }
+
+  check_each_input_is_answered(trial, crash_at: none)
+}
+
+test "once a spare is ready, no crash loses an input, or turns back the clock" (
+  trial: Trial,
+  relay: Relay,
+) {
+  body = "recv r1\nyield\nsend r1\nclock r1\nxor r1, r1, -1\nsend r1"
+  var (world, requests) = trial.start(:relay(relay), stop_at: none, body)
   deadline = (8 * requests.size + 100) * 160us
   relay.play(edit world, requests, seen => { expect seen.now < deadline })
 
   expect not world.is_lost()
   expect world.values().filter(value => value >= 0).sorted()
     == List.filled_by(requests.size, index => index)
-  for task in 0..relay.trial.tasks {
+  for task in 0..trial.tasks {
     readings = world.receiver.accepted.filter(output => output.task == task and output.value < 0)
     expect readings.map(output => -output.value).is_sorted()
   }
 }
 
-fn Relay.start_any(self) -> (Simulation, List<Input>) {
-  @start(@trial.lines.map(line => line.text).join("\n"), 1100us)
-}
-
-test "on any program, each later pair agrees, and keeps within the lag" (relay: Relay) {
-  var (world, requests) = relay.start_any()
+test "on any program, each later pair agrees, and keeps within the lag" (
+  trial: Trial,
+  relay: Relay,
+) {
+  var (world, requests) = trial.start(:relay(relay), stop_at: 1100us)
   var states = Map<Point, WholeState>()
   relay.play(edit world, requests, seen => {
     expect seen.now < 20ms
-    relay.trial.check_agreement(seen, edit states)
+    trial.check_agreement(seen, edit states)
   })
 
   expect not world.is_lost() and world.receiver.accepted.size == world.standby.kernel.outputs
 }
 
 test "with spares too, a run is the same if it skips quiet time, and knows its crashes from boot" (
+  trial: Trial,
   relay: Relay,
   one_more: Soon?,
 ) {
-  var (plain, requests) = relay.start_any()
+  var (plain, requests) = trial.start(:relay(relay), stop_at: 1100us)
   var fast = copy plain
   if one_more is some(gap) {
     plain.crash_times = relay.times_with_one_more(plain, requests, gap)
@@ -530,10 +546,11 @@ test "with spares too, a run is the same if it skips quiet time, and knows its c
 }
 
 test "a limit on instructions stops just the runs whose End is over it, and changes no other" (
+  trial: Trial,
   relay: Relay,
   last_gap: Soon,
 ) {
-  var (plain, requests) = relay.start_any()
+  var (plain, requests) = trial.start(:relay(relay), stop_at: 1100us)
   plain.crash_times = relay.times_with_one_more(plain, requests, last_gap)
   from_crash_at = try plain.crash_times.last()
   var enough = copy plain, too_few = copy plain
@@ -558,14 +575,14 @@ test "instructions that a crash undoes don't count toward that limit" {
   expect world.crashes[0].instructions == 100_000
 }
 
-test "the clocks change nothing for a program that never reads them" (relay: Relay) {
-  lines = relay.trial.lines.filter(line => line is not :clock)
+test "the clocks change nothing for a program that never reads them" (trial: Trial, relay: Relay) {
+  lines = trial.lines.filter(line => line is not :clock)
   var reports = List<Text>()
-  for clocks in [relay.trial.clocks, (0s, 0s)] {
-    clockless = Relay { ..relay, trial: Trial { ..relay.trial, lines, clocks } }
-    var (world, requests) = clockless.start_any()
+  for clocks in [trial.clocks, (0s, 0s)] {
+    clockless = Trial { ..trial, lines, clocks }
+    var (world, requests) = clockless.start(:relay(relay), stop_at: 1100us)
     world.audit = Audit(keeps_listing: true)
-    clockless.play(edit world, requests)
+    relay.play(edit world, requests)
     reports.push(report.describe_run(world, requests.size))
   }
 
