@@ -56,7 +56,7 @@ test "whenever the primary crashes, the bank's replies are those of one plain le
   check_ledger(world, requests)
 }
 
-test "and so they are after nine crashes, with a spare for each" {
+test "after nine crashes with a spare for each, the bank's replies are those of one plain ledger" {
   requests = inputs.parse(bank_requests)
   step = each(0..20)
   settings = Settings { latency: 9us, heartbeat: 10us, max_lag: 500, spare_after: 1us, seed: step }
@@ -564,7 +564,7 @@ test "a limit on instructions stops just the runs whose End is over it, and chan
   expect too_few.finish(requests) fails Runaway { .. }
 }
 
-test "instructions that a crash undoes don't count toward that limit" {
+test "instructions that a crash undoes don't count toward a run's limit" {
   // The primary spins until its timer is due, and logs none of it. The standby's is due much
   // sooner, in instructions.
   program =
@@ -756,7 +756,7 @@ test "an exposed crash is no loss just if a machine had done all the work" (
 }
 
 // Generated trials seldom have a successor that's still busy when its output is accepted.
-test "that holds if a slow successor sends the same output, another, one more or one fewer" {
+test "a loss is judged rightly if a slow successor repeats, changes, adds or drops an output" {
   (first, second): (Chore, Chore) = each(
     (:work, :send_constant),
     (:work, :send_clock),

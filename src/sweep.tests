@@ -13,22 +13,22 @@ table Mishap  | text: Str {
 data Behavior { on_primary: Mishap, on_standby: Mishap }
 type Behaviors = List<Behavior> where 1 <= it.size <= 3
 type Small = Int where 1 <= it <= 8
-type Soon = Int where 0 <= it <= 40
+type ShortTime = Int where 0 <= it <= 40  // In microseconds.
 
-data Trial {
+data SweepCase {
   tasks: Behaviors,
-  arrivals: (Soon, Soon),
+  arrivals: (ShortTime, ShortTime),
   speeds: (Small, Small),
   jitter: Small,
   spare_after: Small?,
-  given: Soon?,
+  given: ShortTime?,
   step: Small,
-  stop_at: Soon,
+  stop_at: ShortTime,
   seed: Int,
 }
 
 // Each task echoes an input, and then looks at the clock. The standby's is a second ahead.
-fn Trial.program(self) -> Program {
+fn SweepCase.program(self) -> Program {
   var source = ""
   for id, task in @tasks {
     source.add("""
@@ -50,11 +50,11 @@ fn Trial.program(self) -> Program {
   assembler.assemble(source)
 }
 
-fn Trial.requests(self) -> List<Input> {
+fn SweepCase.requests(self) -> List<Input> {
   [0, @arrivals.0, @arrivals.1].sorted().map(micros => Input { at: micros * 1us, value: micros })
 }
 
-fn Trial.settings(self) -> Settings {
+fn SweepCase.settings(self) -> Settings {
   Settings {
     primary_speed: @speeds.0,
     standby_speed: @speeds.1,
@@ -69,16 +69,16 @@ fn Trial.settings(self) -> Settings {
   }
 }
 
-fn Trial.given_times(self) -> List<Duration> {
+fn SweepCase.given_times(self) -> List<Duration> {
   if @given is some(micros) { [micros * 1us] } else { [] }
 }
 
-fn Trial.run_with(self, added: [Duration]) -> Simulation {
+fn SweepCase.run_with(self, added: [Duration]) -> Simulation {
   simulation.run(@program(), @requests(), @settings(), @given_times() + added)
 }
 
 // The crash times that its sweep should try.
-fn Trial.times(self) -> List<Duration> {
+fn SweepCase.times(self) -> List<Duration> {
   end = @run_with([]).now.micros()
   List
     .filled_by(end / @step + 1, index => index * @step)
@@ -94,11 +94,11 @@ fn tasks_with(words: Str, text: Str) -> List<Int> {
 }
 
 // This reads each run's report, as its user would.
-test "a sweep's counts of harm agree with its runs, made one by one" (trial: Trial) {
-  times = trial.times()
+test "a sweep's counts of harm agree with its runs, made one by one" (sample: SweepCase) {
+  times = sample.times()
   if times.is_empty() { return }
-  baseline = report.describe_run(trial.run_with([]), 3)
-  reports = times.map(at => (at, report.describe_run(trial.run_with([at]), 3)))
+  baseline = report.describe_run(sample.run_with([]), 3)
+  reports = times.map(at => (at, report.describe_run(sample.run_with([at]), 3)))
   survivors = reports.filter(((_, text)) => not text.contains("the service was lost"))
 
   var expected = ""
@@ -115,11 +115,17 @@ test "a sweep's counts of harm agree with its runs, made one by one" (trial: Tri
   }
 
   text = report.describe_sweep(
-    run(trial.program(), trial.requests(), trial.settings(), trial.step * 1us, trial.given_times())
+    run(
+      sample.program(),
+      sample.requests(),
+      sample.settings(),
+      sample.step * 1us,
+      sample.given_times(),
+    )
   )
   expect text.starts_with("Sweep\n  {times.size.with_noun("run")}, ")
   expect text.cut_text("dropped repeats").1?.cut('\n').1 == "{expected}  every run kept the rules\n"
-  if trial.given is not none {
+  if sample.given is not none {
     expect text.contains("service was lost in {(times.size - survivors.size).with_noun("run")}\n")
   }
 }
