@@ -50,7 +50,7 @@ From a copy on, "the primary" is the machine that made it, and "the standby" is 
 ### A run's report
 - It says when a machine noticed a crash only if that machine went on to take charge.
 - The log's size counts the records' bytes, including those lost in a crash, and not copies,
-  heartbeats, acks or receipts. The report's "markers" are the progress and shutdown records.
+  heartbeats, acks or receipts.
 - `--show-log` marks each record that was never replayed. Positions after a takeover go on from the
   last that was, so one can be listed twice. A repeated reading is listed as `clock +0us`.
 
@@ -58,8 +58,6 @@ From a copy on, "the primary" is the machine that made it, and "the standby" is 
 - A sweep counts lost records only where the added crash led to a takeover, and repeats only of an
   output that the machine which then took charge sent.
 - A sweep without `--crash-at` prints no line on lost services.
-- A sweep's limit on instructions leaves out those that a crash undid, as End does. It applies to a
-  run that loses the service too, and not to the run with just the given crashes.
 
 ### Options and files
 - If an option other than `--input` or `--crash-at` is repeated, its last value counts.

@@ -1,9 +1,41 @@
 # Shadow Kernel Replay
 
-`shadow` runs byte-coded tasks on two simulated kernels of different speeds. The primary logs each
-preemption, task switch, input and clock reading at its exact instruction count, and the standby
-replays them at the same counts. Crash the primary at any moment, and the standby takes over. It
-can then bring in a spare, so that the service survives the next crash too.
+`shadow` is for a team, such as a bank's core systems team, that wants a standby machine which can
+continue a multithreaded service at any moment. It lets you try that design before you build it. You
+write the service as small tasks in an assembly language, and `shadow` runs them on two simulated
+machines. It crashes one when you ask, and reports what the clients got, how large the log was and
+how far the standby lagged.
+
+## How it works
+The **primary** is the machine that runs the tasks. It keeps a **log**, with a **record** of each
+event that the other machine couldn't work out for itself: an input from a client, a reading of the
+clock, a **dispatch** that gives the idle processor to a task, or a **preemption** in which the
+timer takes it from one task for another. Each record has the exact instruction count of its event,
+and takes about three bytes. A record's number, counting from 1, is its **log position**.
+
+The **standby** replays the log at the same instruction counts, so it goes through the same states,
+though its speed is different. It answers the records with an acknowledgment, or **ack**. The
+primary waits when it's `--max-lag` instructions ahead, which limits how far the standby has to
+catch up.
+
+The tasks' outputs are numbered, and go to the **receiver**, which stands for the clients. Each
+output has a record too, and the primary holds the output until the ack for that record arrives. An
+output is **unconfirmed** until the standby learns that the receiver has it.
+
+A primary that has nothing to log sends an empty message, called a **heartbeat**, so a long silence
+means that it has crashed. A crash loses a random part of what the machine was sending, even half a
+record. In the **takeover** that follows, the standby finishes the log, sends the unconfirmed
+outputs, and then runs the tasks by its own timer. The receiver drops any repeats by their numbers.
+
+## Running a service through a crash
+examples/bank.asm is a bank with three tellers and ten accounts, which open with 1,000 each.
+examples/bank.in has eleven requests for it, each with the time that it arrives.
+- The request 120600 means "from account 1, to account 2, move 0600". The reply is the same number
+  if that was paid, and its negative if it was refused for lack of money.
+- The request 0 asks for the sum of all the accounts, which should always be 10000.
+
+These commands, from the project's top folder, build the program and crash the bank's primary after
+883 microseconds.
 
     stet build -o tmp/shadow
     tmp/shadow run examples/bank.asm --input examples/bank.in --crash-at 883us
@@ -47,31 +79,31 @@ Checks
   11 outputs accepted, each once and with no gaps, and 1 repeat dropped
 ```
 
-The first of these lists the log of a data race. The second runs the bank once for each microsecond
-at which the primary could crash, and the third lists the speeds, clocks and delays you can set.
+- **Output** has one reply for each request, though the standby sent the last five. Account 1 paid
+  600, and so it couldn't pay 700 or 800. The accounts still add up to 10000 after the crash.
+- **Log** counts the primary's records. A **marker** is a record that only says how far the primary
+  has run, or that it has shut down.
+- **Lag** says how far the standby trailed, and how long outputs waited for their acks. It leaves
+  out an output that a crash found held, so the longest waits may be missing.
+- **Takeover** follows each crash. Here the standby sent two unconfirmed outputs, and the receiver
+  already had one of them.
+- **End** says how far the service got, and names any task that faulted or was left unfinished.
+- **Checks** lists the main rules that were checked during the run.
+
+The first command below lists every record in the log of a data race. The second lists the speeds,
+clocks and delays that you can set.
 
     tmp/shadow run examples/race.asm --crash-at 500us --standby-speed 10 --show-log
-    tmp/shadow sweep examples/bank.asm --input examples/bank.in
     tmp/shadow run --help
 
 The same `--seed` gives the same run. A program that never ends needs `--stop-at`. The exit code is
 0 if the rules held, 1 if one broke, 2 for a bad file or option or for work that's over a limit, 3 if
 a run's crash lost the service, and 101 if the report couldn't be written.
 
-The seed and the crash time together decide what a crash loses, so each of a sweep's crashes draws
-its own loss. To repeat one of its runs, give `run` the same settings and seed, and that `--crash-at`.
-
-A crash can harm the tasks without breaking a rule, so a sweep also prints either of these lines if
-it has any runs to count:
-
-    a task faulted in 2,902 runs, first with a crash at 101us
-    a task was left unfinished in 1 run, first with a crash at 0us
-
-A run counts once for a line if its End says that of a task, and the run without the sweep's crash
-doesn't say it of the same task. Any two faults count as alike, and a run that loses the service
-doesn't count. The exit code is still 0.
-
 ## Spares and more crashes
+After a takeover, the standby can bring in a fresh standby of its own, called a **spare**, so that
+the service survives the next crash too. This run has two crashes, and part of its report follows.
+
     tmp/shadow run examples/bank.asm --input examples/bank.in --spare-after 50us \
       --crash-at 300us --crash-at 883us
 
@@ -89,11 +121,12 @@ Takeover
   spare-2 had its copy of 14 words at 1,206us, after 323us with no standby
 ```
 
-`--spare-after` says how long after each takeover the machine in charge copies its state to a fresh
-standby, unless the service has shut down. Until then its output leaves at once. From then on it
-acts as the primary did, though still at `--standby-speed`, and all that this page says of the
-primary and the standby goes for the new pair. The copy takes a message's delay, and 1us for each
-100 nonzero words of memory, rounded up. Log, Lag and Checks cover all the pairs together.
+`--spare-after` says how long after each takeover the machine in charge copies its state to a spare,
+unless the service has shut down. Until then its output leaves at once. From then on it acts as the
+primary did, though still at `--standby-speed`, and all that this page says of the primary and the
+standby goes for the new pair. The copy has the kernel and the unconfirmed outputs, and the log
+queues behind it. It takes a message's delay, and 1us for each 100 nonzero words of memory, rounded
+up. Log, Lag and Checks cover all the pairs together.
 
 `run` takes up to nine `--crash-at`, each later than the last. They hit the primary, the standby,
 spare-1 and so on. A spare is ready from the microsecond after its copy arrives. A crash with no
@@ -104,9 +137,52 @@ Such a crash is no loss if some machine shut down while in charge, the receiver 
 exactly that machine's outputs, and no successor has made any other. That holds after takeovers and
 copies too. The report then says "none was needed", and End describes the latest such machine.
 
-`sweep` takes up to eight, and adds one more crash at each multiple of `--step` after the last. Its
+## Sweeps
+A **sweep** tries a crash at every moment. It first makes a **baseline** run, which has only the
+crashes that you give it, if any. It then makes one more run for each multiple of `--step`, which is
+1us by default, up to the baseline's end, and adds a crash at that time.
+
+    tmp/shadow sweep examples/bank.asm --input examples/bank.in
+
+```
+Sweep
+  1,634 runs, with a crash from 0us to 1,633us
+  1,603 takeovers, at most 338us after the crash
+  log records were lost in 492 runs
+  the receiver dropped repeats in 967 runs
+  every run kept the rules
+```
+
+The seed and the crash time together decide what a crash loses, so each of a sweep's crashes draws
+its own loss. To repeat one of its runs, give `run` the same settings and seed, and that `--crash-at`.
+
+`sweep` takes up to eight `--crash-at`, and adds its own crash only at times after the last. Its
 counts describe only that crash, and include the runs that lost the service, which break no rule.
 It refuses given crashes that lose the service, or that leave no time to try.
+
+"Every run kept the rules" means only that each passed the checks under "Checked in every run",
+below. A crash can harm the tasks, and leave requests unanswered, without breaking a rule. So a
+sweep also prints lines like these, if it has any runs to count:
+
+```
+  a task faulted in 2,902 runs, first with a crash at 101us
+  a task was left unfinished in 1 run, first with a crash at 0us
+```
+
+A run counts once for a line if its End says that of a task, and the baseline's doesn't say it of
+the same task. Any two faults count as alike, and a run that loses the service doesn't count. The
+exit code is still 0.
+
+**A sweep's time grows as the square of the run's length,** even far below the limits, since a run
+that's twice as long also has twice as many crash times. A larger `--step` cuts the time in
+proportion. A sweep is refused if it has more than 1,000,000 crash times, and it then gives the
+least `--step` that's allowed. That limit is tried after the two under "Limits and costs".
+
+A crash can also make a program run forever. So without `--stop-at`, a sweep gives up on the first
+run whose instructions, counted as in End, go over ten times the baseline's, plus 10,000,000. It
+prints no report, names that crash's time, and exits with 2. The count leaves out instructions that
+a crash undid, and the limit applies even to a run that loses the service. `run` has no such limit,
+and neither does the baseline.
 
 ## Clocks
 `--primary-clock` and `--standby-clock` say what each machine's clock shows at boot, from 0s, the
@@ -120,35 +196,20 @@ The tasks' time never goes backward. If a machine takes over with a clock that's
 reading, they get that reading again until its clock catches up. Until then their stamps are equal,
 and a task that waits for time to pass keeps waiting, so it may need `--stop-at`.
 
-## Limits
-Every heartbeat is simulated, and a sweep makes a whole run for each crash time. So work is refused
-if it's over one of these limits, which are tried in order. Exactly at a limit is allowed.
+## Limits and costs
+Every heartbeat is simulated, however quiet the run. So `run` and `sweep` refuse work that's over
+one of these limits, which are tried in order. Work that's exactly at a limit is allowed.
 1. The last input's time, or `--stop-at` if that's earlier, is at most 1,000,000,000 times
    `--heartbeat`. Times count from boot, so subtract the start from a trace that counts from 1970.
 2. `--latency` plus `--jitter` is at most 1,000,000 times `--heartbeat`.
-3. A sweep has at most 1,000,000 crash times. It counts them by one run with just the given crashes,
-   and if there are too many, it gives the least `--step` that's allowed.
 
-A crash can also make a program run forever. So without `--stop-at`, a sweep gives up on the first
-run whose instructions, counted as in End, go over ten times those of the run with just the given
-crashes, plus 10,000,000. It prints no report, names that crash's time, and exits with 2. `run` has
-no such limit.
+These limits and a sweep's are separate, so work that's within each can still take minutes, or in
+effect never finish. Raise `--heartbeat` for long delays or quiet spells.
 
-Work that's near a limit can still take minutes or more, so raise `--heartbeat` for long delays or
-quiet spells.
-
-## How it works
-- **The log** takes about three bytes a record. src/event_log.stet has the format.
-- **Each output has a record too,** and the primary holds it until the standby acknowledges that.
-- **The primary waits** when it's `--max-lag` instructions ahead, so a takeover is never long.
-- **A crash** loses a random part of what its machine was sending, even half a record.
-- **The standby takes over** after a silence. It finishes the log, sends the outputs that the
-  receiver may lack, and goes on with its own timer. The receiver drops the repeats by their numbers.
-- **A copy** has the kernel and the outputs that are still unconfirmed. The log queues behind it.
-
-A million bank requests, which is 1.2 billion instructions on each kernel, took about 8 seconds
-and 140 MB. For each record that's yet to be replayed, the audit keeps up to 2.5 KB, and 16 bytes
-for each word that was written since the record before. `--max-lag` limits that.
+A million bank requests, which is 1.2 billion instructions on each machine, took about 8 seconds
+and 140 MB. Every output is kept in memory, and 3.5 million of them took 410 MB. For each record
+that's yet to be replayed, the audit that checks the run keeps up to 2.5 KB, and 16 bytes for each
+word that was written since the record before. Only `--max-lag` limits that.
 
 ## Writing tasks
 Up to 16 tasks share 65,536 words of memory. Each has the registers r0 to r15, and r0 is always 0.
@@ -177,7 +238,9 @@ Each line of an input file has a time in microseconds since boot and a word, in 
 In both kinds of file, a line ends in LF, CR LF or a lone CR. A second `--input` is refused.
 
 ## What's proved, checked and tested
-**Proved,** for every program, input file, setting and list of crashes, of the code that runs
+### Proved
+These are proved of the code that runs, for every program, input file, setting and list of crashes.
+A machine's kernel is its tasks, their registers and memory, and the inputs that they've yet to read.
 - **The machines agree.** The same events at the same instruction counts give the same memory and
   registers, however the instructions are split among microseconds. Until it takes over, the standby
   applies just the primary's events, in order and at their counts, even if a crash cuts a record.
@@ -203,8 +266,8 @@ In both kinds of file, a line ends in LF, CR LF or a lone CR. A second `--input`
   loses a reading's record, it's as if that reading was never taken, and no output has shown it.
 - Each task starts at its entry, with its registers and memory at 0. An output has the word that the
   kernel was given to send, and names the task that sent it.
-- A crash doesn't change when the primary's surviving messages are due.
-- A run is refused for its size just when it's over one of the first two limits, and before any of
+- A crash doesn't change when the primary's surviving messages are due, even one that it cuts short.
+- A run is refused for its size just when it's over one of the two limits above, and before any of
   it is simulated. A sweep never tries more than 1,000,000 crashes. When it refuses a span of time as
   too long, the `--step` that it advises is the least that's allowed for that span.
 - A run that's given a limit on instructions never ends over it, and one with none is never given up.
@@ -214,7 +277,7 @@ In both kinds of file, a line ends in LF, CR LF or a lone CR. A second `--input`
 
 The claims on a whole run are in src/simulation.stet, and src/history.stet defines their words.
 
-**Where the proofs stop**
+### Where the proofs stop
 - They say that nothing wrong happens, and not that a run gets to its end. One that stalled, panicked
   or refused a good record would satisfy them, so that's left to the checks and the tests.
 - They show that both machines do the same with an instruction, and not that it's the right thing.
@@ -226,9 +289,8 @@ The claims on a whole run are in src/simulation.stet, and src/history.stet defin
   `step`, `Kernel.handle` and `Kernel.apply`.
 - They start once the files and options have been read, and end before the report is written.
 
-**Checked in every run,** by an audit that doesn't rely on the proofs. A failure exits with 1, and
-these checks are all that `sweep` means by "every run kept the rules". A run passes them even if its
-tasks fault and leave requests unanswered, which a sweep counts on lines of their own.
+### Checked in every run
+An audit that doesn't rely on the proofs checks these as the run goes. A failure exits with 1.
 - A spare's kernel is the same as the one that it was copied from.
 - The standby can apply each record, and at every log position, both machines have identical task
   memory and registers. Memory is compared by the words written since the position before, and not
@@ -240,18 +302,22 @@ tasks fault and leave requests unanswered, which a sweep counts on lines of thei
 - Before `--stop-at`, the service shuts down only when no task has work left.
 - The standby never gives up on a live primary.
 
-**Only tested**
-- That each takeover finishes, and that the service then answers every input.
-- That a held output leaves as soon as the standby's ack arrives.
-- When a copy is made and how long it takes, and that no crash after the first is left out.
-- What each instruction does, against a plain interpreter, and the bank, against a plain ledger.
-- The order and length of turns, each machine's speed, the limit on lag, and the links' delays.
-- That the clocks change nothing for a program that never reads them.
-- That a crash does lose records and outputs, and that the audit catches each kind of broken rule.
-- That crashes a microsecond apart draw their losses independently, and that `run --crash-at`
-  repeats a sweep's run.
-- That a sweep sets its limit on instructions as above, stops a run that would never end, and gives
-  up on none that's within the limit.
-- That a sweep's counts of harm to tasks agree with its runs, and that line ends change no answer.
-- The assembler, reading the input file, the report, a sweep's times and counts, the exit code of a
-  lost service, and the refusals' order, words and exit code.
+### Only tested
+Tests cover these, and no proof does.
+- Each takeover finishes, and the service then answers every input.
+- A held output leaves as soon as the standby's ack arrives.
+- A copy is made when it's due and takes as long as it should, and no crash after the first is left
+  out.
+- Each instruction does what a plain interpreter does, and the bank replies as a plain ledger does.
+- Turns have the right order and length, and the speeds, the limit on lag and the links' delays are
+  as they were set.
+- The clocks change nothing for a program that never reads them.
+- A crash does lose records and outputs, and the audit catches each kind of broken rule.
+- Crashes a microsecond apart draw their losses independently, and `run --crash-at` repeats a
+  sweep's run.
+- A sweep sets its limit on instructions as above, stops a run that would never end, and gives up on
+  none that's within the limit.
+- A sweep tries the right times, and its counts agree with its runs, including those of harm to tasks.
+- Programs and input files are read correctly, however their lines end.
+- The report and the exit code of a lost service are right, and so are the refusals' order, words
+  and exit code.
